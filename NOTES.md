@@ -1,0 +1,15 @@
+# Notes
+
+## Open questions about the spec
+- **What are "sides with conflicting counts"?** A grid takes one count of columns and one of rows, so its own sides can't conflict. We read it as two sides that are to be joined, and name both blocks and both sides.
+- **What are "matching sides"?** We take them to be sides whose nodes already coincide, to within a tolerance. Sides that follow one curve with different crowding are refused, and not spaced again.
+- **When is a cell folded?** We count one with any corner that turns the wrong way, so a concave cell counts, since a solver's or a renderer's map of it folds over. So does one with no area. A triangle doesn't.
+
+## Rules that must always hold
+1. I get exactly the rows and columns that I asked for.
+2. Smoothing never moves a border node.
+3. Smoothing never leaves me with more folded cells than I had.
+4. Every folded cell is reported, and no other.
+5. Joined blocks share their border nodes exactly, so there's no crack between them.
+6. Sides with conflicting counts are refused, and I'm told which they are.
+7. No node is ever NaN or infinite: input that can't make a grid is refused.
