@@ -13,3 +13,7 @@
 5. Joined blocks share their border nodes exactly, so there's no crack between them.
 6. Sides with conflicting counts are refused, and I'm told which they are.
 7. No node is ever NaN or infinite: input that can't make a grid is refused.
+
+## Other rules
+- Where two sides nearly meet, the corner is the end of the shorter one.
+- If two opposite sides are both closed rings and run opposite ways, the top or the right one is turned around.

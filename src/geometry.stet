@@ -50,3 +50,14 @@ pub fn points_along(line: [Point], fractions: [F64]) -> List<Point> {
 
   points
 }
+
+// The area inside a polygon, which is negative if its points go clockwise.
+pub fn signed_area(polygon: [Point]) -> F64 {
+  // Measuring from one of its own points keeps the digits of a polygon that's far from the origin.
+  var doubled = 0.0
+  for i in 2..polygon.size {
+    doubled += (polygon[i - 1] - polygon[0]).cross(polygon[i] - polygon[0])
+  }
+
+  doubled / 2.0
+}

@@ -1,0 +1,64 @@
+import ./geometry { point }
+import ./shapes { arc, between, rectangle }
+
+test "each side may run either way" {
+  given = between(arc(1.0, 90.0, 0.0), arc(2.0, 90.0, 0.0))
+  mixed = Region {
+    bottom: turned(given.bottom, each(false, true)),
+    right: turned(given.right, each(false, true)),
+    top: turned(given.top, each(false, true)),
+    left: turned(given.left, each(false, true)),
+  }
+
+  expect outline(mixed, default_tolerance) == given
+}
+
+test "a ring on top is turned to follow the ring on the bottom" {
+  given = between(arc(1.0, 0.0, 360.0), arc(each(2.0, 1e4), 0.0, 360.0))
+  sides = outline(Region { ..given, top: turned(given.top, each(false, true)) }, default_tolerance)
+  expect sides.bottom[90] == given.bottom[90] and sides.top[90] == given.top[90]
+}
+
+test "a ring on the right is turned to follow the ring on the left" {
+  left = arc(1.0, 0.0, 360.0)
+  right = arc(2.0, 360.0, 0.0)
+  cut = [point(1, 0), point(2, 0)]
+  sides = outline(Region { bottom: cut, top: cut, left, right }, default_tolerance)
+  expect sides.left[90] == left[90] and sides.right[90] == right[270]
+}
+
+test "a gap within the tolerance is closed, and a wider one is refused by name" {
+  region = Region { ..rectangle(0, 0, 4, 1), right: [point(4, 0), point(4, 1.25)] }
+  expect outline(region, 0.03).top == [point(0, 1), point(4, 1.25)]
+  _ = outline(region, 0.02) catch e {
+    expect "{e}" == "the top and right sides don't meet: their ends are 0.25 apart"
+  }
+
+  expect outline(region, 0.02) fails :open_corner(:top, :right, _)
+}
+
+test "a side that's a single point stays one" {
+  tip = point(0, 1)
+  region = Region {
+    bottom: [point(-1, 0), point(1, 0)],
+    right: [point(1, 0), point(1e-9, 1)],
+    top: [tip],
+    left: [point(-1, 0), point(2e-9, 1)],
+  }
+
+  expect outline(region, default_tolerance).top == [tip, tip]
+}
+
+test "an empty side and a point that isn't usable are refused by name" {
+  square = rectangle(0, 0, 1, 1)
+  expect outline(Region { ..square, left: [] }, 0.0) fails :empty_side(:left)
+
+  bad = each(F64.nan(), F64.infinity(), -1e61)
+  top = [point(0, 1), each(point(bad, 1), point(0.5, bad)), point(1, 1)]
+  expect outline(Region { ..square, top }, 0.0) fails :bad_point(:top, 1)
+}
+
+test "an outline's winding is known, even far from the origin" {
+  expect not is_clockwise(rectangle(1e12, 1e12, 1, 1))
+  expect is_clockwise(rectangle(1e12, 1e12, 1, -1))
+}
