@@ -1,4 +1,17 @@
 // Where a grid's lines fall between two opposite sides.
+import ./region { Side }
+
+// How many times thinner the cells at each side are than the widest ones. 1 is no crowding.
+pub data Crowding { bottom: F64 = 1.0, right: F64 = 1.0, top: F64 = 1.0, left: F64 = 1.0 }
+
+pub fn Crowding.toward(self, side: Side) -> F64 {
+  match side {
+    :bottom => @bottom
+    :right => @right
+    :top => @top
+    :left => @left
+  }
+}
 
 // Returns `cells + 1` fractions that rise from exactly 0 to exactly 1.
 //

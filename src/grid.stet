@@ -1,0 +1,99 @@
+// One block of rows and columns.
+import ./blend { blend }
+import ./cell { Quad }
+import ./errors { FillError }
+import ./geometry { Point }
+import ./region { Region, Side, Tolerance, default_tolerance, is_clockwise, outline }
+import ./spacing { Crowding, fractions }
+
+// No list can hold more items than this.
+const max_nodes = 1 << 48
+
+// A cell's place in its grid. Column 0 is at the left, and row 0 is at the bottom.
+pub data Cell { column: Int, row: Int }
+
+pub type Grid {
+  pub readonly columns: Size,
+  pub readonly rows: Size,
+  // A node is `nodes[row][column]`. There's one more of each than there is of cells.
+  pub readonly nodes: List<List<Point>>,
+  // Whether the bottom, right, top and left sides follow one another clockwise, with y upward.
+  pub readonly is_clockwise: Bool,
+}
+  claim @columns >= 1 and @rows >= 1 and @nodes.size == @rows + 1
+  claim every row in @nodes { row.size == @columns + 1 }
+
+// Fills a region with `columns` by `rows` cells. Ends that are within `tolerance` times the
+// region's perimeter of each other make a corner.
+pub fn Grid.fill(
+  region: Region,
+  columns: Int,
+  rows: Int,
+  crowding: Crowding = Crowding {},
+  tolerance: Tolerance = default_tolerance,
+) -> Grid fails FillError {
+  claim if succeeds { result.columns == columns and result.rows == rows }
+
+  if columns < 1 or rows < 1 { fail :no_cells(columns, rows) }
+  if (i128(columns) + 1) * (i128(rows) + 1) > max_nodes { fail :too_many_nodes(columns, rows) }
+  for side in Side.all {
+    if not 1.0 <= crowding.toward(side) <= F64.max_value() { fail :bad_crowding(side) }
+  }
+
+  sides = outline(region, tolerance)
+  across = fractions(columns, crowding.left, crowding.right)
+  up = fractions(rows, crowding.bottom, crowding.top)
+  Grid { columns, rows, nodes: blend(sides, across, up), is_clockwise: is_clockwise(sides) }
+}
+
+// A cell's skew is 0 if its corners are right angles, 0.5 if the worst is 45 or 135 degrees, and 1
+// if it's folded or has a flat corner.
+pub fn Grid.skew(self, cell: Cell) -> F64 {
+  require 0 <= cell.column < @columns, 0 <= cell.row < @rows
+
+  @quad(cell).skew()
+}
+
+// Returns every cell's skew, as `skews[row][column]`.
+pub fn Grid.skews(self) -> List<List<F64>> {
+  claim result.size == @rows
+  claim every row in result { row.size == @columns }
+
+  List.filled_by(@rows, row => List.filled_by(@columns, column => @skew(Cell { column, row })))
+}
+
+// Whether a cell is inside out, crossed or concave, or has no area.
+pub fn Grid.is_folded(self, cell: Cell) -> Bool {
+  require 0 <= cell.column < @columns, 0 <= cell.row < @rows
+
+  @quad(cell).is_folded()
+}
+
+// Lists the folded cells, a row at a time.
+pub fn Grid.folded_cells(self) -> List<Cell> {
+  claim every cell: Cell {
+    result.has(cell) == (0 <= cell.column < @columns and 0 <= cell.row < @rows and @is_folded(cell))
+  }
+
+  var folded = List<Cell>()
+  for row in 0..@rows {
+    for column in 0..@columns {
+      if @is_folded(Cell { column, row }) { folded.push(Cell { column, row }) }
+    }
+  }
+
+  folded
+}
+
+fn Grid.quad(self, cell: Cell) -> Quad {
+  require 0 <= cell.column < @columns, 0 <= cell.row < @rows
+
+  lower = @nodes[cell.row]
+  upper = @nodes[cell.row + 1]
+  (left, right) = (cell.column, cell.column + 1)
+  if @is_clockwise {
+    Quad { a: lower[left], b: upper[left], c: upper[right], d: lower[right] }
+  } else {
+    Quad { a: lower[left], b: lower[right], c: upper[right], d: upper[left] }
+  }
+}
