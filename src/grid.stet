@@ -1,13 +1,19 @@
 // One block of rows and columns.
+
+part smoothing
+
 import ./blend { blend }
 import ./cell { Quad }
+import ./distortion { Quarter, better_place }
 import ./errors { FillError }
-import ./geometry { Point }
+import ./geometry { Point, distance }
 import ./region { Region, Side, Tolerance, default_tolerance, is_clockwise, outline }
 import ./spacing { Crowding, fractions }
 
 // No list can hold more items than this.
 const max_nodes = 1 << 48
+
+const default_passes = 50
 
 // A cell's place in its grid. Column 0 is at the left, and row 0 is at the bottom.
 pub data Cell { column: Int, row: Int }
@@ -19,17 +25,23 @@ pub type Grid {
   pub readonly nodes: List<List<Point>>,
   // Whether the bottom, right, top and left sides follow one another clockwise, with y upward.
   pub readonly is_clockwise: Bool,
+  // Where the columns and rows of nodes would be if the region were a rectangle. Smoothing aims for
+  // the shapes of that grid's cells, and so it keeps the crowding.
+  ideal_xs: List<F64>,
+  ideal_ys: List<F64>,
 }
   claim @columns >= 1 and @rows >= 1 and @nodes.size == @rows + 1
   claim every row in @nodes { row.size == @columns + 1 }
+  claim @ideal_xs.size == @columns + 1 and @ideal_ys.size == @rows + 1
 
-// Fills a region with `columns` by `rows` cells. Ends that are within `tolerance` times the
-// region's perimeter of each other make a corner.
+// Fills a region with `columns` by `rows` cells, and smooths them for up to `passes` passes. Ends
+// that are within `tolerance` times the region's perimeter of each other make a corner.
 pub fn Grid.fill(
   region: Region,
   columns: Int,
   rows: Int,
   crowding: Crowding = Crowding {},
+  passes: Size = default_passes,
   tolerance: Tolerance = default_tolerance,
 ) -> Grid fails FillError {
   claim if succeeds { result.columns == columns and result.rows == rows }
@@ -43,7 +55,32 @@ pub fn Grid.fill(
   sides = outline(region, tolerance)
   across = fractions(columns, crowding.left, crowding.right)
   up = fractions(rows, crowding.bottom, crowding.top)
-  Grid { columns, rows, nodes: blend(sides, across, up), is_clockwise: is_clockwise(sides) }
+  nodes = blend(sides, across, up)
+  aspect = aspect_ratio(nodes)
+  var grid = Grid {
+    columns,
+    rows,
+    nodes,
+    is_clockwise: is_clockwise(sides),
+    ideal_xs: across.map(fraction => fraction * aspect),
+    ideal_ys: up,
+  }
+
+  grid.smooth(passes)
+  grid
+}
+
+// The mean length of a row of nodes, over that of a column.
+fn aspect_ratio(nodes: [List<Point>]) -> F64 {
+  var widths = 0.0, heights = 0.0
+  for row, line in nodes {
+    for column, node in line {
+      if column > 0 { widths += distance(line[column - 1], node) }
+      if row > 0 { heights += distance(nodes[row - 1][column], node) }
+    }
+  }
+
+  (widths / F64(nodes.size)) / (heights / F64(nodes[0].size))
 }
 
 // A cell's skew is 0 if its corners are right angles, 0.5 if the worst is 45 or 135 degrees, and 1

@@ -1,5 +1,5 @@
-import ./geometry { distance, point }
-import ./shapes { arc, between, quadrilateral, rectangle }
+import ./geometry { point }
+import ./shapes { Scribble, arc, between, hairpin, polyline, quadrilateral, rectangle, step }
 
 test "a rectangle gets evenly spaced rows and columns" {
   grid = Grid.fill(rectangle(1, 1, 4, 2), 2, 1)
@@ -21,9 +21,9 @@ test "the cells at a crowded side are thinner by the ratio" {
 
 test "the blend between two arcs is a polar grid, whichever pair of sides they are" {
   bend = between(arc(1.0, 90.0, 0.0), arc(3.0, 90.0, 0.0))
-  grid = Grid.fill(bend, 6, 4)
+  grid = Grid.fill(bend, 6, 4, passes: 0)
   turned = Region { left: bend.bottom, right: bend.top, bottom: bend.left, top: bend.right }
-  mirror = Grid.fill(turned, 4, 6)
+  mirror = Grid.fill(turned, 4, 6, passes: 0)
   for row in 0..=4 {
     for column in 0..=6 {
       polar = arc(1.0 + F64(row) / 2.0, 90.0, 0.0)[column * 60]
@@ -58,4 +58,88 @@ test "counts and crowding that make no grid are refused" {
 
   top = each(0.5, -2.0, F64.nan(), F64.infinity())
   expect Grid.fill(square, 2, 2, Crowding { top }) fails :bad_crowding(:top)
+}
+
+fn border(grid: Grid) -> List<Point> {
+  grid.nodes[0] + grid.nodes[grid.rows] + grid.nodes.flat_map(row => [row[0], row[grid.columns]])
+}
+
+// The sharpest turn, in degrees, that a row of nodes makes.
+fn sharpest_turn(line: [Point]) -> F64 {
+  var sharpest = 0.0
+  for i in 2..line.size {
+    (a, b) = (line[i - 1] - line[i - 2], line[i] - line[i - 1])
+    sharpest = max(sharpest, a.cross(b).abs().atan2(a.dot(b)).to_degrees())
+  }
+
+  sharpest
+}
+
+test "smoothing takes out the kink that a border leaves in every row" {
+  roof = polyline([(0, 0), (1, 0.5), (2, 0)])
+  var grid = Grid.fill(between(roof, roof.map(at => at + point(0, 2))), 20, 10, passes: 0)
+  expect sharpest_turn(grid.nodes[5]) > 53.0
+  grid.smooth()
+  expect sharpest_turn(grid.nodes[5]) < 10.0
+}
+
+test "smoothing leaves a crowded parallelogram exactly as it is" {
+  region = quadrilateral(point(0, 0), point(5, 1), point(6, 3), point(1, 2))
+  crowding = Crowding { bottom: 1000.0, top: 10.0, right: 30.0 }
+  expect Grid.fill(region, 9, 12, crowding).nodes == Grid.fill(region, 9, 12, crowding, 0).nodes
+}
+
+// Winslow's equations have an exact answer here: the radii are in geometric progression.
+test "a smoothed ring has the radii that theory gives, crowded or not" {
+  ratio = each(1.0, 100.0)
+  ring = between(arc(1.0, 360.0, 0.0), arc(2.0, 360.0, 0.0))
+  grid = Grid.fill(ring, 60, 8, Crowding { bottom: ratio }, passes: 100)
+  for row, fraction in fractions(8, ratio, 1.0) {
+    height = F64(2).pow(fraction) - 1.0
+    expect (grid.nodes[row][30].length() - 1.0 - height).abs() <= 0.02 * height + 1e-12
+  }
+}
+
+test "smoothing unfolds a step and a hairpin, at any scale and in a mirror" {
+  shape = each(step(), hairpin())
+  (x, y) = each((1.0, 1.0), (-1.0, 1.0), (1e-50, 1e-50), (1e59, 1e59))
+  region = Region {
+    bottom: shape.bottom.map(at => at * point(x, y)),
+    right: shape.right.map(at => at * point(x, y)),
+    top: shape.top.map(at => at * point(x, y)),
+    left: shape.left.map(at => at * point(x, y)),
+  }
+
+  expect Grid.fill(region, 20, 10, passes: 0).folded_cells().size >= 4
+  expect Grid.fill(region, 20, 10).folded_cells() == []
+}
+
+test "the nodes beside a side that's a single point are smoothed too" {
+  (floor, tip) = (polyline([(0, 0), (1, 0.5), (2, 0)]), point(1, 3))
+  blended = Grid.fill(between(floor, [tip]), 8, 4, passes: 0)
+  smoothed = Grid.fill(between(floor, [tip]), 8, 4)
+  expect sharpest_turn(smoothed.nodes[3]) < sharpest_turn(blended.nodes[3]) / 2.0
+  expect smoothed.folded_cells() == []
+}
+
+type FewCells = Int where 1 <= it <= 12
+type FewPasses = Int where 0 <= it <= 6
+type Pick = Int where 0 <= it < 4
+
+test "any four curves give a whole grid, which smoothing does no harm" (
+  scribble: Scribble,
+  columns: FewCells,
+  rows: FewCells,
+  passes: FewPasses,
+  picks: [Pick; 4],
+) {
+  ratios = picks.map(pick => [1.0, 3.0, 1e5, F64.max_value()][pick])
+  crowding = Crowding { bottom: ratios[0], right: ratios[1], top: ratios[2], left: ratios[3] }
+  blended = Grid.fill(scribble.region(), columns, rows, crowding, passes: 0)
+  smoothed = Grid.fill(scribble.region(), columns, rows, crowding, passes)
+  expect smoothed.nodes.size == rows + 1
+  expect smoothed.nodes.all(row => row.size == columns + 1 and row.all(node => node.is_finite()))
+  expect smoothed.skews().all(row => row.all(skew => 0.0 <= skew <= 1.0))
+  expect border(smoothed) == border(blended)
+  expect smoothed.folded_cells().size <= blended.folded_cells().size
 }

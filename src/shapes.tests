@@ -34,3 +34,29 @@ pub fn between(bottom: [Point], top: [Point]) -> Region {
     right: [bottom[bottom.size - 1], top[top.size - 1]],
   }
 }
+
+pub fn polyline(pairs: [(F64, F64)]) -> List<Point> { pairs.map(((x, y)) => point(x, y)) }
+
+// A channel with a step in its floor. Blending folds the cells in front of the step.
+pub fn step() -> Region {
+  between(polyline([(0, 0), (1, 0), (1, 0.5), (3, 0.5)]), polyline([(0, 1), (3, 1)]))
+}
+
+// A hairpin with square corners and uneven arms, which blending folds in the bend.
+pub fn hairpin() -> Region {
+  between(polyline([(0, 0), (4, 0), (4, 3), (0, 3)]), polyline([(2, 1), (3, 1), (3, 2), (0, 2)]))
+}
+
+// Four polylines that meet at their corners, and are otherwise free to cross or have no length.
+pub data Scribble { corners: [(i8, i8); 4], bends: [List<(i8, i8)>; 4] }
+
+pub fn Scribble.region(self) -> Region {
+  Region { bottom: @line(0, 1), right: @line(1, 2), top: @line(2, 3), left: @line(3, 0) }
+}
+
+fn Scribble.line(self, from: Int, to: Int) -> List<Point> {
+  var pairs: List<(i8, i8)> = [@corners[from]]
+  pairs.extend(@bends[from])
+  pairs.push(@corners[to])
+  pairs.map(((x, y)) => point(F64(x) / 3.0, F64(y) / 7.0))
+}

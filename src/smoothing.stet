@@ -1,0 +1,77 @@
+// Relaxes a grid's inner nodes, to take out the kinks and folds that blending leaves.
+part of grid
+
+// Goes over the inner nodes up to `passes` times, and stops early once none of them moves.
+pub fn Grid.smooth(edit self, passes: Size = default_passes) {
+  claim has_same_border(self, old self)
+  claim @folded_cells().size <= (old self).folded_cells().size
+
+  // A tangle may have to spread before it clears, so the work is done on a copy.
+  var trial = copy self, fewest = @folded_cells().size
+  for _ in 0..passes {
+    invariant has_same_border(self, old self) and has_same_border(trial, old self)
+    invariant fewest == @folded_cells().size and fewest <= (old self).folded_cells().size
+
+    if not trial.relax() { break }
+    folds = trial.folded_cells().size
+    if folds <= fewest {
+      self = copy trial
+      fewest = folds
+    }
+  }
+}
+
+// Whether two grids have the same counts and winding, and every border node is the same to the bit.
+pub spec fn has_same_border(a: Grid, b: Grid) -> Bool {
+  a.columns == b.columns
+    and a.rows == b.rows
+    and a.is_clockwise == b.is_clockwise
+    and every row in 0..=a.rows {
+      every column in 0..=a.columns {
+        if row == 0 or row == a.rows or column == 0 or column == a.columns {
+          identical(a.nodes[row][column], b.nodes[row][column])
+        }
+      }
+    }
+}
+
+// Makes one pass, and returns whether any node moved.
+fn Grid.relax(edit self) -> Bool {
+  claim has_same_border(self, old self)
+
+  var has_moved = false
+  for row in 1..@rows {
+    for column in 1..@columns {
+      quarters = [
+        @quarter(column, row, column - 1, row - 1),
+        @quarter(column, row, column + 1, row - 1),
+        @quarter(column, row, column - 1, row + 1),
+        @quarter(column, row, column + 1, row + 1),
+      ]
+
+      place = better_place(@nodes[row][column], quarters) else continue
+      @nodes[row][column] = place
+      has_moved = true
+    }
+  }
+
+  has_moved
+}
+
+// The cell that lies between a node and one of its diagonal neighbors.
+inline fn Grid.quarter(self, column: Int, row: Int, far_column: Int, far_row: Int) -> Quarter {
+  node = @nodes[row][column]
+  in_row = @nodes[row][far_column]
+  in_column = @nodes[far_row][column]
+  opposite = @nodes[far_row][far_column]
+  is_mirrored = (far_column < column) != (far_row < row)
+  Quarter {
+    along_row: in_row - node,
+    along_column: in_column - node,
+    far_row: opposite - in_column,
+    far_column: opposite - in_row,
+    width: (@ideal_xs[far_column] - @ideal_xs[column]).abs(),
+    height: (@ideal_ys[far_row] - @ideal_ys[row]).abs(),
+    winding: if is_mirrored == @is_clockwise { 1.0 } else { -1.0 },
+  }
+}
