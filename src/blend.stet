@@ -1,5 +1,5 @@
 // A grid's first nodes, which are blended from its four sides by transfinite interpolation.
-import ./geometry { Point, points_along }
+import ./geometry { Point, mix, points_along }
 import ./region { Region }
 
 // Returns a row of nodes for each fraction in `up`, with a node for each fraction in `across`. The
@@ -34,6 +34,3 @@ fn bulge(side: [Point], fractions: [F64]) -> List<Point> {
 
   List.filled_by(side.size, i => side[i] - mix(side[0], side[side.size - 1], fractions[i]))
 }
-
-// Unlike a weighted sum, this is exact in any coordinate that the two points share.
-fn mix(from: Point, to: Point, fraction: F64) -> Point { from + (to - from) * fraction }

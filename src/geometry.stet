@@ -15,6 +15,9 @@ pub fn is_in_range(at: Point) -> Bool {
 
 pub fn distance(a: Point, b: Point) -> F64 { (b - a).length() }
 
+// Unlike a weighted sum, this is exact in any coordinate that the two points share.
+pub fn mix(from: Point, to: Point, fraction: F64) -> Point { from + (to - from) * fraction }
+
 pub fn length(line: [Point]) -> F64 {
   var total = 0.0
   for i in 1..line.size { total += distance(line[i - 1], line[i]) }

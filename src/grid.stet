@@ -1,12 +1,12 @@
 // One block of rows and columns.
 
-part smoothing
+part coarsening, smoothing
 
 import ./blend { blend }
 import ./cell { Quad }
 import ./distortion { Quarter, better_place }
 import ./errors { FillError }
-import ./geometry { Point, distance }
+import ./geometry { Point, distance, mix }
 import ./region { Region, Side, Tolerance, default_tolerance, is_clockwise, outline }
 import ./spacing { Crowding, fractions }
 

@@ -122,7 +122,7 @@ test "the nodes beside a side that's a single point are smoothed too" {
   expect smoothed.folded_cells() == []
 }
 
-type FewCells = Int where 1 <= it <= 12
+type FewCells = Int where 1 <= it <= 19
 type FewPasses = Int where 0 <= it <= 6
 type Pick = Int where 0 <= it < 4
 
@@ -142,4 +142,17 @@ test "any four curves give a whole grid, which smoothing does no harm" (
   expect smoothed.skews().all(row => row.all(skew => 0.0 <= skew <= 1.0))
   expect border(smoothed) == border(blended)
   expect smoothed.folded_cells().size <= blended.folded_cells().size
+}
+
+test "a fold that's many cells wide clears in a few passes" {
+  region = each(step(), hairpin())
+  (columns, rows, ratio) = each((101, 50, 1.0), (64, 33, 1000.0))
+  expect Grid.fill(region, columns, rows, Crowding { bottom: ratio }, 0).folded_cells().size > 20
+  expect Grid.fill(region, columns, rows, Crowding { bottom: ratio }, 20).folded_cells() == []
+}
+
+test "a fold that no move can mend is still reported" {
+  // The corner at (2, 2) points into the region, so the cell there is concave in any grid.
+  dart = quadrilateral(point(0, 0), point(4.5, 0), point(2, 2), point(0, 4.5))
+  expect Grid.fill(dart, 12, 12).folded_cells().has(Cell { column: 11, row: 11 })
 }

@@ -1,13 +1,26 @@
 // Relaxes a grid's inner nodes, to take out the kinks and folds that blending leaves.
 part of grid
 
-// Goes over the inner nodes up to `passes` times, and stops early once none of them moves.
+// Goes over the inner nodes up to `passes` times, and stops early once none of them moves. A
+// folded grid is first untangled at a coarser size.
 pub fn Grid.smooth(edit self, passes: Size = default_passes) {
   claim has_same_border(self, old self)
   claim @folded_cells().size <= (old self).folded_cells().size
 
+  var fewest = @folded_cells().size
+  if fewest > 0 and passes > 0 and max(@columns, @rows) > coarsest {
+    var coarse = @coarsened()
+    coarse.smooth(passes)
+    guided = @following(coarse)
+    folds = guided.folded_cells().size
+    if folds < fewest {
+      self = guided
+      fewest = folds
+    }
+  }
+
   // A tangle may have to spread before it clears, so the work is done on a copy.
-  var trial = copy self, fewest = @folded_cells().size
+  var trial = copy self
   for _ in 0..passes {
     invariant has_same_border(self, old self) and has_same_border(trial, old self)
     invariant fewest == @folded_cells().size and fewest <= (old self).folded_cells().size
