@@ -6,10 +6,13 @@ part of grid
 pub fn Grid.smooth(edit self, passes: Size = default_passes) {
   claim has_same_border(self, old self)
   claim @folded_cells().size <= (old self).folded_cells().size
+  claim terminates
+  decreases @columns + @rows
 
   var fewest = @folded_cells().size
   if fewest > 0 and passes > 0 and max(@columns, @rows) > coarsest {
     var coarse = @coarsened()
+    // allow(deep-input): each level halves the counts, so there are fewer than 48.
     coarse.smooth(passes)
     guided = @following(coarse)
     folds = guided.folded_cells().size
