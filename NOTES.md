@@ -18,3 +18,5 @@
 - Where two sides nearly meet, the corner is the end of the shorter one.
 - If two opposite sides are both closed rings and run opposite ways, the top or the right one is turned around.
 - Smoothing leaves a node where it is if its cells are too small to measure in an F64, as they are below about 1e-70.
+- When seams have several faults, wrong names and conflicting counts are reported first.
+- Only blocks that share a seam are checked for overlap, and only at that seam.

@@ -1,6 +1,7 @@
 // The ways that a call is refused.
 import ./geometry { max_coordinate }
 import ./region { Side }
+import ./seam { BlockSide }
 
 pub type FillError =
   | no_cells(Int, Int)        // The columns and rows that were asked for.
@@ -23,6 +24,29 @@ pub FillError is Shown {
         "point {at} of the {side.name} side isn't a number within {max_coordinate} of 0"
       :open_corner(a, b, gap) =>
         "the {a.name} and {b.name} sides don't meet: their ends are {gap} apart"
+    }
+  }
+}
+
+pub type JoinError =
+  | repeated_name(Text)
+  | unknown_block(Text)
+  | conflicting_counts(BlockSide, Int, BlockSide, Int)  // Each side, and the cells along it.
+  | joined_twice(BlockSide)
+  | apart(BlockSide, BlockSide, F64)  // The sides, and the widest gap between their nodes.
+  | overlap(BlockSide, BlockSide)
+
+pub JoinError is Shown {
+  fn text(self) -> Text {
+    match self {
+      :repeated_name(name) => "two blocks are named {name}"
+      :unknown_block(name) => "no block is named {name}"
+      :conflicting_counts(a, a_cells, b, b_cells) =>
+        "{a} has {a_cells.with_noun("cell", "cells")}, but {b} has {b_cells}"
+      :joined_twice(side) => "{side} is joined twice"
+      :apart(a, b, gap) =>
+        "{a} and {b} have nodes {gap} apart, so their curves or their crowding differ"
+      :overlap(a, b) => "{a} and {b} match, but their blocks lie over each other"
     }
   }
 }

@@ -83,6 +83,31 @@ fn aspect_ratio(nodes: [List<Point>]) -> F64 {
   (widths / F64(nodes.size)) / (heights / F64(nodes[0].size))
 }
 
+// How many cells lie along a side.
+pub fn Grid.cells_along(self, side: Side) -> Size {
+  match side {
+    :bottom | :top => @columns
+    :left | :right => @rows
+  }
+}
+
+// A side's nodes, from left to right or from bottom to top.
+pub fn Grid.side(self, side: Side) -> List<Point> {
+  claim result.size == @cells_along(side) + 1
+
+  edge_of(@nodes, side)
+}
+
+// The items along one side of a table that's laid out as a grid's nodes are.
+internal fn edge_of<T: Copy>(table: [List<T>], side: Side) -> List<T> {
+  match side {
+    :bottom => copy table[0]
+    :right => table.map(row => row[row.size - 1])
+    :top => copy table[table.size - 1]
+    :left => table.map(row => row[0])
+  }
+}
+
 // A cell's skew is 0 if its corners are right angles, 0.5 if the worst is 45 or 135 degrees, and 1
 // if it's folded or has a flat corner.
 pub fn Grid.skew(self, cell: Cell) -> F64 {

@@ -60,3 +60,13 @@ fn Scribble.line(self, from: Int, to: Int) -> List<Point> {
   pairs.push(@corners[to])
   pairs.map(((x, y)) => point(F64(x) / 3.0, F64(y) / 7.0))
 }
+
+// The same region with its sides named a quarter turn further around.
+pub fn renamed(region: Region) -> Region {
+  Region { bottom: region.right, right: region.top, top: region.left, left: region.bottom }
+}
+
+// The same region with its left and right swapped, which reverses its winding.
+pub fn mirrored(region: Region) -> Region {
+  Region { ..region, left: region.right, right: region.left }
+}

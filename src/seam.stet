@@ -1,0 +1,90 @@
+// Which sides of which blocks are to be joined, and whether they can be.
+import ./errors { JoinError }
+import ./geometry { Point, distance, length }
+import ./grid { Grid }
+import ./region { Side, Tolerance }
+
+pub data Block { name: Text, grid: Grid }
+pub data BlockSide { block: Text, side: Side }
+
+pub BlockSide is Shown {
+  fn text(self) -> Text { "the {@side.name} side of {@block}" }
+}
+
+// Two sides to be joined. They may run either way, and may belong to one block, as in a ring.
+pub data Seam { a: BlockSide, b: BlockSide }
+
+pub fn Seam.new(block: Str, side: Side, other_block: Str, other_side: Side) -> Seam {
+  Seam { a: BlockSide { block, side }, b: BlockSide { block: other_block, side: other_side } }
+}
+
+// A seam whose sides have been found to match. `a` and `b` are positions in the list of blocks.
+pub data Link { a: Size, a_side: Side, b: Size, b_side: Side, is_reversed: Bool }
+
+// Returns a link for each seam.
+pub fn link(blocks: [Block], seams: [Seam], tolerance: Tolerance) -> List<Link> fails JoinError {
+  positions = positions_by_name(blocks)
+
+  // A conflict of counts is reported ahead of any gap, which it may be the cause of.
+  links = seams.map(seam => with_equal_counts(blocks, positions, seam))
+  var joined = Set<BlockSide>()
+  for i, seam in seams {
+    for side in [seam.a, seam.b] {
+      if not joined.add(side) { fail :joined_twice(side) }
+    }
+
+    check_fit(blocks, seam, links[i], tolerance)
+  }
+
+  links
+}
+
+fn positions_by_name(blocks: [Block]) -> Map<Text, Size> fails JoinError {
+  var positions = Map<Text, Size>()
+  for at, block in blocks {
+    if positions.has(block.name) { fail :repeated_name(block.name) }
+    positions[block.name] = at
+  }
+
+  positions
+}
+
+fn with_equal_counts(blocks: [Block], positions: Map<Text, Size>, seam: Seam) -> Link
+    fails JoinError {
+  a = positions.get(seam.a.block) else fail :unknown_block(seam.a.block)
+  b = positions.get(seam.b.block) else fail :unknown_block(seam.b.block)
+  a_cells = blocks[a].grid.cells_along(seam.a.side)
+  b_cells = blocks[b].grid.cells_along(seam.b.side)
+  if a_cells != b_cells { fail :conflicting_counts(seam.a, a_cells, seam.b, b_cells) }
+
+  // The blocks have to lie on opposite sides of the seam, and that settles which way it runs.
+  is_reversed =
+    lies_to_left(blocks[a].grid, seam.a.side) == lies_to_left(blocks[b].grid, seam.b.side)
+  Link { a, a_side: seam.a.side, b, b_side: seam.b.side, is_reversed }
+}
+
+// Whether the grid is on the left of someone who walks along this side's nodes in order.
+fn lies_to_left(grid: Grid, side: Side) -> Bool { (side is :bottom | :right) != grid.is_clockwise }
+
+fn check_fit(blocks: [Block], seam: Seam, link: Link, tolerance: Tolerance) fails JoinError {
+  ours = blocks[link.a].grid.side(link.a_side)
+  var theirs = blocks[link.b].grid.side(link.b_side)
+  if link.is_reversed { theirs.reverse() }
+
+  allowed = tolerance * max(length(ours), length(theirs))
+  gap = widest_gap(ours, theirs)
+  if gap <= allowed { return }
+
+  // Blocks that match the other way around would cover some ground twice.
+  overlap_gap = widest_gap(ours, theirs.reversed())
+  if overlap_gap <= allowed { fail :overlap(seam.a, seam.b) }
+  fail :apart(seam.a, seam.b, min(gap, overlap_gap))
+}
+
+fn widest_gap(ours: [Point], theirs: [Point]) -> F64 {
+  require ours.size == theirs.size
+
+  var widest = 0.0
+  for i, node in ours { widest = max(widest, distance(node, theirs[i])) }
+  widest
+}
