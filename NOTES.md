@@ -20,3 +20,4 @@
 - Smoothing leaves a node where it is if its cells are too small to measure in an F64, as they are below about 1e-70.
 - When seams have several faults, wrong names and conflicting counts are reported first.
 - Only blocks that share a seam are checked for overlap, and only at that seam.
+- In a mesh, a side that's a single point is one node, so each cell on it lists that node twice.

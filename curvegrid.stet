@@ -1,11 +1,13 @@
-// Fills a curved four-sided region with a structured grid.
+// Fills a curved four-sided region with a structured grid, and joins such grids into a mesh.
 
 pub module
 
 import ./src/errors
 import ./src/geometry
 import ./src/grid
+import ./src/mesh
 import ./src/region
+import ./src/seam
 import ./src/spacing
 
 // This is std's `vectors.Vec2<F64>`.
@@ -20,3 +22,10 @@ pub type Tolerance = region.Tolerance
 pub type Grid = grid.Grid
 pub type Cell = grid.Cell
 pub type FillError = errors.FillError
+
+pub type Block = seam.Block
+pub type BlockSide = seam.BlockSide
+pub type Seam = seam.Seam
+pub type Mesh = mesh.Mesh
+pub type JoinedBlock = mesh.JoinedBlock
+pub type JoinError = errors.JoinError

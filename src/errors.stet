@@ -35,6 +35,8 @@ pub type JoinError =
   | joined_twice(BlockSide)
   | apart(BlockSide, BlockSide, F64)  // The sides, and the widest gap between their nodes.
   | overlap(BlockSide, BlockSide)
+  | would_fold(Text)  // The block's name.
+  | too_many_nodes(Int)
 
 pub JoinError is Shown {
   fn text(self) -> Text {
@@ -47,6 +49,8 @@ pub JoinError is Shown {
       :apart(a, b, gap) =>
         "{a} and {b} have nodes {gap} apart, so their curves or their crowding differ"
       :overlap(a, b) => "{a} and {b} match, but their blocks lie over each other"
+      :would_fold(name) => "closing the gaps at its seams would fold a cell of {name}"
+      :too_many_nodes(count) => "the blocks have {count} nodes, and a mesh can number at most 2^32"
     }
   }
 }

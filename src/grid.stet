@@ -98,6 +98,13 @@ pub fn Grid.side(self, side: Side) -> List<Point> {
   edge_of(@nodes, side)
 }
 
+// The same grid with its nodes in other places.
+internal fn Grid.with_nodes(self, take nodes: List<List<Point>>) -> Grid {
+  require nodes.size == @rows + 1, nodes.all(row => row.size == @columns + 1)
+
+  Grid { ..self, nodes }
+}
+
 // The items along one side of a table that's laid out as a grid's nodes are.
 internal fn edge_of<T: Copy>(table: [List<T>], side: Side) -> List<T> {
   match side {

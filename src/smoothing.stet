@@ -12,6 +12,7 @@ pub fn Grid.smooth(edit self, passes: Size = default_passes) {
   var fewest = @folded_cells().size
   if fewest > 0 and passes > 0 and max(@columns, @rows) > coarsest {
     var coarse = @coarsened()
+
     // allow(deep-input): each level halves the counts, so there are fewer than 48.
     coarse.smooth(passes)
     guided = @following(coarse)
