@@ -94,8 +94,28 @@ pub fn Grid.cells_along(self, side: Side) -> Size {
 // A side's nodes, from left to right or from bottom to top.
 pub fn Grid.side(self, side: Side) -> List<Point> {
   claim result.size == @cells_along(side) + 1
+  claim every k, node in result {
+    identical(node, @nodes[@row_at(side, k)][@column_at(side, k)])
+  }
 
   edge_of(@nodes, side)
+}
+
+// The row and the column of the node that's k steps along a side.
+pub spec fn Grid.row_at(self, side: Side, k: Int) -> Int {
+  match side {
+    :bottom => 0
+    :top => @rows
+    :left | :right => k
+  }
+}
+
+pub spec fn Grid.column_at(self, side: Side, k: Int) -> Int {
+  match side {
+    :left => 0
+    :right => @columns
+    :bottom | :top => k
+  }
 }
 
 // The same grid with its nodes in other places.

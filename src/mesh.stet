@@ -26,6 +26,23 @@ pub type Mesh {
 // times its length of each other, and each pair becomes one node, where the earlier block had it.
 pub fn Mesh.join(blocks: [Block], seams: [Seam], tolerance: Tolerance = default_tolerance) -> Mesh
     fails JoinError {
+  claim if succeeds { result.blocks.size == blocks.size }
+  claim if succeeds {
+    every i, block in result.blocks { is_made_from(block, blocks[i], result.nodes) }
+  }
+
+  claim if succeeds {
+    every seam in seams {
+      every a in result.blocks {
+        every b in result.blocks {
+          if a.name == seam.a.block and b.name == seam.b.block {
+            share_side(a, seam.a.side, b, seam.b.side)
+          }
+        }
+      }
+    }
+  }
+
   links = link(blocks, seams, tolerance)
   count = blocks.sum(block => (block.grid.rows + 1) * (block.grid.columns + 1))
   if count > max_nodes { fail :too_many_nodes(count) }
@@ -63,6 +80,9 @@ pub fn Mesh.cells(self) -> List<[Size; 4]> {
 
 // Returns all the blocks' nodes in one list, and where each block's are in it.
 fn numbered(blocks: [Block]) -> (List<Point>, List<Numbers>) {
+  claim result.1.size == blocks.size
+  claim every i, numbers in result.1 { has_shape_of(numbers, blocks[i].grid) }
+
   var points = List<Point>(), numbers = List<Numbers>()
   for block in blocks {
     (first, width) = (points.size, block.grid.columns + 1)
@@ -79,6 +99,11 @@ fn numbered(blocks: [Block]) -> (List<Point>, List<Numbers>) {
 // Groups the numbers that stand for one node. Where several seams meet at a corner, this reaches
 // blocks that have no seam with each other.
 fn shared_nodes(blocks: [Block], numbers: [Numbers], links: [Link]) -> UnionFind {
+  proved require numbers.size == blocks.size
+  proved require every i, table in numbers { has_shape_of(table, blocks[i].grid) }
+  proved require every link in links { link.a < blocks.size and link.b < blocks.size }
+  claim every link in links { is_paired(result, link, blocks, numbers) }
+
   var sets = UnionFind.new()
 
   // A side that's a single point is one node, or else a seam could move just its end.
@@ -92,7 +117,9 @@ fn shared_nodes(blocks: [Block], numbers: [Numbers], links: [Link]) -> UnionFind
     }
   }
 
-  for link in links {
+  for at, link in links {
+    invariant every done in links[..at] { is_paired(sets, done, blocks, numbers) }
+
     theirs = edge_of(numbers[link.b], link.b_side)
     pair_up(
       edit sets,
@@ -106,13 +133,27 @@ fn shared_nodes(blocks: [Block], numbers: [Numbers], links: [Link]) -> UnionFind
 
 fn pair_up(edit sets: UnionFind, ours: [Size], theirs: [Size]) {
   require ours.size == theirs.size
+  claim every i, number in ours { are_together(sets, number, theirs[i]) }
+  claim stay_together(old sets, sets)
 
-  for i, number in ours { _ = sets.union(number, theirs[i]) }
+  for i, number in ours {
+    invariant every done in 0..i { are_together(sets, ours[done], theirs[done]) }
+    invariant stay_together(old sets, sets)
+
+    _ = sets.union(number, theirs[i])
+  }
 }
 
 // `firsts` has the first point that each point is the same node as. This returns those first
 // points, and each point's position among them.
 fn without_repeats(points: [Point], firsts: [Size]) -> (List<Point>, List<Size>) {
+  claim result.1.size == firsts.size
+  claim every i in 0..firsts.size {
+    every j in 0..firsts.size {
+      if firsts[i] == firsts[j] { result.1[i] == result.1[j] }
+    }
+  }
+
   var nodes = List<Point>(), ranks = List<Size>()
   for i, first in firsts {
     ranks.push(nodes.size)
@@ -123,6 +164,14 @@ fn without_repeats(points: [Point], firsts: [Size]) -> (List<Point>, List<Size>)
 }
 
 fn joined_block(block: Block, numbers: Numbers, ids: [Size], nodes: [Point]) -> JoinedBlock {
+  claim is_made_from(result, block, nodes)
+  claim has_shape_of(numbers, block.grid)
+  claim every row, line in numbers {
+    every column, number in line {
+      number < ids.size and result.node_ids[row][column] == ids[number]
+    }
+  }
+
   node_ids = numbers.map(row => row.map(number => ids[number]))
   grid = block.grid.with_nodes(node_ids.map(row => row.map(id => nodes[id])))
   JoinedBlock { name: block.name, grid, node_ids }
@@ -130,4 +179,65 @@ fn joined_block(block: Block, numbers: Numbers, ids: [Size], nodes: [Point]) -> 
 
 fn has_new_fold(before: Grid, after: Grid) -> Bool {
   after.folded_cells().any(cell => not before.is_folded(cell))
+}
+
+spec fn has_shape_of(table: [List<Size>], grid: Grid) -> Bool {
+  table.size == grid.rows + 1 and every row in table { row.size == grid.columns + 1 }
+}
+
+// A block keeps its name and its counts, and each of its nodes is the one that its id refers to.
+pub spec fn is_made_from(joined: JoinedBlock, block: Block, nodes: [Point]) -> Bool {
+  joined.name == block.name
+    and joined.grid.columns == block.grid.columns
+    and joined.grid.rows == block.grid.rows
+    and has_shape_of(joined.node_ids, joined.grid)
+    and every row, ids in joined.node_ids {
+      every column, id in ids {
+        id < nodes.size and identical(joined.grid.nodes[row][column], nodes[id])
+      }
+    }
+}
+
+// Two sides have the same nodes, in the same order or the opposite one.
+pub spec fn share_side(a: JoinedBlock, a_side: Side, b: JoinedBlock, b_side: Side) -> Bool {
+  cells = a.grid.cells_along(a_side)
+  cells == b.grid.cells_along(b_side)
+    and ((every k in 0..=cells { id_at(a, a_side, k) == id_at(b, b_side, k) })
+      or every k in 0..=cells { id_at(a, a_side, k) == id_at(b, b_side, cells - k) })
+}
+
+spec fn id_at(block: JoinedBlock, side: Side, k: Int) -> Int {
+  number_at(block.node_ids, block.grid, side, k)
+}
+
+spec fn number_at(table: [List<Size>], grid: Grid, side: Side, k: Int) -> Int {
+  table[grid.row_at(side, k)][grid.column_at(side, k)]
+}
+
+spec fn is_paired(sets: UnionFind, link: Link, blocks: [Block], numbers: [Numbers]) -> Bool {
+  cells = blocks[link.a].grid.cells_along(link.a_side)
+  cells == blocks[link.b].grid.cells_along(link.b_side) and every k in 0..=cells {
+    are_together(
+      sets,
+      number_at(numbers[link.a], blocks[link.a].grid, link.a_side, k),
+      number_at(
+        numbers[link.b],
+        blocks[link.b].grid,
+        link.b_side,
+        if link.is_reversed { cells - k } else { k },
+      ),
+    )
+  }
+}
+
+spec fn are_together(sets: UnionFind, a: Int, b: Int) -> Bool {
+  sets.smallest_in_set(a) == sets.smallest_in_set(b)
+}
+
+spec fn stay_together(before: UnionFind, after: UnionFind) -> Bool {
+  every a: Size {
+    every b: Size {
+      if are_together(before, a, b) { are_together(after, a, b) }
+    }
+  }
 }

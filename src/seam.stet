@@ -23,6 +23,11 @@ pub data Link { a: Size, a_side: Side, b: Size, b_side: Side, is_reversed: Bool 
 
 // Returns a link for each seam.
 pub fn link(blocks: [Block], seams: [Seam], tolerance: Tolerance) -> List<Link> fails JoinError {
+  claim if succeeds { has_distinct_names(blocks) and result.size == seams.size }
+  claim if succeeds {
+    every i, seam in seams { is_link_for(result[i], seam, blocks) }
+  }
+
   positions = positions_by_name(blocks)
 
   // A conflict of counts is reported ahead of any gap, which it may be the cause of.
@@ -40,8 +45,13 @@ pub fn link(blocks: [Block], seams: [Seam], tolerance: Tolerance) -> List<Link> 
 }
 
 fn positions_by_name(blocks: [Block]) -> Map<Text, Size> fails JoinError {
+  claim fails == not has_distinct_names(blocks)
+  claim if succeeds { is_index_of(result, blocks) }
+
   var positions = Map<Text, Size>()
   for at, block in blocks {
+    invariant is_index_of(positions, blocks[..at])
+
     if positions.has(block.name) { fail :repeated_name(block.name) }
     positions[block.name] = at
   }
@@ -51,6 +61,8 @@ fn positions_by_name(blocks: [Block]) -> Map<Text, Size> fails JoinError {
 
 fn with_equal_counts(blocks: [Block], positions: Map<Text, Size>, seam: Seam) -> Link
     fails JoinError {
+  claim if succeeds and is_index_of(positions, blocks) { is_link_for(result, seam, blocks) }
+
   a = positions.get(seam.a.block) else fail :unknown_block(seam.a.block)
   b = positions.get(seam.b.block) else fail :unknown_block(seam.b.block)
   a_cells = blocks[a].grid.cells_along(seam.a.side)
@@ -87,4 +99,25 @@ fn widest_gap(ours: [Point], theirs: [Point]) -> F64 {
   var widest = 0.0
   for i, node in ours { widest = max(widest, distance(node, theirs[i])) }
   widest
+}
+
+pub spec fn has_distinct_names(blocks: [Block]) -> Bool {
+  every i in 0..blocks.size {
+    every j in 0..i { blocks[i].name != blocks[j].name }
+  }
+}
+
+spec fn is_index_of(positions: Map<Text, Size>, blocks: [Block]) -> Bool {
+  (every at, block in blocks { positions.get(block.name) == at })
+    and every name, at in positions { at < blocks.size and blocks[at].name == name }
+}
+
+pub spec fn is_link_for(link: Link, seam: Seam, blocks: [Block]) -> Bool {
+  link.a < blocks.size
+    and blocks[link.a].name == seam.a.block
+    and link.a_side == seam.a.side
+    and link.b < blocks.size
+    and blocks[link.b].name == seam.b.block
+    and link.b_side == seam.b.side
+    and blocks[link.a].grid.cells_along(link.a_side) == blocks[link.b].grid.cells_along(link.b_side)
 }
