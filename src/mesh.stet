@@ -4,7 +4,7 @@ import ./errors { JoinError }
 import ./geometry { Point }
 import ./grid { Grid, edge_of }
 import ./region { Side, Tolerance, default_tolerance }
-import ./seam { Block, Link, Seam, link }
+import ./seam { Block, Link, Seam, has_cells, has_conflict, has_distinct_names, link, names_only }
 
 // A UnionFind holds the numbers below this.
 const max_nodes = 1 << 32
@@ -41,6 +41,19 @@ pub fn Mesh.join(blocks: [Block], seams: [Seam], tolerance: Tolerance = default_
         }
       }
     }
+  }
+
+  claim if has_distinct_names(blocks)
+      and names_only(seams, blocks)
+      and has_conflict(seams, blocks) {
+    fails :conflicting_counts(_, _, _, _)
+  }
+
+  claim if fails :conflicting_counts(a, a_cells, b, b_cells) {
+    a_cells != b_cells
+      and has_cells(blocks, a, a_cells)
+      and has_cells(blocks, b, b_cells)
+      and any seam in seams { seam.a == a and seam.b == b }
   }
 
   links = link(blocks, seams, tolerance)

@@ -28,6 +28,19 @@ pub fn link(blocks: [Block], seams: [Seam], tolerance: Tolerance) -> List<Link> 
     every i, seam in seams { is_link_for(result[i], seam, blocks) }
   }
 
+  claim if has_distinct_names(blocks)
+      and names_only(seams, blocks)
+      and has_conflict(seams, blocks) {
+    fails :conflicting_counts(_, _, _, _)
+  }
+
+  claim if fails :conflicting_counts(a, a_cells, b, b_cells) {
+    a_cells != b_cells
+      and has_cells(blocks, a, a_cells)
+      and has_cells(blocks, b, b_cells)
+      and any seam in seams { seam.a == a and seam.b == b }
+  }
+
   positions = positions_by_name(blocks)
 
   // A conflict of counts is reported ahead of any gap, which it may be the cause of.
@@ -120,4 +133,29 @@ pub spec fn is_link_for(link: Link, seam: Seam, blocks: [Block]) -> Bool {
     and blocks[link.b].name == seam.b.block
     and link.b_side == seam.b.side
     and blocks[link.a].grid.cells_along(link.a_side) == blocks[link.b].grid.cells_along(link.b_side)
+}
+
+pub spec fn names_only(seams: [Seam], blocks: [Block]) -> Bool {
+  every seam in seams {
+    (any block in blocks { block.name == seam.a.block })
+      and any block in blocks { block.name == seam.b.block }
+  }
+}
+
+pub spec fn has_cells(blocks: [Block], side: BlockSide, cells: Int) -> Bool {
+  any block in blocks {
+    block.name == side.block and block.grid.cells_along(side.side) == cells
+  }
+}
+
+pub spec fn has_conflict(seams: [Seam], blocks: [Block]) -> Bool {
+  any seam in seams {
+    any a in blocks {
+      any b in blocks {
+        a.name == seam.a.block
+          and b.name == seam.b.block
+          and a.grid.cells_along(seam.a.side) != b.grid.cells_along(seam.b.side)
+      }
+    }
+  }
 }
