@@ -3,7 +3,6 @@
 // This minimizes Winslow's measure, summed over each corner of a cell that the node can change. A
 // corner scores its stretch over its area, so the score is least when the corner has its ideal
 // shape, and grows without limit as it flattens. That's what keeps sound cells from folding.
-import arrays
 import ./geometry { Point, point }
 
 // Going past a node's best place makes a whole grid settle in fewer passes. It has to be under 2.
@@ -27,19 +26,25 @@ pub data Quarter {
 }
 
 // When the node moves by d, a corner's stretch gains `stretch_slope.dot(d) + stiffness * d.dot(d)`,
-// and its area gains `area_slope.dot(d)`.
+// and its area gains `area_slope.dot(d)`. The defaults make a corner that scores nothing.
 data Corner {
-  stretch: F64,
-  stretch_slope: Point,
-  stiffness: F64,
-  area: F64,
-  area_slope: Point,
-  ideal_area: F64,
+  stretch: F64 = 0.0,
+  stretch_slope: Point = point(0, 0),
+  stiffness: F64 = 0.0,
+  area: F64 = 1.0,
+  area_slope: Point = point(0, 0),
+  ideal_area: F64 = 1.0,
 }
 
 // Returns a place with a lower score, or none if the node should stay where it is.
 pub fn better_place(node: Point, quarters: [Quarter; 4]) -> Point? {
-  corners: [Corner; 12] = arrays.filled_by(i => quarters[i / 3].corner(i % 3))
+  var corners = [Corner {}; 12]
+  for i, quarter in quarters {
+    corners[3 * i] = quarter.corner(0)
+    corners[3 * i + 1] = quarter.corner(1)
+    corners[3 * i + 2] = quarter.corner(2)
+  }
+
   slack = slack_for(corners)
   (score, gradient, newton_step) = survey(corners, slack)
 
@@ -64,14 +69,7 @@ inline fn Quarter.corner(self, which: Int) -> Corner {
 
   // A side that's a single point leaves corners with no area, which no move can mend.
   if (which == 2 and row_edge == point(0, 0)) or (which == 1 and column_edge == point(0, 0)) {
-    return Corner {
-      stretch: 0.0,
-      stretch_slope: point(0, 0),
-      stiffness: 0.0,
-      area: @winding * @along_row.cross(@along_column),
-      area_slope: point(0, 0),
-      ideal_area: @width * @height,
-    }
+    return Corner { area: @winding * @along_row.cross(@along_column), ideal_area: @width * @height }
   }
 
   row_weight = @height * @height
