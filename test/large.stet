@@ -1,0 +1,33 @@
+// Fills and joins large grids in a built program, and prints how long each part takes.
+import curvegrid { Block, Crowding, Grid, Mesh, Region, Seam, point }
+
+// One wave of a channel, whose walls have 100,001 points each.
+fn wave(x: F64) -> Region {
+  bottom = List.filled_by(100_001, i => {
+    along = F64(i) / 100_000.0
+    point(x + 4.0 * along, (360.0 * along).to_radians().cos())
+  })
+
+  top = bottom.map(at => point(at.x, 2.0 + at.y / 2.0))
+  Region { bottom, top, left: [bottom[0], top[0]], right: [bottom[100_000], top[100_000]] }
+}
+
+fn main() -> u8 {
+  start = Clock.monotonic()
+  blocks = List.filled_by(4, i => {
+    grid = Grid.fill(wave(4.0 * F64(i)), 500, 500, Crowding { bottom: 1000.0, top: 1000.0 })
+    Block { name: "{i}", grid }
+  })
+
+  filled = Clock.monotonic()
+  mesh = Mesh.join(blocks, List.filled_by(3, i => Seam("{i}", :right, "{i + 1}", :left)))
+  Console.print("filled in {filled - start}, and joined in {Clock.monotonic() - filled}")
+
+  folds = mesh.blocks.sum(block => block.grid.folded_cells().size)
+  Console.print("{mesh.nodes.size} nodes, {mesh.cells().size} cells, {folds} folded")
+  if mesh.nodes.size == 2001 * 501 and mesh.cells().size == 1_000_000 and folds == 0 {
+    0
+  } else {
+    1
+  }
+}
