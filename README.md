@@ -1,2 +1,80 @@
 # curvegrid
-Fills a curved four-sided region with a structured grid. SPEC.md says what it's to do, and NOTES.md lists its rules.
+Fills a curved four-sided region with rows and columns that follow its border, for a flow solver or a gradient mesh. It spaces nodes along the sides, blends the inside from all four, smooths out the kinks and reports any cells that fold over. Blocks can then be joined into one mesh.
+
+Add it to a Stet program with `stet add DIR local/curvegrid`, where DIR is this folder.
+
+```stet
+import local/curvegrid { Block, Cell, Crowding, Grid, Mesh, Region, Seam, point }
+
+// A stretch of channel with a bump in its floor.
+fn stretch(x: F64) -> Region {
+  Region {
+    bottom: [point(x, 0), point(x + 1, 0.4), point(x + 2, 0)],
+    right: [point(x + 2, 0), point(x + 2, 1)],
+    top: [point(x, 1), point(x + 2, 1)],
+    left: [point(x, 0), point(x, 1)],
+  }
+}
+
+fn main() {
+  crowding = Crowding { bottom: 10.0 }
+  inlet = Grid.fill(stretch(0), columns: 20, rows: 8, crowding: crowding)
+  outlet = Grid.fill(stretch(2), columns: 30, rows: 8, crowding: crowding)
+
+  // A grid may come back with folds, so look before you use it.
+  Console.print("{inlet.folded_cells().size + outlet.folded_cells().size} cells are folded")
+  Console.print("the first has a skew of {inlet.skew(Cell { column: 0, row: 0 }).to_fixed(2)}")
+
+  blocks = [Block { name: "inlet", grid: inlet }, Block { name: "outlet", grid: outlet }]
+  mesh = Mesh.join(blocks, [Seam("inlet", :right, "outlet", :left)])
+  Console.print("the mesh has {mesh.nodes.size} nodes and {mesh.cells().size} cells")
+}
+```
+With `rows: 9` for the outlet, the join fails with "the right side of inlet has 8 cells, but the left side of outlet has 9".
+
+demo/main.stet meshes the flow past a cylinder with five blocks, and prints a picture. Build and run it with `stet build demo/main.stet -o tmp/demo && tmp/demo > tmp/demo.svg`.
+
+## One block
+| Call | What it does |
+|-|-|
+| `Grid.fill(region, columns, rows, crowding, passes, tolerance)` | Makes a smoothed grid with that many cells, or fails with a `FillError`. The last three are optional. |
+| `grid.nodes[row][column]` | A node. Row 0 is the bottom side, and column 0 is the left. |
+| `grid.side(:top)`, `grid.cells_along(:top)` | A side's nodes, and its count of cells. |
+| `grid.skew(cell)`, `grid.skews()` | How far the worst corner is from a right angle: 0 for a rectangle, 0.5 at 45 degrees, and 1 if it's flat or folded. |
+| `grid.is_folded(cell)`, `grid.folded_cells()` | The cells that are inside out, crossed or concave, or have no area. |
+| `grid.smooth(passes)` | Smooths it further. |
+
+- **Sides** may run either way, and the region may wind either way. A side may be one point, to make a triangle, and two opposite sides may be closed curves, to make a ring. Ends have to meet to within `tolerance` (a millionth) of the perimeter. Coordinates have to be within 1e60 of 0.
+- **Border nodes** are spaced by length, so they cut across a corner in the middle of a side. To keep such a corner, end a block there.
+- **Crowding** is how many times thinner the cells at a side are than the widest ones, and cells grow by a constant factor in between. It's exact along the border, unless opposite sides are both crowded, when the widest cell can fall short by up to half a step.
+- **Smoothing** is Winslow's, and takes 50 passes unless you say otherwise. `passes: 0` gives the plain blend. It keeps the crowding, though it draws lines somewhat toward a wall that bulges into the region. It aims at smooth lines, so the worst skew can rise.
+- **If folds remain,** try more passes. Thin layers around a sharp bend can take a few hundred. Sides that cross, or a corner that points into the region, fold whatever you do.
+
+A million cells take 7 to 9 seconds to fill at 50 passes, and about 50 ms to join.
+
+## Several blocks
+| Call | What it does |
+|-|-|
+| `Mesh.join(blocks, seams, tolerance)` | Joins the sides that the seams name, or fails with a `JoinError`. |
+| `mesh.nodes` | Every node, once. |
+| `mesh.cells()` | Each cell's four positions in `nodes`, counterclockwise with y upward. |
+| `mesh.blocks[i]` | A block's `name`, its joined `grid`, and `node_ids[row][column]`. |
+
+A seam joins two whole sides, which may belong to one block. Their nodes have to be within `tolerance` (a millionth) of the side's length of each other, so give both blocks the same count and crowding along it. The earlier block's nodes are kept. A join is also refused if the two blocks lie over each other, or if closing the gap would fold a cell. Sides with no seam stay separate, even if they touch.
+
+## What's proved
+These hold for every call that returns.
+- A grid has exactly the rows and columns that were asked for.
+- Smoothing ends, and leaves every border node the same to the bit.
+- Smoothing never increases the number of folded cells. This is checked on every call: the folds are counted after each pass, and a result that has more isn't kept.
+- `folded_cells` lists exactly the cells for which `is_folded` is true. That `is_folded` judges a cell rightly is only tested.
+- After a join, the two sides of every seam have the same node ids, in the same or the opposite order, and each block's nodes are exactly the ones that its ids refer to. Blocks keep their names and counts. That no other nodes are merged or moved is only tested.
+- If block names are distinct and the seams use only those, a conflict of counts is refused as one. The error has the two sides of such a seam, and their true counts.
+
+## What's only tested
+- That good input is accepted, and the other refusals and the wording of errors.
+- Spacing, blending, skew and `mesh.cells()`, against known answers.
+- That smoothing removes kinks and folds and keeps the crowding, on sample shapes and against the exact answer for a ring.
+- That nodes are finite, on generated curves that may cross or have no length.
+
+That a join folds no cell is checked on every call. Asking about a cell that's outside the grid panics, as do negative passes and a tolerance that's negative or isn't under 1.

@@ -1,0 +1,41 @@
+// These use only the names that a caller has.
+
+fn stretch(x: F64) -> Region {
+  Region {
+    bottom: [point(x, 0), point(x + 1, 0.4), point(x + 2, 0)],
+    right: [point(x + 2, 0), point(x + 2, 1)],
+    top: [point(x, 1), point(x + 2, 1)],
+    left: [point(x, 0), point(x, 1)],
+  }
+}
+
+fn channel(outlet_rows: Int) -> Mesh {
+  crowding = Crowding { bottom: 10.0 }
+  inlet = Block { name: "inlet", grid: Grid.fill(stretch(0), 20, 8, crowding) }
+  outlet = Block { name: "outlet", grid: Grid.fill(stretch(2), 30, outlet_rows, crowding) }
+  Mesh.join([inlet, outlet], [Seam("inlet", :right, "outlet", :left)])
+}
+
+test "the README's channel is joined, unless its rows conflict" {
+  mesh = channel(8)
+  expect mesh.nodes.size == 51 * 9 and mesh.cells().size == 50 * 8
+  expect mesh.blocks.all(block => block.grid.folded_cells() == [])
+
+  message = ("{channel(9).nodes.size}") catch e { "{e}" }
+  expect message == "the right side of inlet has 8 cells, but the left side of outlet has 9"
+}
+
+fn refusal(sides: Region, columns: Int = 2, crowding: Crowding = Crowding {}) -> Text {
+  _ = Grid.fill(sides, columns, 2, crowding) catch e { return "{e}" }
+  "accepted"
+}
+
+test "a region that's refused says why" {
+  expect refusal(stretch(0), 0) == "a grid of 0 columns by 2 rows has no cells"
+  expect refusal(stretch(0), 1 << 50).ends_with("columns by 2 rows can't fit in memory")
+  expect refusal(stretch(0), crowding: Crowding { left: 0.5 })
+    == "the crowding toward the left side isn't a finite number of 1 or more"
+  expect refusal(Region { ..stretch(0), top: [] }) == "the top side has no points"
+  expect refusal(Region { ..stretch(0), top: [point(F64.nan(), 1)] })
+    == "point 0 of the top side isn't a number within 1e+60 of 0"
+}
