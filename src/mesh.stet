@@ -67,6 +67,11 @@ pub fn Mesh.join(blocks: [Block], seams: [Seam], tolerance: Tolerance = default_
     if has_new_fold(blocks[i].grid, block.grid) { fail :would_fold(block.name) }
   }
 
+  // Names are distinct, so each seam's blocks are the ones that its link points to.
+  prove every link in links {
+    share_side(joined[link.a], link.a_side, joined[link.b], link.b_side)
+  }
+
   Mesh { nodes, blocks: joined }
 }
 
@@ -149,12 +154,7 @@ fn pair_up(edit sets: UnionFind, ours: [Size], theirs: [Size]) {
   claim every i, number in ours { are_together(sets, number, theirs[i]) }
   claim stay_together(old sets, sets)
 
-  for i, number in ours {
-    invariant every done in 0..i { are_together(sets, ours[done], theirs[done]) }
-    invariant stay_together(old sets, sets)
-
-    _ = sets.union(number, theirs[i])
-  }
+  for i, number in ours { _ = sets.union(number, theirs[i]) }
 }
 
 // `firsts` has the first point that each point is the same node as. This returns those first
