@@ -1,5 +1,7 @@
 import ./geometry { point }
-import ./shapes { Scribble, arc, between, hairpin, polyline, quadrilateral, rectangle, step }
+import ./shapes {
+  Scribble, arc, between, hairpin, mirrored, polyline, quadrilateral, rectangle, step, transposed,
+}
 
 test "a rectangle gets evenly spaced rows and columns" {
   grid = Grid.fill(rectangle(1, 1, 4, 2), 2, 1)
@@ -64,15 +66,40 @@ fn border(grid: Grid) -> List<Point> {
   grid.nodes[0] + grid.nodes[grid.rows] + grid.nodes.flat_map(row => [row[0], row[grid.columns]])
 }
 
-// The sharpest turn, in degrees, that a row of nodes makes.
+// The change of direction at a node, in degrees.
+fn turn(before: Point, node: Point, after: Point) -> F64 {
+  (a, b) = (node - before, after - node)
+  a.cross(b).abs().atan2(a.dot(b)).to_degrees()
+}
+
+fn turn_at_cut(ring: [Point]) -> F64 { turn(ring[ring.size - 2], ring[0], ring[1]) }
+
+// The sharpest turn that a line of nodes makes. If the line is closed, that may be at its cut.
 fn sharpest_turn(line: [Point]) -> F64 {
-  var sharpest = 0.0
+  is_closed = distance(line[0], line[line.size - 1]) < 1e-9
+  var sharpest = if is_closed { turn_at_cut(line) } else { 0.0 }
   for i in 2..line.size {
-    (a, b) = (line[i - 1] - line[i - 2], line[i] - line[i - 1])
-    sharpest = max(sharpest, a.cross(b).abs().atan2(a.dot(b)).to_degrees())
+    sharpest = max(sharpest, turn(line[i - 2], line[i - 1], line[i]))
   }
 
   sharpest
+}
+
+fn worst_skew(grid: Grid) -> F64 {
+  grid.skews().flat_map(row => row).max() else panic("a grid has cells")
+}
+
+fn column_lines(grid: Grid) -> List<List<Point>> {
+  List.filled_by(grid.columns + 1, column => grid.nodes.map(row => row[column]))
+}
+
+// How far each node on a side is from the next one in.
+fn heights(grid: Grid, side: Side) -> List<F64> {
+  lines = if side is :left | :right { copy grid.nodes } else { column_lines(grid) }
+  lines.map(line => {
+    first = if side is :left | :bottom { 0 } else { line.size - 2 }
+    distance(line[first], line[first + 1])
+  })
 }
 
 test "smoothing takes out the kink that a border leaves in every row" {
@@ -155,4 +182,49 @@ test "a fold that no move can mend is still reported" {
   // The corner at (2, 2) points into the region, so the cell there is concave in any grid.
   dart = quadrilateral(point(0, 0), point(4.5, 0), point(2, 2), point(0, 4.5))
   expect Grid.fill(dart, 12, 12).folded_cells().has(Cell { column: 11, row: 11 })
+}
+
+// The region between two arcs that start on the x axis. The inner one is the bottom.
+fn sector(inner: F64, outer: F64, degrees: F64) -> Region {
+  between(arc(inner, 0.0, degrees, 960), arc(outer, 0.0, degrees, 960))
+}
+
+test "the rings around a cylinder stay round, and its cells keep their height" {
+  (ratio, low, high) = each((200.0, 0.0094, 0.0115), (1.0, 0.365, 0.447))
+  grid = Grid.fill(sector(0.5, 20.0, 360.0), 96, 48, Crowding { bottom: ratio }, each(50, 1000))
+  expect worst_skew(grid) <= 0.051 and grid.folded_cells() == []
+  expect grid.nodes.all(row => sharpest_turn(row) <= 5.75)
+  expect heights(grid, :bottom).all(height => low <= height <= high)
+}
+
+test "an elbow keeps its right angles, in a mirror and whichever sides its arcs are" {
+  elbow = sector(1.0, 3.0, 90.0)
+  (grid, wall) = each(
+    (Grid.fill(elbow, 20, 10), Side.bottom),
+    (Grid.fill(mirrored(elbow), 20, 10), Side.bottom),
+    (Grid.fill(transposed(elbow), 10, 20), Side.left),
+  )
+
+  expect worst_skew(grid) <= 0.055 and grid.folded_cells() == []
+  expect heights(grid, wall).all(height => 0.18 <= height <= 0.22)
+}
+
+test "a wide elbow keeps its crowding" {
+  grid = Grid.fill(sector(1.0, 10.0, 90.0), 24, 24, Crowding { bottom: 20.0 })
+  expect worst_skew(grid) <= 0.051 and grid.folded_cells() == []
+  expect heights(grid, :bottom).all(height => 0.0517 <= height <= 0.0633)
+}
+
+test "the rings around an ellipse get no kink at the cut" {
+  ellipse = arc(1.0, 0.0, 360.0, 960).map(at => at * point(1, 0.5))
+  region = between(ellipse, arc(10.0, 0.0, 360.0, 960))
+  grid = Grid.fill(region, 96, 48, Crowding { bottom: 200.0 })
+  expect grid.nodes.all(row => turn_at_cut(row) <= 30.0)
+  expect grid.folded_cells() == []
+}
+
+test "smoothing unfolds thin layers over a step" {
+  crowding = Crowding { bottom: 100.0 }
+  expect Grid.fill(step(), 60, 30, crowding, passes: 0).folded_cells().size == 118
+  expect Grid.fill(step(), 60, 30, crowding).folded_cells() == []
 }

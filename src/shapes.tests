@@ -4,9 +4,9 @@ import ./geometry { Point, point }
 import ./region { Region }
 
 // Part of a circle around the origin, between two angles in degrees.
-pub fn arc(radius: F64, from: F64, to: F64) -> List<Point> {
-  List.filled_by(361, i => {
-    angle = (from + (to - from) * F64(i) / 360.0) * pi / 180.0
+pub fn arc(radius: F64, from: F64, to: F64, segments: Size = 360) -> List<Point> {
+  List.filled_by(segments + 1, i => {
+    angle = (from + (to - from) * F64(i) / F64(segments)) * pi / 180.0
     point(radius * angle.cos(), radius * angle.sin())
   })
 }
@@ -69,4 +69,9 @@ pub fn renamed(region: Region) -> Region {
 // The same region with its left and right swapped, which reverses its winding.
 pub fn mirrored(region: Region) -> Region {
   Region { ..region, left: region.right, right: region.left }
+}
+
+// The same region with its rows as its columns.
+pub fn transposed(region: Region) -> Region {
+  Region { bottom: region.left, right: region.top, top: region.right, left: region.bottom }
 }
