@@ -228,3 +228,96 @@ test "smoothing unfolds thin layers over a step" {
   expect Grid.fill(step(), 60, 30, crowding, passes: 0).folded_cells().size == 118
   expect Grid.fill(step(), 60, 30, crowding).folded_cells() == []
 }
+
+// A smoothed grid has to keep its blend's skew, its turns, and its cells' heights on the walls.
+fn expect_as_blended(smoothed: Grid, blended: Grid, walls: [Side]) {
+  expect worst_skew(smoothed) <= worst_skew(blended) + 0.03
+
+  lines = blended.nodes + column_lines(blended)
+  for i, line in smoothed.nodes + column_lines(smoothed) {
+    expect sharpest_turn(line) <= sharpest_turn(lines[i]) + 2.0
+  }
+
+  for wall in walls {
+    before = heights(blended, wall)
+    for i, height in heights(smoothed, wall) {
+      expect (height - before[i]).abs() <= 0.1 * before[i]
+    }
+  }
+}
+
+type Degrees = Int where 0 <= it < 360
+type Layers = Int where 4 <= it <= 12
+
+// A grid between a unit arc and another with the same center.
+data Bend {
+  center: (i8, i8),
+  radius: Pick,
+  start: Degrees,
+  sweep: Pick,
+  layers: Layers,
+  crowding: [Pick; 4],
+  is_mirrored: Bool,
+  is_transposed: Bool,
+}
+
+fn Bend.blended(self) -> Grid {
+  (start, sweep) = (F64(@start), [360.0, 90.0, 20.0, 250.0][@sweep])
+  center = point(F64(@center.0), F64(@center.1))
+  unit = arc(1.0, start, start + sweep).map(at => center + at)
+  other = arc([40.0, 3.0, 1.05, 0.1][@radius], start, start + sweep).map(at => center + at)
+  region = if @is_mirrored { mirrored(between(unit, other)) } else { between(unit, other) }
+
+  ratios = [1.0, 5.0, 20.0, 200.0]
+  (on_unit, on_other) = (ratios[@crowding[0]], ratios[@crowding[1]])
+  (at_start, at_end) = (F64(1 + @crowding[2]), F64(1 + @crowding[3]))
+  if @is_transposed {
+    crowding = Crowding { left: on_unit, right: on_other, bottom: at_start, top: at_end }
+    Grid.fill(transposed(region), @layers, 32, crowding, passes: 0)
+  } else {
+    crowding = Crowding { bottom: on_unit, top: on_other, left: at_start, right: at_end }
+    Grid.fill(region, 32, @layers, crowding, passes: 0)
+  }
+}
+
+fn Bend.walls(self) -> [Side; 2] {
+  if @is_transposed { [:left, :right] } else { [:bottom, :top] }
+}
+
+test "a grid between two arcs with one center stays as blended, however long it's smoothed" (
+  bend: Bend,
+) {
+  blended = bend.blended()
+  var grid = copy blended
+  for passes in [1, 9, 90] {
+    grid.smooth(passes)
+    expect_as_blended(grid, blended, bend.walls())
+  }
+}
+
+// The ellipse above may turn 18.5 degrees more at its cut than its blend does, and so may these.
+test "an oval body gets no kink at its cut, and keeps thin cells even if it's off center" (
+  squash: Pick,
+  start: Degrees,
+  offset: Pick,
+  radius: Pick,
+  layers: Layers,
+  ratio: Pick,
+) {
+  oval = point(1, [0.5, 0.6, 0.8, 1.0][squash])
+  body = arc(1.0, F64(start), F64(start + 360)).map(at => at * oval)
+  cut = body[0].y.atan2(body[0].x).to_degrees()
+  far = [10.0, 4.0, 20.0, 40.0][radius]
+  region =
+    between(body, arc(far, cut, cut + 360.0).map(at => at + point(0.1 * F64(offset) * far, 0)))
+  blended = Grid.fill(region, 48, layers, Crowding { bottom: [200.0, 20.0, 5.0, 1.0][ratio] }, 0)
+  var grid = copy blended
+  grid.smooth()
+
+  sharpest = blended.nodes.map(row => turn_at_cut(row)).max() else panic("a grid has rows")
+  expect grid.nodes.all(row => turn_at_cut(row) <= sharpest + 18.5)
+
+  // Smooth lines bunch at an oval's tips and spread along its flanks, by up to about 2 times here.
+  before = heights(blended, :bottom)
+  for i, height in heights(grid, :bottom) { expect before[i] / 3.0 <= height <= before[i] * 3.0 }
+}
