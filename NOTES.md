@@ -1,9 +1,7 @@
 # Notes
 
 ## Open questions about the spec
-- **What are "sides with conflicting counts"?** A grid takes one count of columns and one of rows, so its own sides can't conflict. We read it as two sides that are to be joined, and name both blocks and both sides.
-- **What are "matching sides"?** We take them to be sides whose nodes already coincide, to within a tolerance. Sides that follow one curve with different crowding are refused, and not spaced again.
-- **When is a cell folded?** We count one with any corner that turns the wrong way, so a concave cell counts, since a solver's or a renderer's map of it folds over. So does one with no area. A triangle doesn't.
+None.
 
 ## Rules that must always hold
 1. I get exactly the rows and columns that I asked for.
@@ -13,8 +11,14 @@
 5. Joined blocks share their border nodes exactly, so there's no crack between them.
 6. Sides with conflicting counts are refused, and I'm told which they are.
 7. No node is ever NaN or infinite: input that can't make a grid is refused.
+8. Smoothing doesn't spoil a grid between concentric arcs, at any number of passes. The worst skew rises by at most 0.03, no row's sharpest turn grows by more than 2 degrees, and each cell on either arc keeps its height to within 10%.
+9. Smoothing takes out the kinks and folds that blending leaves.
 
 ## Other rules
+- Only two sides that are to be joined can have conflicting counts, since a grid takes one count each way.
+- Sides match if their nodes already coincide. Those on one curve with different crowding are refused, and not spaced again.
+- A cell is folded if any corner turns the wrong way, or if it has no area. A triangle isn't.
+- Around a body that isn't round, smoothing makes no sharp kink at the cut: at most 30 degrees for a 2:1 ellipse whose blend turns by 11.5.
 - Where two sides nearly meet, the corner is the end of the shorter one.
 - If two opposite sides are both closed rings and run opposite ways, the top or the right one is turned around.
 - Smoothing leaves a node where it is if its cells are too small to measure in an F64, as they are below about 1e-70.

@@ -17,6 +17,8 @@ fn Grid.coarsened(self) -> Grid {
     is_clockwise: @is_clockwise,
     ideal_xs: columns.map(column => @ideal_xs[column]),
     ideal_ys: rows.map(row => @ideal_ys[row]),
+    column_lengths: columns.map(column => @column_lengths[column]),
+    row_lengths: rows.map(row => @row_lengths[row]),
   }
 }
 

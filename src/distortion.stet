@@ -18,9 +18,14 @@ pub data Quarter {
   along_column: Point,
   far_row: Point,
   far_column: Point,
-  // The sides of the rectangle that the cell would ideally be.
+  // An edge is ideally this share of the whole row or column that it lies on.
   width: F64,
   height: F64,
+  // How long those lines ideally are, for each of the four edges.
+  row_length: F64,
+  column_length: F64,
+  far_row_length: F64,
+  far_column_length: F64,
   // 1 if a sound cell's `along_column` is counterclockwise from its `along_row`, or else -1.
   winding: F64,
 }
@@ -66,14 +71,18 @@ pub fn better_place(node: Point, quarters: [Quarter; 4]) -> Point? {
 inline fn Quarter.corner(self, which: Int) -> Corner {
   (row_edge, row_pull) = if which == 2 { (@far_row, 0.0) } else { (@along_row, 1.0) }
   (column_edge, column_pull) = if which == 1 { (@far_column, 0.0) } else { (@along_column, 1.0) }
+  row_length = if which == 2 { @far_row_length } else { @row_length }
+  column_length = if which == 1 { @far_column_length } else { @column_length }
 
   // A side that's a single point leaves corners with no area, which no move can mend.
   if (which == 2 and row_edge == point(0, 0)) or (which == 1 and column_edge == point(0, 0)) {
     return Corner { area: @winding * @along_row.cross(@along_column), ideal_area: @width * @height }
   }
 
-  row_weight = @height * @height
-  column_weight = @width * @width
+  // The weights' ratio sets the corner's ideal shape. Their product sets how much it counts, and
+  // leaves the lengths out, so that the large cells far from a body don't outweigh those on it.
+  row_weight = @height * @height * (column_length / row_length)
+  column_weight = @width * @width * (row_length / column_length)
   Corner {
     stretch: row_weight * row_edge.length_squared() + column_weight * column_edge.length_squared(),
     stretch_slope: -2.0

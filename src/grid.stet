@@ -6,7 +6,7 @@ import ./blend { blend }
 import ./cell { Quad }
 import ./distortion { Quarter, better_place }
 import ./errors { FillError }
-import ./geometry { Point, distance, mix }
+import ./geometry { Point, length, mix }
 import ./region { Region, Side, Tolerance, default_tolerance, is_clockwise, outline }
 import ./spacing { Crowding, fractions }
 
@@ -25,14 +25,18 @@ pub type Grid {
   pub readonly nodes: List<List<Point>>,
   // Whether the bottom, right, top and left sides follow one another clockwise, with y upward.
   pub readonly is_clockwise: Bool,
-  // Where the columns and rows of nodes would be if the region were a rectangle. Smoothing aims for
-  // the shapes of that grid's cells, and so it keeps the crowding.
+  // Where the columns and rows of nodes would be if the region were a unit square, and how long
+  // each was in the blend. Smoothing aims for edges that are that share of their own line's length,
+  // and so it keeps the crowding, even where the lines grow longer as they do around a bend.
   ideal_xs: List<F64>,
   ideal_ys: List<F64>,
+  column_lengths: List<F64>,
+  row_lengths: List<F64>,
 }
   claim @columns >= 1 and @rows >= 1 and @nodes.size == @rows + 1
   claim every row in @nodes { row.size == @columns + 1 }
   claim @ideal_xs.size == @columns + 1 and @ideal_ys.size == @rows + 1
+  claim @column_lengths.size == @columns + 1 and @row_lengths.size == @rows + 1
 
 // Fills a region with `columns` by `rows` cells, and smooths them for up to `passes` passes. Ends
 // that are within `tolerance` times the region's perimeter of each other make a corner.
@@ -56,31 +60,21 @@ pub fn Grid.fill(
   across = fractions(columns, crowding.left, crowding.right)
   up = fractions(rows, crowding.bottom, crowding.top)
   nodes = blend(sides, across, up)
-  aspect = aspect_ratio(nodes)
+  column_lengths = List.filled_by(columns + 1, column => length(nodes.map(row => row[column])))
+  row_lengths = nodes.map(row => length(row))
   var grid = Grid {
     columns,
     rows,
     nodes,
     is_clockwise: is_clockwise(sides),
-    ideal_xs: across.map(fraction => fraction * aspect),
+    ideal_xs: across,
     ideal_ys: up,
+    column_lengths,
+    row_lengths,
   }
 
   grid.smooth(passes)
   grid
-}
-
-// The mean length of a row of nodes, over that of a column.
-fn aspect_ratio(nodes: [List<Point>]) -> F64 {
-  var widths = 0.0, heights = 0.0
-  for row, line in nodes {
-    for column, node in line {
-      if column > 0 { widths += distance(line[column - 1], node) }
-      if row > 0 { heights += distance(nodes[row - 1][column], node) }
-    }
-  }
-
-  (widths / F64(nodes.size)) / (heights / F64(nodes[0].size))
 }
 
 // How many cells lie along a side.

@@ -1,4 +1,4 @@
-import ./geometry { point }
+import ./geometry { distance, point }
 import ./shapes {
   Scribble, arc, between, hairpin, mirrored, polyline, quadrilateral, rectangle, step, transposed,
 }
@@ -116,13 +116,11 @@ test "smoothing leaves a crowded parallelogram exactly as it is" {
   expect Grid.fill(region, 9, 12, crowding).nodes == Grid.fill(region, 9, 12, crowding, 0).nodes
 }
 
-// Winslow's equations have an exact answer here: the radii are in geometric progression.
-test "a smoothed ring has the radii that theory gives, crowded or not" {
+test "a smoothed ring has the radii that its crowding asks for" {
   ratio = each(1.0, 100.0)
   ring = between(arc(1.0, 360.0, 0.0), arc(2.0, 360.0, 0.0))
   grid = Grid.fill(ring, 60, 8, Crowding { bottom: ratio }, passes: 100)
-  for row, fraction in fractions(8, ratio, 1.0) {
-    height = F64(2).pow(fraction) - 1.0
+  for row, height in fractions(8, ratio, 1.0) {
     expect (grid.nodes[row][30].length() - 1.0 - height).abs() <= 0.02 * height + 1e-12
   }
 }

@@ -89,6 +89,10 @@ inline fn Grid.quarter(self, column: Int, row: Int, far_column: Int, far_row: In
     far_column: opposite - in_row,
     width: (@ideal_xs[far_column] - @ideal_xs[column]).abs(),
     height: (@ideal_ys[far_row] - @ideal_ys[row]).abs(),
+    row_length: @row_lengths[row],
+    column_length: @column_lengths[column],
+    far_row_length: @row_lengths[far_row],
+    far_column_length: @column_lengths[far_column],
     winding: if is_mirrored == @is_clockwise { 1.0 } else { -1.0 },
   }
 }
