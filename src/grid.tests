@@ -319,3 +319,15 @@ test "an oval body gets no kink at its cut, and keeps thin cells even if it's of
   before = heights(blended, :bottom)
   for i, height in heights(grid, :bottom) { expect before[i] / 3.0 <= height <= before[i] * 3.0 }
 }
+
+test "a grid between concentric arcs stays as blended if its ends slant, or its cells are few" {
+  blended = each(
+    Grid.fill(between(arc(1.0, 0.0, 90.0), arc(3.0, 0.0, 140.0)), 20, 10, passes: 0),
+    Grid.fill(between(arc(0.5, 0.0, 360.0), arc(20.0, 45.0, 405.0)), 48, 24, passes: 0),
+    Grid.fill(sector(1.0, 40.0, 360.0), 52, 2, Crowding { bottom: 1e4, left: 200.0 }, passes: 0),
+  )
+
+  var grid = copy blended
+  grid.smooth()
+  expect_as_blended(grid, blended, [:bottom, :top])
+}
