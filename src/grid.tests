@@ -259,22 +259,24 @@ data Bend {
   is_transposed: Bool,
 }
 
-fn Bend.blended(self) -> Grid {
+// The other arc starts and ends `slant` degrees further around than the unit one.
+fn Bend.blended(self, cells: Int = 32, slant: (F64, F64) = (0.0, 0.0), growth: F64 = 1.0) -> Grid {
   (start, sweep) = (F64(@start), [360.0, 90.0, 20.0, 250.0][@sweep])
   center = point(F64(@center.0), F64(@center.1))
   unit = arc(1.0, start, start + sweep).map(at => center + at)
-  other = arc([40.0, 3.0, 1.05, 0.1][@radius], start, start + sweep).map(at => center + at)
+  radius = [40.0, 3.0, 1.05, 0.1][@radius]
+  other = arc(radius, start + slant.0, start + sweep + slant.1).map(at => center + at)
   region = if @is_mirrored { mirrored(between(unit, other)) } else { between(unit, other) }
 
   ratios = [1.0, 5.0, 20.0, 200.0]
   (on_unit, on_other) = (ratios[@crowding[0]], ratios[@crowding[1]])
-  (at_start, at_end) = (F64(1 + @crowding[2]), F64(1 + @crowding[3]))
+  (at_start, at_end) = (1.0 + growth * F64(@crowding[2]), 1.0 + growth * F64(@crowding[3]))
   if @is_transposed {
     crowding = Crowding { left: on_unit, right: on_other, bottom: at_start, top: at_end }
-    Grid.fill(transposed(region), @layers, 32, crowding, passes: 0)
+    Grid.fill(transposed(region), @layers, cells, crowding, passes: 0)
   } else {
     crowding = Crowding { bottom: on_unit, top: on_other, left: at_start, right: at_end }
-    Grid.fill(region, 32, @layers, crowding, passes: 0)
+    Grid.fill(region, cells, @layers, crowding, passes: 0)
   }
 }
 
@@ -291,6 +293,24 @@ test "a grid between two arcs with one center stays as blended, however long it'
     grid.smooth(passes)
     expect_as_blended(grid, blended, bend.walls())
   }
+}
+
+type Slant = Int where -15 <= it <= 15
+
+test "a bend with slanted ends or uneven cells stays as blended, unless that's folded" (
+  bend: Bend,
+  cells: FewCells,
+  slant: (Slant, Slant),
+  growth: u8,
+) {
+  // A closed arc can't end any further around than it starts.
+  end_slant = if bend.sweep == 0 { slant.0 } else { slant.1 }
+  blended = bend.blended(cells + 2, (F64(slant.0), F64(end_slant)), F64(growth))
+  if blended.folded_cells() != [] { return }
+
+  var grid = copy blended
+  grid.smooth()
+  expect_as_blended(grid, blended, bend.walls())
 }
 
 // The ellipse above may turn 18.5 degrees more at its cut than its blend does, and so may these.
