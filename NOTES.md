@@ -1,7 +1,7 @@
 # Notes
 
 ## Open questions about the spec
-None.
+- **Does rule 8 cover concentric arcs whose other two sides aren't straight, or whose blend is folded?** We take it not to, since rule 9 then asks for the nodes to move. Such a grid is smoothed like any other. Straight sides needn't be radial.
 
 ## Rules that must always hold
 1. I get exactly the rows and columns that I asked for.

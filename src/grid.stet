@@ -2,6 +2,7 @@
 
 part coarsening, smoothing
 
+import ./arcs { is_between_arcs }
 import ./blend { blend }
 import ./cell { Quad }
 import ./distortion { Quarter, better_place }
@@ -32,6 +33,9 @@ pub type Grid {
   ideal_ys: List<F64>,
   column_lengths: List<F64>,
   row_lengths: List<F64>,
+  // Whether the nodes are an unfolded blend between concentric arcs. Smoothing leaves that alone:
+  // it has no kinks, and squaring up any slanted cells would change their heights.
+  is_settled: Bool = false,
 }
   claim @columns >= 1 and @rows >= 1 and @nodes.size == @rows + 1
   claim every row in @nodes { row.size == @columns + 1 }
@@ -73,6 +77,7 @@ pub fn Grid.fill(
     row_lengths,
   }
 
+  grid.is_settled = is_between_arcs(sides) and grid.folded_cells().is_empty()
   grid.smooth(passes)
   grid
 }
@@ -116,7 +121,7 @@ pub spec fn Grid.column_at(self, side: Side, k: Int) -> Int {
 internal fn Grid.with_nodes(self, take nodes: List<List<Point>>) -> Grid {
   require nodes.size == @rows + 1, nodes.all(row => row.size == @columns + 1)
 
-  Grid { ..self, nodes }
+  Grid { ..self, is_settled: @is_settled and nodes == @nodes, nodes }
 }
 
 // The items along one side of a table that's laid out as a grid's nodes are.

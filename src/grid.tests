@@ -288,7 +288,9 @@ test "a grid between two arcs with one center stays as blended, however long it'
   bend: Bend,
 ) {
   blended = bend.blended()
-  var grid = copy blended
+
+  // The passes have to keep it too, since an arc that's coarsely drawn isn't recognized as one.
+  var grid = Grid { ..blended, is_settled: false }
   for passes in [1, 9, 90] {
     grid.smooth(passes)
     expect_as_blended(grid, blended, bend.walls())
@@ -350,4 +352,23 @@ test "a grid between concentric arcs stays as blended if its ends slant, or its 
   var grid = copy blended
   grid.smooth()
   expect_as_blended(grid, blended, [:bottom, :top])
+}
+
+test "a grid between concentric arcs is still smoothed if it's folded, or an end has a kink" {
+  twisted = between(arc(1.0, 0.0, 120.0), arc(2.0, 0.0, 200.0))
+  folds = Grid.fill(twisted, 30, 10, passes: 0).folded_cells().size
+  expect Grid.fill(twisted, 30, 10).folded_cells().size < folds
+
+  kinked = Region { ..sector(1.0, 3.0, 90.0), left: polyline([(1, 0), (2, -0.5), (3, 0)]) }
+  expect sharpest_turn(column_lines(Grid.fill(kinked, 20, 10, passes: 0))[10]) > 15.0
+  expect sharpest_turn(column_lines(Grid.fill(kinked, 20, 10))[10]) < 5.0
+}
+
+test "a grid between concentric arcs is smoothed again once a join has moved its nodes" {
+  blended = Grid.fill(sector(1.0, 3.0, 90.0), 20, 10)
+  var nodes = copy blended.nodes
+  nodes[5][0] += point(0, 0.05)
+  var grid = blended.with_nodes(nodes)
+  grid.smooth()
+  expect grid.nodes[5][1] != blended.nodes[5][1]
 }

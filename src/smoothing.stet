@@ -9,6 +9,8 @@ pub fn Grid.smooth(edit self, passes: Size = default_passes) {
   claim terminates
   decreases @columns + @rows
 
+  if @is_settled { return }
+
   var fewest = @folded_cells().size
   if fewest > 0 and passes > 0 and max(@columns, @rows) > coarsest {
     var coarse = @coarsened()
