@@ -176,6 +176,14 @@ test "a fold that's many cells wide clears in a few passes" {
   expect Grid.fill(region, columns, rows, Crowding { bottom: ratio }, 20).folded_cells() == []
 }
 
+test "no fold lingers at the inner corner of a hairpin, wherever that is" {
+  (start, corner) = (each(2.0, 2.2, 2.4), point(each(3.3, 3.5, 3.65), each(1.0, 1.2)))
+  (columns, rows, ratio) = each((30, 11, 1.0), (26, 13, 100.0), (36, 14, 1000.0))
+  inner = [point(start, corner.y), corner, point(corner.x, 2), point(0, 2)]
+  grid = Grid.fill(between(hairpin().bottom, inner), columns, rows, Crowding { bottom: ratio }, 200)
+  expect grid.folded_cells() == []
+}
+
 test "a fold that no move can mend is still reported" {
   // The corner at (2, 2) points into the region, so the cell there is concave in any grid.
   dart = quadrilateral(point(0, 0), point(4.5, 0), point(2, 2), point(0, 4.5))
