@@ -51,7 +51,7 @@ demo/main.stet meshes the flow past a cylinder with five blocks, and prints a pi
 - **Between concentric arcs,** closed or not, smoothing leaves the blend exactly as it is, however coarse the grid. The other two sides have to be straight, the blend unfolded, and the arcs drawn in steps of 2 degrees or less. An arc with longer steps is a polygon, whose kinks are smoothed. Its grid stays close to the blend, unless the ends slant or the cells are very uneven or span more than about 15 degrees.
 - **If folds remain,** try more passes. Thin layers around a sharp bend can take a few hundred. Sides that cross, or a corner that points into the region, fold whatever you do.
 
-A million cells take 8 to 12 seconds to fill at 50 passes, and about 50 ms to join.
+A million cells take 9 to 12 seconds to fill at 50 passes, and about 50 ms to join.
 
 ## Several blocks
 | Call | What it does |

@@ -106,7 +106,8 @@ fn slack_for(corners: [Corner; 12]) -> F64 {
     total += share.abs()
   }
 
-  1.5 * worst + 1e-4 * total
+  // With much more than this, a fold costs so little that it can settle at a sharp corner.
+  0.9 * worst + 1e-4 * total
 }
 
 // With no slack, this is the area's absolute value. Its mean with the area is the softened area.
