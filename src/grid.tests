@@ -119,7 +119,7 @@ test "smoothing leaves a crowded parallelogram exactly as it is" {
 test "a smoothed ring has the radii that its crowding asks for" {
   ratio = each(1.0, 100.0)
   ring = between(arc(1.0, 360.0, 0.0), arc(2.0, 360.0, 0.0))
-  grid = Grid.fill(ring, 60, 8, Crowding { bottom: ratio }, passes: 100)
+  grid = filled_both_ways(ring, 60, 8, Crowding { bottom: ratio }, passes: 100)
   for row, height in fractions(8, ratio, 1.0) {
     expect (grid.nodes[row][30].length() - 1.0 - height).abs() <= 0.02 * height + 1e-12
   }
@@ -195,9 +195,26 @@ fn sector(inner: F64, outer: F64, degrees: F64) -> Region {
   between(arc(inner, 0.0, degrees, 960), arc(outer, 0.0, degrees, 960))
 }
 
+// Fills a region between concentric arcs, which takes no passes, and then again with the passes
+// that it would get if its arcs were too coarsely drawn to be recognized.
+fn filled_both_ways(
+  region: Region,
+  columns: Int,
+  rows: Int,
+  crowding: Crowding = Crowding {},
+  passes: Size = default_passes,
+) -> Grid {
+  if each(true, false) { return Grid.fill(region, columns, rows, crowding, passes) }
+
+  var grid = Grid { ..Grid.fill(region, columns, rows, crowding, 0), is_settled: false }
+  grid.smooth(passes)
+  grid
+}
+
 test "the rings around a cylinder stay round, and its cells keep their height" {
   (ratio, low, high) = each((200.0, 0.0094, 0.0115), (1.0, 0.365, 0.447))
-  grid = Grid.fill(sector(0.5, 20.0, 360.0), 96, 48, Crowding { bottom: ratio }, each(50, 1000))
+  cylinder = sector(0.5, 20.0, 360.0)
+  grid = filled_both_ways(cylinder, 96, 48, Crowding { bottom: ratio }, each(50, 1000))
   expect worst_skew(grid) <= 0.051 and grid.folded_cells() == []
   expect grid.nodes.all(row => sharpest_turn(row) <= 5.75)
   expect heights(grid, :bottom).all(height => low <= height <= high)
@@ -205,18 +222,20 @@ test "the rings around a cylinder stay round, and its cells keep their height" {
 
 test "an elbow keeps its right angles, in a mirror and whichever sides its arcs are" {
   elbow = sector(1.0, 3.0, 90.0)
-  (grid, wall) = each(
-    (Grid.fill(elbow, 20, 10), Side.bottom),
-    (Grid.fill(mirrored(elbow), 20, 10), Side.bottom),
-    (Grid.fill(transposed(elbow), 10, 20), Side.left),
+  (region, columns, rows, wall) = each(
+    (elbow, 20, 10, Side.bottom),
+    (mirrored(elbow), 20, 10, Side.bottom),
+    (transposed(elbow), 10, 20, Side.left),
   )
 
+  grid = filled_both_ways(region, columns, rows, passes: each(50, 1000))
   expect worst_skew(grid) <= 0.055 and grid.folded_cells() == []
   expect heights(grid, wall).all(height => 0.18 <= height <= 0.22)
 }
 
 test "a wide elbow keeps its crowding" {
-  grid = Grid.fill(sector(1.0, 10.0, 90.0), 24, 24, Crowding { bottom: 20.0 })
+  grid =
+    filled_both_ways(sector(1.0, 10.0, 90.0), 24, 24, Crowding { bottom: 20.0 }, each(50, 1000))
   expect worst_skew(grid) <= 0.051 and grid.folded_cells() == []
   expect heights(grid, :bottom).all(height => 0.0517 <= height <= 0.0633)
 }
