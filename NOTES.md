@@ -20,7 +20,8 @@
 - A cell is folded if any corner turns the wrong way, or if it has no area. A triangle isn't.
 - Around a body that isn't round, smoothing makes no sharp kink at the cut: at most 30 degrees for a 2:1 ellipse whose blend turns by 11.5.
 - Where two sides nearly meet, the corner is the end of the shorter one.
-- If two opposite sides are both closed rings and run opposite ways, the top or the right one is turned around.
+- A side that's shorter than the tolerance meets its neighbors either way around, and is turned to fit them best.
+- If two opposite sides are both closed rings and run opposite ways, the top or the right one is turned around. A ring's ends are within the tolerance, and within a tenth of its own length.
 - Smoothing leaves a node where it is if its cells are too small to measure in an F64, as they are below about 1e-70.
 - When seams have several faults, wrong names and conflicting counts are reported first.
 - Only blocks that share a seam are checked for overlap, and only at that seam.

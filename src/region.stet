@@ -1,4 +1,5 @@
 // The four curves that a caller supplies, and how they're fitted together into a closed outline.
+import math
 import ./errors { FillError }
 import ./geometry { Point, distance, is_in_range, length, signed_area }
 
@@ -13,6 +14,9 @@ pub type Tolerance = F64 where 0.0 <= it < 1.0
 
 // This allows for points that were once rounded to an F32.
 pub const default_tolerance: Tolerance = 1e-6
+
+// How far apart a ring's ends can be, as a fraction of its own length.
+const max_ring_gap = 0.1
 
 pub fn Region.side(self, side: Side) -> [Point] {
   match side {
@@ -48,45 +52,80 @@ pub fn is_clockwise(sides: Region) -> Bool {
 
 data Gap { across: Side, upright: Side, size: F64 }
 
-// Tries each of the 16 ways to turn the sides, beginning with the way that they were given.
+// Tries each of the 16 ways to turn the sides. If several meet, it takes the closest fit, since a
+// side that's shorter than `allowed` meets either way. But a ring's ends don't say which way it
+// runs, so it's only turned if it has to be.
 fn turned_to_meet(region: Region, allowed: F64) -> Region fails FillError {
-  var least = widest_gap(region)
-  for choice in 0..16 {
-    sides = Region {
-      left: turned(region.left, (choice & 1) != 0),
-      right: turned(region.right, (choice & 2) != 0),
-      top: turned(region.top, (choice & 4) != 0),
-      bottom: turned(region.bottom, (choice & 8) != 0),
-    }
-
-    gap = widest_gap(sides)
-    if gap.size <= allowed { return sides }
-    if gap.size < least.size { least = gap }
+  var rings = 0
+  for side in Side.all {
+    if is_ring(region.side(side), allowed) { rings |= bit_for(side) }
   }
 
+  ends = Region {
+    bottom: ends_of(region.bottom),
+    right: ends_of(region.right),
+    top: ends_of(region.top),
+    left: ends_of(region.left),
+  }
+
+  ways = List.filled_by(16, way => way)
+  meeting = ways.filter(way => widest_gap(ends.turned(way)).size <= allowed)
+  best = meeting.min_by(way => ((way & rings).count_ones(), total_gap(ends.turned(way))))
+  if best is some(way) { return region.turned(way) }
+
+  gaps = ways.map(way => widest_gap(ends.turned(way)))
+  least = gaps.min_by(gap => gap.size) else panic("there are 16 ways")
   fail :open_corner(least.across, least.upright, least.size)
+}
+
+// A way to turn the sides is a number, with a bit for each side that's reversed.
+table bit_for(side: Side) -> Int {
+  :left   => 1
+  :right  => 2
+  :top    => 4
+  :bottom => 8
+}
+
+fn Region.turned(self, way: Int) -> Region {
+  Region {
+    bottom: turned(@bottom, (way & bit_for(:bottom)) != 0),
+    right: turned(@right, (way & bit_for(:right)) != 0),
+    top: turned(@top, (way & bit_for(:top)) != 0),
+    left: turned(@left, (way & bit_for(:left)) != 0),
+  }
 }
 
 fn turned(line: [Point], is_reversed: Bool) -> List<Point> {
   if is_reversed { line.reversed() } else { copy line }
 }
 
-fn widest_gap(sides: Region) -> Gap {
-  gaps = [
+fn corner_gaps(sides: Region) -> [Gap; 4] {
+  [
     Gap { across: :bottom, upright: :left, size: distance(start(sides.bottom), start(sides.left)) },
     Gap { across: :bottom, upright: :right, size: distance(end(sides.bottom), start(sides.right)) },
     Gap { across: :top, upright: :left, size: distance(start(sides.top), end(sides.left)) },
     Gap { across: :top, upright: :right, size: distance(end(sides.top), end(sides.right)) },
   ]
+}
 
+fn widest_gap(sides: Region) -> Gap {
+  gaps = corner_gaps(sides)
   gaps.max_by(gap => gap.size) else panic("there are four gaps")
 }
 
-// A ring's ends don't say which way it should run, but a grid between two rings is twisted unless
-// they run the same way.
+fn total_gap(sides: Region) -> F64 { math.sum_of(corner_gaps(sides), gap => gap.size) }
+
+// A short side's ends are within `allowed` of each other too, but it doesn't come back to its
+// start.
+fn is_ring(line: [Point], allowed: F64) -> Bool {
+  gap = distance(start(line), end(line))
+  gap <= allowed and gap <= max_ring_gap * length(line)
+}
+
+// A grid between two rings is twisted unless they run the same way.
 fn are_opposed_rings(a: [Point], b: [Point], allowed: F64) -> Bool {
-  distance(start(a), end(a)) <= allowed
-    and distance(start(b), end(b)) <= allowed
+  is_ring(a, allowed)
+    and is_ring(b, allowed)
     and signed_area(a).sign() * signed_area(b).sign() < 0.0
 }
 
@@ -112,5 +151,6 @@ fn with_ends(line: [Point], first: Point, last: Point) -> List<Point> {
   moved
 }
 
+fn ends_of(line: [Point]) -> List<Point> { [start(line), end(line)] }
 fn start(line: [Point]) -> Point { line.first() else panic("an empty side has been refused") }
 fn end(line: [Point]) -> Point { line.last() else panic("an empty side has been refused") }

@@ -13,6 +13,34 @@ test "each side may run either way" {
   expect outline(mixed, default_tolerance) == given
 }
 
+test "a side that's shorter than the tolerance isn't twisted, whichever way it runs" {
+  (given, tolerance) = each(
+    (rectangle(0, 0, 1e6, 1), default_tolerance),
+    (rectangle(0, 0, 1, 60), Tolerance(0.01)),
+    (rectangle(0, 0, 1, 1), Tolerance(0.5)),
+  )
+
+  expect outline(given.turned(each(0..16)), tolerance) == given
+}
+
+test "two short sides that bulge opposite ways aren't taken for rings" {
+  given = Region {
+    ..rectangle(0, 0, 1e6, 1),
+    left: [point(0, 0), point(-0.5, 0.5), point(0, 1)],
+    right: [point(1e6, 0), point(1e6 + 0.5, 0.5), point(1e6, 1)],
+  }
+
+  expect outline(given, default_tolerance) == given
+}
+
+test "rings keep the way that they were given, even if their cuts fit the other way better" {
+  given = between(arc(1.0, 0.0, 360.0), arc(each(2.0, 1.000001), 0.0, 360.0))
+  swapped = Region { ..given, left: turned(given.right, each(false, true)), right: given.left }
+  sides = outline(swapped, default_tolerance)
+  expect sides.bottom[90] == given.bottom[90] and sides.top[90] == given.top[90]
+  expect sides.left == given.right
+}
+
 test "a ring on top is turned to follow the ring on the bottom" {
   given = between(arc(1.0, 0.0, 360.0), arc(each(2.0, 1e4), 0.0, 360.0))
   sides = outline(Region { ..given, top: turned(given.top, each(false, true)) }, default_tolerance)
