@@ -26,5 +26,5 @@
 - When seams have several faults, wrong names and conflicting counts are reported first.
 - Only blocks that share a seam are checked for overlap, and only at that seam.
 - In a mesh, a side that's a single point is one node, so each cell on it lists that node twice.
-- A cell with a corner of 180 degrees is on the edge of folding, so rounding decides whether it's reported. Its skew is 1 or nearly so either way.
+- A cell is judged exactly, by the nodes that I'm given. One with a corner of 180 degrees is on the edge of folding, so the rounding of its nodes decides whether it's folded. Its skew is 1 or nearly so either way.
 - A grid can have at most 2^48 nodes, and the blocks of a mesh 2^32 between them, since nothing could hold or number more.

@@ -1,3 +1,5 @@
+import random
+import ./exact { is_exactly_folded }
 import ./geometry { point }
 
 fn unit_cell_with(c: Point) -> Quad { Quad { a: point(0, 0), b: point(1, 0), c, d: point(0, 1) } }
@@ -36,4 +38,49 @@ test "every cell on a 3 by 3 lattice is judged as its triangles are in whole num
     expect quad.is_folded() == (areas.any(area => area < 0) or areas[0] + areas[1] == 0)
     expect 0.0 <= quad.skew() <= 1.0
   }
+}
+
+fn expect_judged_exactly(a: Point, b: Point, c: Point, d: Point) {
+  for quad in [Quad { a, b, c, d }, Quad { a: d, b: c, c: b, d: a }] {
+    expect quad.is_folded() == is_exactly_folded(quad.a, quad.b, quad.c, quad.d)
+    expect 0.0 <= quad.skew() <= 1.0
+  }
+}
+
+// Rounding gets many of these wrong (Kettner and others, 2008).
+test "a corner that's a few bits from flat is judged exactly, at any scale" {
+  scale = each(1.0, 1.0.ldexp(190), 1.0.ldexp(-525), 1.0.ldexp(-1000))
+  for i in 40..56 {
+    for j in 40..56 {
+      start = point(0.5 + F64(i).ldexp(-53), 0.5 + F64(j).ldexp(-53))
+      at = [start, point(12, 12), point(24, 24), point(0, 24)].map(it => it * scale)
+      expect_judged_exactly(at[0], at[1], at[2], at[3])
+    }
+  }
+}
+
+test "a cell is judged exactly, however thin, small or far from the origin it is" {
+  var rng = random.new(8)
+  size = each(1.0, 1e40, 1e-160, 1e-300)
+  thickness = each(1.0, 1e-8, 1e-15, 1e-16, 1e-200, 0.0)
+  offset = each(0.0, 1e3, 1e12, 1e16)
+  for _ in 0..40 {
+    along = if rng.below(4) == 0 { point(1, 0) } else { point(rng.float() - 0.5, rng.float()) }
+    origin = point(rng.float() - 0.5, rng.float() - 0.5) * offset
+
+    // A corner may stray far enough to cross an edge, so that some of these fold.
+    at = [point(0, 0), point(1, 0), point(1, 1), point(0, 1)].map(corner => {
+      (x, y) = (corner.x + 1.3 * rng.float(), corner.y + 1.3 * rng.float())
+      (origin + along * x + along.perpendicular() * (y * thickness)) * size
+    })
+
+    expect_judged_exactly(at[0], at[1], at[2], at[3])
+  }
+}
+
+test "a cell keeps its skew, even if its area is too small for an F64" {
+  size = each(1e-200, F64.from_bits(1))
+  at = [point(0, 0), point(1, 0), point(2, 1), point(1, 1)].map(it => it * size)
+  quad = Quad { a: at[0], b: at[1], c: at[2], d: at[3] }
+  expect not quad.is_folded() and quad.skew() == 0.5
 }

@@ -1,6 +1,8 @@
+import ./exact { is_exactly_folded }
 import ./geometry { distance, point }
 import ./shapes {
-  Scribble, arc, between, hairpin, mirrored, polyline, quadrilateral, rectangle, step, transposed,
+  Scribble, arc, between, hairpin, mirrored, moved, polyline, quadrilateral, rectangle, step,
+  transposed,
 }
 
 test "a rectangle gets evenly spaced rows and columns" {
@@ -128,13 +130,7 @@ test "a smoothed ring has the radii that its crowding asks for" {
 test "smoothing unfolds a step and a hairpin, at any scale and in a mirror" {
   shape = each(step(), hairpin())
   (x, y) = each((1.0, 1.0), (-1.0, 1.0), (1e-50, 1e-50), (1e59, 1e59))
-  region = Region {
-    bottom: shape.bottom.map(at => at * point(x, y)),
-    right: shape.right.map(at => at * point(x, y)),
-    top: shape.top.map(at => at * point(x, y)),
-    left: shape.left.map(at => at * point(x, y)),
-  }
-
+  region = moved(shape, at => at * point(x, y))
   expect Grid.fill(region, 20, 10, passes: 0).folded_cells().size >= 4
   expect Grid.fill(region, 20, 10).folded_cells() == []
 }
@@ -167,6 +163,34 @@ test "any four curves give a whole grid, which smoothing does no harm" (
   expect smoothed.skews().all(row => row.all(skew => 0.0 <= skew <= 1.0))
   expect border(smoothed) == border(blended)
   expect smoothed.folded_cells().size <= blended.folded_cells().size
+}
+
+fn exactly_folded_cells(grid: Grid, is_clockwise: Bool) -> List<Cell> {
+  var folded = List<Cell>()
+  for row in 0..grid.rows {
+    for column in 0..grid.columns {
+      var at = [(0, 0), (0, 1), (1, 1), (1, 0)].map(((i, j)) => grid.nodes[row + i][column + j])
+      if is_clockwise { at.reverse() }
+      if is_exactly_folded(at[0], at[1], at[2], at[3]) { folded.push(Cell { column, row }) }
+    }
+  }
+
+  folded
+}
+
+test "the report is exact, and smoothing adds no folds, in thin layers far from the origin" {
+  (shape, is_mirrored) = (each(step(), hairpin()), each(false, true))
+  offset = each(0.0, 1e9, 1e15)
+  region = moved(if is_mirrored { mirrored(shape) } else { shape }, at => {
+    at.rotate(point(0.6, 0.8)) + point(offset, offset)
+  })
+
+  crowding = each(Crowding {}, Crowding { bottom: 1e15 }, Crowding { bottom: 1e200, left: 1e200 })
+  (blended, smoothed) = (Grid.fill(region, 10, 4, crowding, 0), Grid.fill(region, 10, 4, crowding))
+  (before, after) =
+    (exactly_folded_cells(blended, is_mirrored), exactly_folded_cells(smoothed, is_mirrored))
+  expect blended.folded_cells() == before and smoothed.folded_cells() == after
+  expect after.size <= before.size
 }
 
 test "a fold that's many cells wide clears in a few passes" {

@@ -61,6 +61,15 @@ fn Scribble.line(self, from: Int, to: Int) -> List<Point> {
   pairs.map(((x, y)) => point(F64(x) / 3.0, F64(y) / 7.0))
 }
 
+pub fn moved(region: Region, place_for: fn(Point) -> Point) -> Region {
+  Region {
+    bottom: region.bottom.map(place_for),
+    right: region.right.map(place_for),
+    top: region.top.map(place_for),
+    left: region.left.map(place_for),
+  }
+}
+
 // The same region with its sides named a quarter turn further around.
 pub fn renamed(region: Region) -> Region {
   Region { bottom: region.right, right: region.top, top: region.left, left: region.bottom }
