@@ -13,7 +13,16 @@ pub fn is_in_range(at: Point) -> Bool {
   at.x.abs() <= max_coordinate and at.y.abs() <= max_coordinate
 }
 
-pub fn distance(a: Point, b: Point) -> F64 { (b - a).length() }
+// A length is squared as it's worked out, so one that's shorter than this has to be magnified
+// first.
+const tiny = 1e-150
+const magnification: F64 = 1.0.ldexp(600)
+
+pub fn distance(a: Point, b: Point) -> F64 {
+  step = b - a
+  plain = step.length()
+  if plain >= tiny { plain } else { (step * magnification).length() / magnification }
+}
 
 // Unlike a weighted sum, this is exact in any coordinate that the two points share.
 pub fn mix(from: Point, to: Point, fraction: F64) -> Point { from + (to - from) * fraction }
@@ -45,8 +54,7 @@ pub fn points_along(line: [Point], fractions: [F64]) -> List<Point> {
       if at + 1 == line.size {
         line[at]
       } else {
-        step = line[at + 1] - line[at]
-        line[at] + step * ((goal - passed) / step.length())
+        mix(line[at], line[at + 1], (goal - passed) / distance(line[at], line[at + 1]))
       }
     )
   }
@@ -63,4 +71,13 @@ pub fn signed_area(polygon: [Point]) -> F64 {
   }
 
   doubled / 2.0
+}
+
+// 1 if a polygon's points go counterclockwise, and -1 if they go clockwise. It's neither if the
+// polygon has no area.
+pub fn winding(polygon: [Point]) -> F64 {
+  // At a size of about 1, the area can't underflow.
+  var size = 0.0
+  for at in polygon { size = max(size, (at - polygon[0]).max_abs_component()) }
+  signed_area(polygon.map(at => (at - polygon[0]) / size)).sign()
 }

@@ -45,6 +45,16 @@ test "a region may be a triangle" {
   expect grid.folded_cells() == [] and grid.nodes[7].all(node => node == point(1, 2))
 }
 
+test "a region whose area is too small for an F64 has the same blend as a large one" {
+  scale = 1.0.ldexp(each(-520, -600, -900))
+  ring = between(arc(2.0, 0.0, 360.0), arc(1.0, 0.0, 360.0))
+  region = each(step(), mirrored(step()), Region { ..ring, top: ring.top.reversed() })
+  large = Grid.fill(region, 20, 10, passes: 0)
+  small = Grid.fill(moved(region, at => at * scale), 20, 10, passes: 0)
+  expect small.nodes == large.nodes.map(row => row.map(node => node * scale))
+  expect small.folded_cells() == large.folded_cells() and small.skews() == large.skews()
+}
+
 test "the report names just the cells that fold" {
   // The bottom rises through the top at x = 3, which crosses the cells on each side of that.
   bottom = [point(0, 0), point(2.5, 0), point(3, 1.2), point(3.5, 0), point(6, 0)]

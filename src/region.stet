@@ -1,7 +1,7 @@
 // The four curves that a caller supplies, and how they're fitted together into a closed outline.
 import math
 import ./errors { FillError }
-import ./geometry { Point, distance, is_in_range, length, signed_area }
+import ./geometry { Point, distance, is_in_range, length, winding }
 
 // These are places in the grid. On the page, a bottom side may be anywhere.
 pub type Side = bottom | right | top | left
@@ -47,7 +47,7 @@ pub fn outline(region: Region, tolerance: Tolerance) -> Region fails FillError {
 
 // Whether an outline's bottom, right, top and left follow one another clockwise, with y upward.
 pub fn is_clockwise(sides: Region) -> Bool {
-  signed_area(sides.bottom + sides.right + sides.top.reversed() + sides.left.reversed()) < 0.0
+  winding(sides.bottom + sides.right + sides.top.reversed() + sides.left.reversed()) < 0.0
 }
 
 data Gap { across: Side, upright: Side, size: F64 }
@@ -124,9 +124,7 @@ fn is_ring(line: [Point], allowed: F64) -> Bool {
 
 // A grid between two rings is twisted unless they run the same way.
 fn are_opposed_rings(a: [Point], b: [Point], allowed: F64) -> Bool {
-  is_ring(a, allowed)
-    and is_ring(b, allowed)
-    and signed_area(a).sign() * signed_area(b).sign() < 0.0
+  is_ring(a, allowed) and is_ring(b, allowed) and winding(a) * winding(b) < 0.0
 }
 
 // At each corner the shorter side keeps its end, so a side that's a single point stays one.
