@@ -41,7 +41,8 @@ fn Grid.following(self, coarse: Grid) -> Grid {
       across = fraction_between(@ideal_xs[columns[i]], @ideal_xs[columns[i + 1]], @ideal_xs[column])
       below = mix(moves[j][i], moves[j][i + 1], across)
       above = mix(moves[j + 1][i], moves[j + 1][i + 1], across)
-      moved.nodes[row][column] += mix(below, above, up)
+      place = @nodes[row][column] + mix(below, above, up)
+      if can_be_node(place) { moved.nodes[row][column] = place }
     }
   }
 

@@ -1,4 +1,6 @@
 // Points, and the polylines that they make.
+part proofs/bounds
+
 import vectors
 
 pub type Point = vectors.Vec2<F64>
@@ -6,11 +8,22 @@ pub type Point = vectors.Vec2<F64>
 // Areas are products of coordinates, and get summed and squared. This keeps them inside an F64.
 pub const max_coordinate = 1e60
 
+// A blend can reach outside its sides, but not this far.
+pub const max_node_coordinate = 1e63
+
 pub fn point(x: F64, y: F64) -> Point { Point { x, y } }
 
 // This is false for NaN too.
-pub fn is_in_range(at: Point) -> Bool {
-  at.x.abs() <= max_coordinate and at.y.abs() <= max_coordinate
+pub fn is_within(at: Point, limit: F64) -> Bool {
+  -limit <= at.x <= limit and -limit <= at.y <= limit
+}
+
+pub fn is_in_range(at: Point) -> Bool { is_within(at, max_coordinate) }
+
+pub fn can_be_node(at: Point) -> Bool {
+  claim if result { at.x.is_finite() and at.y.is_finite() }
+
+  is_within(at, max_node_coordinate)
 }
 
 // A length is squared as it's worked out, so one that's shorter than this has to be magnified
@@ -38,6 +51,9 @@ pub fn length(line: [Point]) -> F64 {
 pub fn points_along(line: [Point], fractions: [F64]) -> List<Point> {
   require line.size >= 1
   claim result.size == fractions.size
+  claim if every at in line { is_in_range(at) } {
+    every at in result { is_within(at, 4e60) }
+  }
 
   total = length(line)
   var points = List<Point>(), at = 0, passed = 0.0
@@ -54,12 +70,27 @@ pub fn points_along(line: [Point], fractions: [F64]) -> List<Point> {
       if at + 1 == line.size {
         line[at]
       } else {
-        mix(line[at], line[at + 1], (goal - passed) / distance(line[at], line[at + 1]))
+        point_on_segment(line[at], line[at + 1], goal - passed)
       }
     )
   }
 
   points
+}
+
+// The point that's this far along a segment.
+fn point_on_segment(from: Point, to: Point, along: F64) -> Point {
+  claim if is_in_range(from) and is_in_range(to) { is_within(result, 4e60) }
+
+  size = distance(from, to)
+  if not 0.0 < along { return from }
+  if not along < size { return to }
+  fraction = along / size
+  prove if is_in_range(from) and is_in_range(to) { is_within(mix(from, to, fraction), 4e60) } by {
+    mix_is_within(from, to, fraction, max_coordinate)
+  }
+
+  mix(from, to, fraction)
 }
 
 // The area inside a polygon, which is negative if its points go clockwise.

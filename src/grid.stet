@@ -7,7 +7,7 @@ import ./blend { blend }
 import ./cell { Quad }
 import ./distortion { Quarter, better_place }
 import ./errors { FillError }
-import ./geometry { Point, length, mix }
+import ./geometry { Point, can_be_node, length, mix }
 import ./region { Region, Side, Tolerance, default_tolerance, is_clockwise, outline }
 import ./spacing { Crowding, fractions }
 
@@ -39,6 +39,10 @@ pub type Grid {
 }
   claim @columns >= 1 and @rows >= 1 and @nodes.size == @rows + 1
   claim every row in @nodes { row.size == @columns + 1 }
+  // No node is NaN or infinite, or so large that a product of two could be.
+  claim every row in @nodes {
+    every node in row { can_be_node(node) }
+  }
   claim @ideal_xs.size == @columns + 1 and @ideal_ys.size == @rows + 1
   claim @column_lengths.size == @columns + 1 and @row_lengths.size == @rows + 1
 
@@ -120,6 +124,9 @@ pub spec fn Grid.column_at(self, side: Side, k: Int) -> Int {
 // The same grid with its nodes in other places.
 internal fn Grid.with_nodes(self, take nodes: List<List<Point>>) -> Grid {
   require nodes.size == @rows + 1, nodes.all(row => row.size == @columns + 1)
+  proved require every row in nodes {
+    every node in row { can_be_node(node) }
+  }
 
   Grid { ..self, is_settled: @is_settled and nodes == @nodes, nodes }
 }

@@ -175,6 +175,25 @@ test "any four curves give a whole grid, which smoothing does no harm" (
   expect smoothed.folded_cells().size <= blended.folded_cells().size
 }
 
+type Extreme = Int where 0 <= it < 9
+
+test "curves that mix the largest and the smallest coordinates give finite nodes" (
+  picks: [(Extreme, Extreme); 8],
+  columns: FewCells,
+  rows: FewCells,
+  ratio: Pick,
+) {
+  sizes = [0.0, 1.0, -1.0, 1e60, -1e60, 1e-160, -1e-300, F64.from_bits(1), 1e16]
+  at = picks.map(((x, y)) => point(sizes[x], sizes[y]))
+  region = Region { bottom: at[0..3], right: at[2..5], top: at[4..7], left: [at[6], at[7], at[0]] }
+
+  hard = [1.0, 1e5, 1e200, F64.max_value()][ratio]
+  grid = Grid.fill(region, columns, rows, Crowding { left: hard, top: hard }, 3, tolerance: 0.0)
+  expect grid.nodes.all(row => row.all(node => node.is_finite()))
+  expect grid.skews().all(row => row.all(skew => 0.0 <= skew <= 1.0))
+  expect grid.folded_cells() == exactly_folded_cells(grid, grid.is_clockwise)
+}
+
 fn exactly_folded_cells(grid: Grid, is_clockwise: Bool) -> List<Cell> {
   var folded = List<Cell>()
   for row in 0..grid.rows {

@@ -1,7 +1,7 @@
 // Several blocks with one list of nodes.
 import graph { UnionFind }
 import ./errors { JoinError }
-import ./geometry { Point }
+import ./geometry { Point, can_be_node }
 import ./grid { Grid, edge_of }
 import ./region { Side, Tolerance, default_tolerance }
 import ./seam { Block, Link, Seam, has_cells, has_conflict, has_distinct_names, link, names_only }
@@ -21,6 +21,7 @@ pub type Mesh {
   // These are in the order that they were given.
   pub readonly blocks: List<JoinedBlock>,
 }
+  claim every node in @nodes { can_be_node(node) }
 
 // Joins blocks along their seams. The nodes of a seam's two sides have to be within `tolerance`
 // times its length of each other, and each pair becomes one node, where the earlier block had it.
@@ -98,6 +99,7 @@ pub fn Mesh.cells(self) -> List<[Size; 4]> {
 
 // Returns all the blocks' nodes in one list, and where each block's are in it.
 fn numbered(blocks: [Block]) -> (List<Point>, List<Numbers>) {
+  claim every node in result.0 { can_be_node(node) }
   claim result.1.size == blocks.size
   claim every i, numbers in result.1 { has_shape_of(numbers, blocks[i].grid) }
 
@@ -160,6 +162,10 @@ fn pair_up(edit sets: UnionFind, ours: [Size], theirs: [Size]) {
 // `firsts` has the first point that each point is the same node as. This returns those first
 // points, and each point's position among them.
 fn without_repeats(points: [Point], firsts: [Size]) -> (List<Point>, List<Size>) {
+  claim if every at in points { can_be_node(at) } {
+    every node in result.0 { can_be_node(node) }
+  }
+
   claim result.1.size == firsts.size
   claim every i in 0..firsts.size {
     every j in 0..firsts.size {
@@ -177,6 +183,7 @@ fn without_repeats(points: [Point], firsts: [Size]) -> (List<Point>, List<Size>)
 }
 
 fn joined_block(block: Block, numbers: Numbers, ids: [Size], nodes: [Point]) -> JoinedBlock {
+  proved require every node in nodes { can_be_node(node) }
   claim is_made_from(result, block, nodes)
   claim has_shape_of(numbers, block.grid)
   claim every row, line in numbers {

@@ -30,19 +30,28 @@ pub fn Region.side(self, side: Side) -> [Point] {
 // Returns the region with its bottom and top running from left to right, its left and right running
 // from bottom to top, and its corners closed exactly.
 pub fn outline(region: Region, tolerance: Tolerance) -> Region fails FillError {
-  var perimeter = 0.0
-  for side in Side.all {
-    line = region.side(side)
-    if line.is_empty() { fail :empty_side(side) }
-    if line.find_where(at => not is_in_range(at)) is some(at) { fail :bad_point(side, at) }
-    perimeter += length(line)
-  }
+  claim if succeeds { has_points_in_range(region) and has_points_in_range(result) }
 
-  allowed = tolerance * perimeter
+  check_points(region)
+  allowed = tolerance * region.perimeter()
   var sides = turned_to_meet(region, allowed)
   if are_opposed_rings(sides.bottom, sides.top, allowed) { sides.top.reverse() }
   if are_opposed_rings(sides.left, sides.right, allowed) { sides.right.reverse() }
   with_closed_corners(sides)
+}
+
+fn check_points(region: Region) fails FillError {
+  claim succeeds == has_points_in_range(region)
+
+  for side in Side.all {
+    line = region.side(side)
+    if line.is_empty() { fail :empty_side(side) }
+    if line.find_where(at => not is_in_range(at)) is some(at) { fail :bad_point(side, at) }
+  }
+}
+
+fn Region.perimeter(self) -> F64 {
+  length(@bottom) + length(@right) + length(@top) + length(@left)
 }
 
 // Whether an outline's bottom, right, top and left follow one another clockwise, with y upward.
@@ -56,6 +65,8 @@ data Gap { across: Side, upright: Side, size: F64 }
 // side that's shorter than `allowed` meets either way. But a ring's ends don't say which way it
 // runs, so it's only turned if it has to be.
 fn turned_to_meet(region: Region, allowed: F64) -> Region fails FillError {
+  claim if succeeds and has_points_in_range(region) { has_points_in_range(result) }
+
   var rings = 0
   for side in Side.all {
     if is_ring(region.side(side), allowed) { rings |= bit_for(side) }
@@ -129,6 +140,8 @@ fn are_opposed_rings(a: [Point], b: [Point], allowed: F64) -> Bool {
 
 // At each corner the shorter side keeps its end, so a side that's a single point stays one.
 fn with_closed_corners(sides: Region) -> Region {
+  claim if has_points_in_range(sides) { has_points_in_range(result) }
+
   Region { bottom, right, top, left } = sides
   bottom_left = if length(left) < length(bottom) { start(left) } else { start(bottom) }
   bottom_right = if length(right) < length(bottom) { start(right) } else { end(bottom) }
@@ -152,3 +165,15 @@ fn with_ends(line: [Point], first: Point, last: Point) -> List<Point> {
 fn ends_of(line: [Point]) -> List<Point> { [start(line), end(line)] }
 fn start(line: [Point]) -> Point { line.first() else panic("an empty side has been refused") }
 fn end(line: [Point]) -> Point { line.last() else panic("an empty side has been refused") }
+
+// Each side has a point, and each point is a number within `max_coordinate` of 0.
+pub spec fn has_points_in_range(region: Region) -> Bool {
+  is_usable(region.bottom)
+    and is_usable(region.right)
+    and is_usable(region.top)
+    and is_usable(region.left)
+}
+
+spec fn is_usable(line: [Point]) -> Bool {
+  line.size >= 1 and every at in line { is_in_range(at) }
+}

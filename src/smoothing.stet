@@ -69,6 +69,7 @@ fn Grid.relax(edit self) -> Bool {
       ]
 
       place = better_place(@nodes[row][column], quarters) else continue
+      if not can_be_node(place) { continue }
       @nodes[row][column] = place
       has_moved = true
     }

@@ -28,3 +28,16 @@ test "lines never cross or leave the region, however hard they're crowded" {
   expect lines.first() == 0.0 and lines.last() == 1.0
   for i in 1..lines.size { expect lines[i - 1] <= lines[i] }
 }
+
+// The blend requires this, and the proof that its nodes are finite starts from there.
+test "any crowding that's accepted gives fractions that rise from 0 to 1" (
+  cells: u8,
+  start_bits: u64,
+  end_bits: u64,
+) {
+  (least, most) = (1.0.bits(), F64.max_value().bits())
+  ratios = [start_bits, end_bits].map(bits => F64.from_bits(least + bits % (most - least + 1)))
+  lines = fractions(Int(cells) + 1, ratios[0], ratios[1])
+  expect lines.first() == 0.0 and lines.last() == 1.0
+  for i in 1..lines.size { expect lines[i - 1] <= lines[i] }
+}
