@@ -1,18 +1,21 @@
 // A grid's first nodes, which are blended from its four sides by transfinite interpolation.
-import ./geometry { Point, can_be_node, is_within, mix, mix_is_within, points_along, sum_is_within }
-import ./region { Region, has_points_in_range }
+import ./geometry {
+  Point, can_be_node, is_within, lies_on, mix, mix_is_within, points_along, sum_is_within,
+}
+import ./region { Region, has_closed_corners, has_points_in_range }
 
 // Returns a row of nodes for each fraction in `up`, with a node for each fraction in `across`. The
 // sides have to be an outline.
 pub fn blend(sides: Region, across: [F64], up: [F64]) -> List<List<Point>> {
-  require across.size >= 2, up.size >= 2
-  require across.all(it => 0.0 <= it <= 1.0), up.all(it => 0.0 <= it <= 1.0)
-  proved require has_points_in_range(sides)
+  require across.size >= 2, up.size >= 2, goes_from_0_to_1(across), goes_from_0_to_1(up)
+  proved require has_points_in_range(sides), has_closed_corners(sides)
   claim result.size == up.size
   claim every row in result { row.size == across.size }
   claim every row in result {
     every node in row { can_be_node(node) }
   }
+
+  claim has_border_on(result, across.size - 1, up.size - 1, sides)
 
   bottom = points_along(sides.bottom, across)
   top = points_along(sides.top, across)
@@ -22,18 +25,67 @@ pub fn blend(sides: Region, across: [F64], up: [F64]) -> List<List<Point>> {
   top_bulge = bulge(top, across)
 
   // The formula would give the border too, but only to within rounding.
-  List.filled_by(up.size, row => List.filled_by(across.size, column => {
+  nodes = List.filled_by(up.size, row => List.filled_by(across.size, column => {
     if row == 0 { return bottom[column] }
     if row == up.size - 1 { return top[column] }
     if column == 0 { return left[row] }
     if column == across.size - 1 { return right[row] }
-    straight = mix(left[row], right[row], across[column])
-    offset = mix(bottom_bulge[column], top_bulge[column], up[row])
-    proof mix_is_within(left[row], right[row], across[column], 4e60)
-    proof mix_is_within(bottom_bulge[column], top_bulge[column], up[row], 4e61)
-    proof sum_is_within(straight, offset, 2e62, 1e63)
-    straight + offset
+    inner_node(
+      left[row],
+      right[row],
+      across[column],
+      bottom_bulge[column],
+      top_bulge[column],
+      up[row],
+    )
   }))
+
+  // A corner is taken from the bottom or the top, and it's the same point on the other side.
+  spec (columns, rows) = (across.size - 1, up.size - 1)
+  prove identical(bottom[0], left[0]) and identical(bottom[columns], right[0])
+  prove identical(top[0], left[rows]) and identical(top[columns], right[rows])
+  prove every k in 0..=columns { identical(nodes[0][k], bottom[k]) }
+  prove every k in 0..=columns { identical(nodes[rows][k], top[k]) }
+  prove every k in 0..=rows { identical(nodes[k][0], left[k]) }
+  prove every k in 0..=rows { identical(nodes[k][columns], right[k]) }
+  prove every k in 0..=columns {
+    is_placed_on(nodes[0][k], sides.bottom, k == 0, k == columns)
+  }
+
+  prove every k in 0..=columns {
+    is_placed_on(nodes[rows][k], sides.top, k == 0, k == columns)
+  }
+
+  prove every k in 0..=rows { is_placed_on(nodes[k][0], sides.left, k == 0, k == rows) }
+  prove every k in 0..=rows {
+    is_placed_on(nodes[k][columns], sides.right, k == 0, k == rows)
+  }
+
+  nodes
+}
+
+// A node that's on the straight line from its row's ends, but for its share of each bulge.
+fn inner_node(
+  left: Point,
+  right: Point,
+  across: F64,
+  below: Point,
+  above: Point,
+  up: F64,
+) -> Point {
+  proved require is_within(left, 4e60), is_within(right, 4e60), 0.0 <= across <= 1.0
+  proved require is_within(below, 4e61), is_within(above, 4e61), 0.0 <= up <= 1.0
+  claim can_be_node(result)
+
+  (straight, offset) = (mix(left, right, across), mix(below, above, up))
+  proof mix_is_within(left, right, across, 4e60)
+  proof mix_is_within(below, above, up, 4e61)
+  proof sum_is_within(straight, offset, 2e62, 1e63)
+  straight + offset
+}
+
+fn goes_from_0_to_1(fractions: [F64]) -> Bool {
+  fractions.first() == 0.0 and fractions.last() == 1.0 and fractions.all(it => 0.0 <= it <= 1.0)
 }
 
 // How far each of a side's nodes is from where it would be if the side were straight.
@@ -50,4 +102,27 @@ fn bulge(side: [Point], fractions: [F64]) -> List<Point> {
     proof sum_is_within(side[i], straight, 2e61, 4e61)
     side[i] - straight
   })
+}
+
+// Each side's nodes lie on its curve, and the four corner nodes are the curves' ends.
+pub spec fn has_border_on(nodes: [List<Point>], columns: Int, rows: Int, sides: Region) -> Bool {
+  (columns >= 0 and rows >= 0 and nodes.size == rows + 1)
+    and (every row in nodes { row.size == columns + 1 })
+    and (every k in 0..=columns {
+      is_placed_on(nodes[0][k], sides.bottom, k == 0, k == columns)
+    })
+    and (every k in 0..=columns {
+      is_placed_on(nodes[rows][k], sides.top, k == 0, k == columns)
+    })
+    and (every k in 0..=rows { is_placed_on(nodes[k][0], sides.left, k == 0, k == rows) })
+    and every k in 0..=rows {
+      is_placed_on(nodes[k][columns], sides.right, k == 0, k == rows)
+    }
+}
+
+spec fn is_placed_on(node: Point, curve: [Point], is_first: Bool, is_last: Bool) -> Bool {
+  curve.size >= 1
+    and lies_on(node, curve)
+    and (not is_first or identical(node, curve[0]))
+    and (not is_last or identical(node, curve[curve.size - 1]))
 }

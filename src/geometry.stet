@@ -51,6 +51,12 @@ pub fn length(line: [Point]) -> F64 {
 pub fn points_along(line: [Point], fractions: [F64]) -> List<Point> {
   require line.size >= 1
   claim result.size == fractions.size
+  claim every at in result { lies_on(at, line) }
+  claim every i, fraction in fractions {
+    (fraction != 0.0 or identical(result[i], line[0]))
+      and (fraction != 1.0 or identical(result[i], line[line.size - 1]))
+  }
+
   claim if every at in line { is_in_range(at) } {
     every at in result { is_within(at, 4e60) }
   }
@@ -67,8 +73,10 @@ pub fn points_along(line: [Point], fractions: [F64]) -> List<Point> {
     }
 
     points.push(
-      if at + 1 == line.size {
-        line[at]
+      if fraction == 0.0 {
+        line[0]
+      } else if fraction == 1.0 or at + 1 == line.size {
+        line[line.size - 1]
       } else {
         point_on_segment(line[at], line[at + 1], goal - passed)
       }
@@ -80,6 +88,7 @@ pub fn points_along(line: [Point], fractions: [F64]) -> List<Point> {
 
 // The point that's this far along a segment.
 fn point_on_segment(from: Point, to: Point, along: F64) -> Point {
+  claim lies_between(result, from, to)
   claim if is_in_range(from) and is_in_range(to) { is_within(result, 4e60) }
 
   size = distance(from, to)
@@ -111,4 +120,20 @@ pub fn winding(polygon: [Point]) -> F64 {
   var size = 0.0
   for at in polygon { size = max(size, (at - polygon[0]).max_abs_component()) }
   signed_area(polygon.map(at => (at - polygon[0]) / size)).sign()
+}
+
+// The point is one of a polyline's own, or is part of the way from one of those to the next.
+pub spec fn lies_on(at: Point, line: [Point]) -> Bool {
+  opaque
+
+  any i in 0..line.size { lies_between(at, line[i], line[min(i + 1, line.size - 1)]) }
+}
+
+// It's off the segment by no more than the rounding of this formula.
+spec fn lies_between(at: Point, from: Point, to: Point) -> Bool {
+  identical(at, from) or identical(at, to) or any t: F64 {
+    0.0 <= t <= 1.0
+      and identical(at.x, from.x + (to.x - from.x) * t)
+      and identical(at.y, from.y + (to.y - from.y) * t)
+  }
 }

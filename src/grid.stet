@@ -3,12 +3,12 @@
 part coarsening, smoothing
 
 import ./arcs { is_between_arcs }
-import ./blend { blend }
+import ./blend { blend, has_border_on }
 import ./cell { Quad }
 import ./distortion { Quarter, better_place }
 import ./errors { FillError }
 import ./geometry { Point, can_be_node, length, mix }
-import ./region { Region, Side, Tolerance, default_tolerance, is_clockwise, outline }
+import ./region { Region, Side, Tolerance, default_tolerance, is_clockwise, is_outline_of, outline }
 import ./spacing { Crowding, fractions }
 
 // No list can hold more items than this.
@@ -57,6 +57,13 @@ pub fn Grid.fill(
   tolerance: Tolerance = default_tolerance,
 ) -> Grid fails FillError {
   claim if succeeds { result.columns == columns and result.rows == rows }
+
+  // The border lies on the curves that were given, even after smoothing.
+  claim if succeeds {
+    any sides: Region {
+      is_outline_of(sides, region, tolerance) and has_border_on(result.nodes, columns, rows, sides)
+    }
+  }
 
   if columns < 1 or rows < 1 { fail :no_cells(columns, rows) }
   if (i128(columns) + 1) * (i128(rows) + 1) > max_nodes { fail :too_many_nodes(columns, rows) }

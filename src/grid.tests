@@ -1,3 +1,4 @@
+import math
 import ./exact { is_exactly_folded }
 import ./geometry { distance, point }
 import ./shapes {
@@ -173,6 +174,44 @@ test "any four curves give a whole grid, which smoothing does no harm" (
   expect smoothed.skews().all(row => row.all(skew => 0.0 <= skew <= 1.0))
   expect border(smoothed) == border(blended)
   expect smoothed.folded_cells().size <= blended.folded_cells().size
+}
+
+// A plain way to find the point that's some fraction of the way along a curve.
+fn point_at(curve: [Point], fraction: F64) -> Point {
+  steps = List.filled_by(curve.size - 1, i => curve[i + 1] - curve[i])
+  var left = fraction * math.sum_of(steps, it => it.x.hypot(it.y))
+  for i, it in steps {
+    size = it.x.hypot(it.y)
+    if left < size { return curve[i] + it * (left / size) }
+    left -= size
+  }
+
+  curve[curve.size - 1]
+}
+
+test "each side's nodes are in order along the curve that was given, at its crowding" (
+  scribble: Scribble,
+  columns: FewCells,
+  rows: FewCells,
+  picks: [Pick; 4],
+) {
+  ratios = picks.map(pick => [1.0, 3.0, 50.0, 1e5][pick])
+  (bottom, right, top, left) = (ratios[0], ratios[1], ratios[2], ratios[3])
+  region = scribble.region()
+  grid = Grid.fill(region, columns, rows, Crowding { bottom, right, top, left }, passes: 2)
+  for side in Side.all {
+    along = if side is :bottom | :top {
+      fractions(columns, left, right)
+    } else {
+      fractions(rows, bottom, top)
+    }
+
+    nodes = grid.side(side)
+    curves = [copy region.side(side), region.side(side).reversed()]
+    expect curves.any(curve => every k, node in nodes {
+      distance(node, point_at(curve, along[k])) < 1e-9
+    })
+  }
 }
 
 type Extreme = Int where 0 <= it < 9

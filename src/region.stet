@@ -1,7 +1,7 @@
 // The four curves that a caller supplies, and how they're fitted together into a closed outline.
 import math
 import ./errors { FillError }
-import ./geometry { Point, distance, is_in_range, length, winding }
+import ./geometry { Point, distance, is_in_range, length, point, winding }
 
 // These are places in the grid. On the page, a bottom side may be anywhere.
 pub type Side = bottom | right | top | left
@@ -31,6 +31,7 @@ pub fn Region.side(self, side: Side) -> [Point] {
 // from bottom to top, and its corners closed exactly.
 pub fn outline(region: Region, tolerance: Tolerance) -> Region fails FillError {
   claim if succeeds { has_points_in_range(region) and has_points_in_range(result) }
+  claim if succeeds { is_outline_of(result, region, tolerance) }
 
   check_points(region)
   allowed = tolerance * region.perimeter()
@@ -65,7 +66,12 @@ data Gap { across: Side, upright: Side, size: F64 }
 // side that's shorter than `allowed` meets either way. But a ring's ends don't say which way it
 // runs, so it's only turned if it has to be.
 fn turned_to_meet(region: Region, allowed: F64) -> Region fails FillError {
-  claim if succeeds and has_points_in_range(region) { has_points_in_range(result) }
+  proved require has_points_in_range(region)
+  claim if succeeds {
+    has_points_in_range(result) and is_turned_from(result, region)
+  }
+
+  claim if succeeds { has_corners_within(result, allowed) }
 
   var rings = 0
   for side in Side.all {
@@ -80,9 +86,12 @@ fn turned_to_meet(region: Region, allowed: F64) -> Region fails FillError {
   }
 
   ways = List.filled_by(16, way => way)
-  meeting = ways.filter(way => widest_gap(ends.turned(way)).size <= allowed)
+  meeting = ways.filter(way => meets(ends.turned(way), allowed))
   best = meeting.min_by(way => ((way & rings).count_ones(), total_gap(ends.turned(way))))
-  if best is some(way) { return region.turned(way) }
+  if best is some(way) {
+    prove meets(ends.turned(way), allowed)
+    return region.turned(way)
+  }
 
   gaps = ways.map(way => widest_gap(ends.turned(way)))
   least = gaps.min_by(gap => gap.size) else panic("there are 16 ways")
@@ -107,6 +116,10 @@ fn Region.turned(self, way: Int) -> Region {
 }
 
 fn turned(line: [Point], is_reversed: Bool) -> List<Point> {
+  claim is_same_curve(result, line)
+  claim identical(first_of(result), if is_reversed { last_of(line) } else { first_of(line) })
+  claim identical(last_of(result), if is_reversed { first_of(line) } else { last_of(line) })
+
   if is_reversed { line.reversed() } else { copy line }
 }
 
@@ -117,6 +130,12 @@ fn corner_gaps(sides: Region) -> [Gap; 4] {
     Gap { across: :top, upright: :left, size: distance(start(sides.top), end(sides.left)) },
     Gap { across: :top, upright: :right, size: distance(end(sides.top), end(sides.right)) },
   ]
+}
+
+fn meets(sides: Region, allowed: F64) -> Bool {
+  claim result == has_corners_within(sides, allowed)
+
+  corner_gaps(sides).all(gap => gap.size <= allowed)
 }
 
 fn widest_gap(sides: Region) -> Gap {
@@ -140,7 +159,9 @@ fn are_opposed_rings(a: [Point], b: [Point], allowed: F64) -> Bool {
 
 // At each corner the shorter side keeps its end, so a side that's a single point stays one.
 fn with_closed_corners(sides: Region) -> Region {
-  claim if has_points_in_range(sides) { has_points_in_range(result) }
+  proved require has_points_in_range(sides)
+  claim has_points_in_range(result) and has_closed_corners(result)
+  claim has_corners_from(result, sides)
 
   Region { bottom, right, top, left } = sides
   bottom_left = if length(left) < length(bottom) { start(left) } else { start(bottom) }
@@ -156,6 +177,9 @@ fn with_closed_corners(sides: Region) -> Region {
 }
 
 fn with_ends(line: [Point], first: Point, last: Point) -> List<Point> {
+  claim has_same_middle(result, line)
+  claim identical(first_of(result), first) and identical(last_of(result), last)
+
   var moved: List<Point> = [first]
   for i in 1..line.size - 1 { moved.push(line[i]) }
   moved.push(last)
@@ -177,3 +201,74 @@ pub spec fn has_points_in_range(region: Region) -> Bool {
 spec fn is_usable(line: [Point]) -> Bool {
   line.size >= 1 and every at in line { is_in_range(at) }
 }
+
+// The sides are the region's curves, each running one way or the other, with only their ends moved.
+// They meet exactly, each corner is an end of one of its two curves, and no end has moved by more
+// than the tolerance, unless two opposite curves are closed. One of those may have swapped its
+// ends.
+pub spec fn is_outline_of(sides: Region, region: Region, tolerance: Tolerance) -> Bool {
+  allowed = tolerance * region.perimeter()
+  has_closed_corners(sides) and any turned: Region {
+    is_turned_from(turned, region)
+      and has_corners_from(sides, turned)
+      and (has_corners_within(turned, allowed) or has_opposite_loops(region, allowed))
+  }
+}
+
+spec fn is_turned_from(sides: Region, region: Region) -> Bool {
+  is_same_curve(sides.bottom, region.bottom)
+    and is_same_curve(sides.right, region.right)
+    and is_same_curve(sides.top, region.top)
+    and is_same_curve(sides.left, region.left)
+}
+
+spec fn is_same_curve(line: [Point], given: [Point]) -> Bool {
+  line.size == given.size
+    and ((every i, at in line { identical(at, given[i]) })
+      or every i, at in line { identical(at, given[given.size - 1 - i]) })
+}
+
+// The two regions differ only at the corners, where `closed` has the end of one side or the other.
+spec fn has_corners_from(closed: Region, sides: Region) -> Bool {
+  has_same_middle(closed.bottom, sides.bottom)
+    and has_same_middle(closed.right, sides.right)
+    and has_same_middle(closed.top, sides.top)
+    and has_same_middle(closed.left, sides.left)
+    and is_either(first_of(closed.bottom), first_of(sides.bottom), first_of(sides.left))
+    and is_either(last_of(closed.bottom), last_of(sides.bottom), first_of(sides.right))
+    and is_either(first_of(closed.top), first_of(sides.top), last_of(sides.left))
+    and is_either(last_of(closed.top), last_of(sides.top), last_of(sides.right))
+}
+
+// A side that's a single point gets two ends.
+spec fn has_same_middle(line: [Point], given: [Point]) -> Bool {
+  line.size == max(given.size, 2) and every i in 1..given.size - 1 { identical(line[i], given[i]) }
+}
+
+pub spec fn has_closed_corners(sides: Region) -> Bool {
+  identical(first_of(sides.bottom), first_of(sides.left))
+    and identical(last_of(sides.bottom), first_of(sides.right))
+    and identical(first_of(sides.top), last_of(sides.left))
+    and identical(last_of(sides.top), last_of(sides.right))
+}
+
+spec fn has_corners_within(sides: Region, allowed: F64) -> Bool {
+  distance(first_of(sides.bottom), first_of(sides.left)) <= allowed
+    and distance(last_of(sides.bottom), first_of(sides.right)) <= allowed
+    and distance(first_of(sides.top), last_of(sides.left)) <= allowed
+    and distance(last_of(sides.top), last_of(sides.right)) <= allowed
+}
+
+spec fn has_opposite_loops(region: Region, allowed: F64) -> Bool {
+  (is_loop(region.bottom, allowed) and is_loop(region.top, allowed))
+    or (is_loop(region.left, allowed) and is_loop(region.right, allowed))
+}
+
+spec fn is_loop(line: [Point], allowed: F64) -> Bool {
+  distance(first_of(line), last_of(line)) <= allowed
+    or distance(last_of(line), first_of(line)) <= allowed
+}
+
+spec fn is_either(at: Point, a: Point, b: Point) -> Bool { identical(at, a) or identical(at, b) }
+spec fn first_of(line: [Point]) -> Point { line.first() else point(0, 0) }
+spec fn last_of(line: [Point]) -> Point { line.last() else point(0, 0) }
