@@ -24,7 +24,8 @@ fn Grid.coarsened(self) -> Grid {
 
 // Returns this grid with each inner node moved as the nodes around it in its coarsened grid were.
 fn Grid.following(self, coarse: Grid) -> Grid {
-  claim has_same_border(result, self)
+  proved require not @is_settled
+  claim has_same_border(result, self) and not result.is_settled
 
   columns = kept_lines(@columns)
   rows = kept_lines(@rows)

@@ -43,6 +43,8 @@ pub type Grid {
   claim every row in @nodes {
     every node in row { can_be_node(node) }
   }
+  // So leaving a settled grid alone never leaves a fold in it.
+  claim if @is_settled { has_no_folds(@nodes, @columns, @rows, @is_clockwise) }
   claim @ideal_xs.size == @columns + 1 and @ideal_ys.size == @rows + 1
   claim @column_lengths.size == @columns + 1 and @row_lengths.size == @rows + 1
 
@@ -63,6 +65,37 @@ pub fn Grid.fill(
     any sides: Region {
       is_outline_of(sides, region, tolerance) and has_border_on(result.nodes, columns, rows, sides)
     }
+  }
+
+  // Smoothing keeps the blend's border, adds no folds to it, and leaves a settled one as it is.
+  claim if Grid.blended(region, columns, rows, crowding, tolerance) returns blended {
+    succeeds
+      and has_same_border(result, blended)
+      and result.folded_cells().size <= blended.folded_cells().size
+      and if blended.is_settled or passes == 0 { identical(result, blended) }
+  }
+
+  var grid = Grid.blended(region, columns, rows, crowding, tolerance)
+  grid.smooth(passes)
+  grid
+}
+
+fn Grid.blended(
+  region: Region,
+  columns: Int,
+  rows: Int,
+  crowding: Crowding,
+  tolerance: Tolerance,
+) -> Grid fails FillError {
+  claim if succeeds { result.columns == columns and result.rows == rows }
+  claim if succeeds {
+    any sides: Region {
+      is_outline_of(sides, region, tolerance) and has_border_on(result.nodes, columns, rows, sides)
+    }
+  }
+
+  claim if succeeds and outline(region, tolerance) returns sides {
+    result.is_settled == (is_between_arcs(sides) and result.folded_cells().is_empty())
   }
 
   if columns < 1 or rows < 1 { fail :no_cells(columns, rows) }
@@ -88,8 +121,7 @@ pub fn Grid.fill(
     row_lengths,
   }
 
-  grid.is_settled = is_between_arcs(sides) and grid.folded_cells().is_empty()
-  grid.smooth(passes)
+  if is_between_arcs(sides) { grid.settle() }
   grid
 }
 
@@ -135,7 +167,18 @@ internal fn Grid.with_nodes(self, take nodes: List<List<Point>>) -> Grid {
     every node in row { can_be_node(node) }
   }
 
-  Grid { ..self, is_settled: @is_settled and nodes == @nodes, nodes }
+  is_unmoved = nodes == @nodes
+  var grid = Grid { ..self, is_settled: false, nodes }
+  if @is_settled and is_unmoved { grid.settle() }
+  grid
+}
+
+// Marks the grid as one that smoothing leaves alone, unless it has a fold.
+fn Grid.settle(edit self) {
+  claim @is_settled == (old self).folded_cells().is_empty()
+  claim identical(self, Grid { ..old self, is_settled: @is_settled })
+
+  @is_settled = @folded_cells().is_empty()
 }
 
 // The items along one side of a table that's laid out as a grid's nodes are.
@@ -177,9 +220,19 @@ pub fn Grid.folded_cells(self) -> List<Cell> {
     result.has(cell) == (0 <= cell.column < @columns and 0 <= cell.row < @rows and @is_folded(cell))
   }
 
+  claim result.is_empty() == has_no_folds(@nodes, @columns, @rows, @is_clockwise)
+
   var folded = List<Cell>()
   for row in 0..@rows {
+    invariant @lists_folds_before(folded, row, 0)
+    invariant folded.is_empty() == has_no_folds(@nodes, @columns, row, @is_clockwise)
+
     for column in 0..@columns {
+      invariant @lists_folds_before(folded, row, column)
+      invariant folded.is_empty()
+        == (has_no_folds(@nodes, @columns, row, @is_clockwise)
+          and every done in 0..column { not @is_folded(Cell { column: done, row }) })
+
       if @is_folded(Cell { column, row }) { folded.push(Cell { column, row }) }
     }
   }
@@ -187,15 +240,35 @@ pub fn Grid.folded_cells(self) -> List<Cell> {
   folded
 }
 
+spec fn Grid.lists_folds_before(self, folded: [Cell], row: Int, column: Int) -> Bool {
+  every cell: Cell {
+    is_done = cell.row < row or (cell.row == row and cell.column < column)
+    folded.has(cell)
+      == (0 <= cell.column < @columns and 0 <= cell.row < @rows and is_done and @is_folded(cell))
+  }
+}
+
 fn Grid.quad(self, cell: Cell) -> Quad {
   require 0 <= cell.column < @columns, 0 <= cell.row < @rows
 
-  lower = @nodes[cell.row]
-  upper = @nodes[cell.row + 1]
+  quad_at(@nodes, cell, @is_clockwise)
+}
+
+fn quad_at(nodes: [List<Point>], cell: Cell, is_clockwise: Bool) -> Quad {
+  lower = nodes[cell.row]
+  upper = nodes[cell.row + 1]
   (left, right) = (cell.column, cell.column + 1)
-  if @is_clockwise {
+  if is_clockwise {
     Quad { a: lower[left], b: upper[left], c: upper[right], d: lower[right] }
   } else {
     Quad { a: lower[left], b: lower[right], c: upper[right], d: upper[left] }
+  }
+}
+
+spec fn has_no_folds(nodes: [List<Point>], columns: Size, rows: Size, is_clockwise: Bool) -> Bool {
+  every row in 0..rows {
+    every column in 0..columns {
+      not quad_at(nodes, Cell { column, row }, is_clockwise).is_folded()
+    }
   }
 }

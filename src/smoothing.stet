@@ -6,6 +6,7 @@ part of grid
 pub fn Grid.smooth(edit self, passes: Size = default_passes) {
   claim has_same_border(self, old self)
   claim @folded_cells().size <= (old self).folded_cells().size
+  claim if (old self).is_settled or passes == 0 { identical(self, old self) }
   claim terminates
   decreases @columns + @rows
 
@@ -29,6 +30,7 @@ pub fn Grid.smooth(edit self, passes: Size = default_passes) {
   var trial = copy self
   for _ in 0..passes {
     invariant has_same_border(self, old self) and has_same_border(trial, old self)
+    invariant not trial.is_settled
     invariant fewest == @folded_cells().size and fewest <= (old self).folded_cells().size
 
     if not trial.relax() { break }
@@ -56,7 +58,8 @@ pub spec fn has_same_border(a: Grid, b: Grid) -> Bool {
 
 // Makes one pass, and returns whether any node moved.
 fn Grid.relax(edit self) -> Bool {
-  claim has_same_border(self, old self)
+  proved require not @is_settled
+  claim has_same_border(self, old self) and not @is_settled
 
   var has_moved = false
   for row in 1..@rows {
