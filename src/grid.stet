@@ -8,8 +8,10 @@ import ./cell { Quad }
 import ./distortion { Quarter, better_place }
 import ./errors { FillError }
 import ./geometry { Point, can_be_node, length, mix }
-import ./region { Region, Side, Tolerance, default_tolerance, is_clockwise, is_outline_of, outline }
-import ./spacing { Crowding, fractions }
+import ./region {
+  Region, Side, Tolerance, can_be_outlined, default_tolerance, is_clockwise, is_outline_of, outline,
+}
+import ./spacing { Crowding, fractions, is_usable }
 
 // No list can hold more items than this.
 const max_nodes = 1 << 48
@@ -58,6 +60,10 @@ pub fn Grid.fill(
   passes: Size = default_passes,
   tolerance: Tolerance = default_tolerance,
 ) -> Grid fails FillError {
+  claim succeeds
+    == (are_usable_counts(columns, rows)
+      and is_usable(crowding)
+      and can_be_outlined(region, tolerance))
   claim if succeeds { result.columns == columns and result.rows == rows }
 
   // The border lies on the curves that were given, even after smoothing.
@@ -87,6 +93,10 @@ fn Grid.blended(
   crowding: Crowding,
   tolerance: Tolerance,
 ) -> Grid fails FillError {
+  claim succeeds
+    == (are_usable_counts(columns, rows)
+      and is_usable(crowding)
+      and can_be_outlined(region, tolerance))
   claim if succeeds { result.columns == columns and result.rows == rows }
   claim if succeeds {
     any sides: Region {
@@ -271,4 +281,8 @@ spec fn has_no_folds(nodes: [List<Point>], columns: Size, rows: Size, is_clockwi
       not quad_at(nodes, Cell { column, row }, is_clockwise).is_folded()
     }
   }
+}
+
+pub spec fn are_usable_counts(columns: Int, rows: Int) -> Bool {
+  columns >= 1 and rows >= 1 and (columns + 1) * (rows + 1) <= 1 << 48
 }

@@ -32,6 +32,7 @@ pub fn Region.side(self, side: Side) -> [Point] {
 pub fn outline(region: Region, tolerance: Tolerance) -> Region fails FillError {
   claim if succeeds { has_points_in_range(region) and has_points_in_range(result) }
   claim if succeeds { is_outline_of(result, region, tolerance) }
+  claim succeeds == can_be_outlined(region, tolerance)
 
   check_points(region)
   allowed = tolerance * region.perimeter()
@@ -72,6 +73,7 @@ fn turned_to_meet(region: Region, allowed: F64) -> Region fails FillError {
   }
 
   claim if succeeds { has_corners_within(result, allowed) }
+  claim succeeds == can_meet(region, allowed)
 
   var rings = 0
   for side in Side.all {
@@ -200,6 +202,15 @@ pub spec fn has_points_in_range(region: Region) -> Bool {
 
 spec fn is_usable(line: [Point]) -> Bool {
   line.size >= 1 and every at in line { is_in_range(at) }
+}
+
+pub spec fn can_be_outlined(region: Region, tolerance: Tolerance) -> Bool {
+  has_points_in_range(region) and can_meet(region, tolerance * region.perimeter())
+}
+
+// There's a way to run each side that brings the ends at every corner within `allowed`.
+spec fn can_meet(region: Region, allowed: F64) -> Bool {
+  any way in 0..16 { has_corners_within(region.turned(way), allowed) }
 }
 
 // The sides are the region's curves, each running one way or the other, with only their ends moved.

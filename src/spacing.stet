@@ -34,3 +34,9 @@ pub fn fractions(cells: Size, start_ratio: F64, end_ratio: F64) -> List<F64> {
 
   sums.map(sum => sum / total)
 }
+
+pub spec fn is_usable(crowding: Crowding) -> Bool {
+  every ratio in [crowding.bottom, crowding.right, crowding.top, crowding.left] {
+    ratio.is_finite() and ratio >= 1.0
+  }
+}
