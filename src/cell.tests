@@ -78,6 +78,24 @@ test "a cell is judged exactly, however thin, small or far from the origin it is
   }
 }
 
+test "a sound cell's skew is its worst angle's, whichever corner that's at" {
+  var rng = random.new(3)
+  for _ in 0..200 {
+    at = [point(0, 0), point(3, 0), point(3, 1), point(0, 1)].map(corner => {
+      corner + point(rng.float(), 0.4 * rng.float())
+    })
+
+    var worst = 0.0
+    for i, corner in at {
+      (out, back) = (at[(i + 1) % 4] - corner, at[(i + 3) % 4] - corner)
+      degrees = (out.dot(back) / (out.length() * back.length())).acos().to_degrees()
+      worst = max(worst, (degrees - 90.0).abs() / 90.0)
+    }
+
+    expect (Quad { a: at[0], b: at[1], c: at[2], d: at[3] }.skew() - worst).abs() < 1e-12
+  }
+}
+
 test "a cell keeps its skew, even if its area is too small for an F64" {
   size = each(1e-200, F64.from_bits(1))
   at = [point(0, 0), point(1, 0), point(2, 1), point(1, 1)].map(it => it * size)

@@ -205,6 +205,7 @@ internal fn edge_of<T: Copy>(table: [List<T>], side: Side) -> List<T> {
 // if it's folded or has a flat corner.
 pub fn Grid.skew(self, cell: Cell) -> F64 {
   require 0 <= cell.column < @columns, 0 <= cell.row < @rows
+  claim if @is_folded(cell) { result == 1.0 }
 
   @quad(cell).skew()
 }
@@ -213,6 +214,9 @@ pub fn Grid.skew(self, cell: Cell) -> F64 {
 pub fn Grid.skews(self) -> List<List<F64>> {
   claim result.size == @rows
   claim every row in result { row.size == @columns }
+  claim every row, line in result {
+    every column, skew in line { identical(skew, @skew(Cell { column, row })) }
+  }
 
   List.filled_by(@rows, row => List.filled_by(@columns, column => @skew(Cell { column, row })))
 }

@@ -1,8 +1,9 @@
 // Several blocks with one list of nodes.
 import graph { UnionFind }
+import ./cell { Quad }
 import ./errors { JoinError }
 import ./geometry { Point, can_be_node }
-import ./grid { Grid, edge_of }
+import ./grid { Cell, Grid, edge_of }
 import ./region { Side, Tolerance, default_tolerance }
 import ./seam { Block, Link, Seam, has_cells, has_conflict, has_distinct_names, link, names_only }
 
@@ -22,6 +23,7 @@ pub type Mesh {
   pub readonly blocks: List<JoinedBlock>,
 }
   claim every node in @nodes { can_be_node(node) }
+  claim every block in @blocks { refers_to(block, @nodes) }
 
 // Joins blocks along their seams. The nodes of a seam's two sides have to be within `tolerance`
 // times its length of each other, and each pair becomes one node, where the earlier block had it.
@@ -78,11 +80,24 @@ pub fn Mesh.join(blocks: [Block], seams: [Seam], tolerance: Tolerance = default_
 
 // Lists each cell's four nodes counterclockwise, by block, then row, then column.
 pub fn Mesh.cells(self) -> List<[Size; 4]> {
+  claim result == @blocks.flat_map(block => cells_in_rows(block, block.grid.rows))
+  claim result.size == @blocks.sum(block => block.grid.rows * block.grid.columns)
+
   var cells = List<[Size; 4]>()
-  for block in @blocks {
+  for at, block in @blocks {
+    invariant cells == @blocks[..at].flat_map(done => cells_in_rows(done, done.grid.rows))
+    invariant cells.size == @blocks[..at].sum(done => done.grid.rows * done.grid.columns)
+
+    spec earlier = cells
     for row in 0..block.grid.rows {
+      invariant cells == earlier + cells_in_rows(block, row)
+      invariant cells.size == earlier.size + row * block.grid.columns
+
+      spec below = cells
       (lower, upper) = (block.node_ids[row][..], block.node_ids[row + 1][..])
       for left in 0..block.grid.columns {
+        invariant cells == below + range_list(0, left).map(column => corner_ids(block, row, column))
+
         cells.push(
           if block.grid.is_clockwise {
             [lower[left], upper[left], upper[left + 1], lower[left + 1]]
@@ -95,6 +110,25 @@ pub fn Mesh.cells(self) -> List<[Size; 4]> {
   }
 
   cells
+}
+
+// The nodes that `cells` lists for a cell make the very shape that its block judges. So unless the
+// block reports the cell as folded, they go counterclockwise around a convex cell that has an area.
+pub proof fn lists_cells_as_judged(mesh: Mesh, block_at: Size, cell: Cell) {
+  require block_at < mesh.blocks.size
+  require 0 <= cell.row < mesh.blocks[block_at].grid.rows
+  require 0 <= cell.column < mesh.blocks[block_at].grid.columns
+
+  spec block = mesh.blocks[block_at]
+  spec ids = corner_ids(block, cell.row, cell.column)
+  claim every id in ids { id < mesh.nodes.size }
+  claim block.grid.is_folded(cell)
+    == Quad {
+      a: mesh.nodes[ids[0]],
+      b: mesh.nodes[ids[1]],
+      c: mesh.nodes[ids[2]],
+      d: mesh.nodes[ids[3]],
+    }.is_folded()
 }
 
 // Returns all the blocks' nodes in one list, and where each block's are in it.
@@ -205,17 +239,45 @@ spec fn has_shape_of(table: [List<Size>], grid: Grid) -> Bool {
   table.size == grid.rows + 1 and every row in table { row.size == grid.columns + 1 }
 }
 
-// A block keeps its name and its counts, and each of its nodes is the one that its id refers to.
+// A block keeps its name, its counts and its winding.
 pub spec fn is_made_from(joined: JoinedBlock, block: Block, nodes: [Point]) -> Bool {
   joined.name == block.name
     and joined.grid.columns == block.grid.columns
     and joined.grid.rows == block.grid.rows
-    and has_shape_of(joined.node_ids, joined.grid)
-    and every row, ids in joined.node_ids {
-      every column, id in ids {
-        id < nodes.size and identical(joined.grid.nodes[row][column], nodes[id])
-      }
+    and joined.grid.is_clockwise == block.grid.is_clockwise
+    and refers_to(joined, nodes)
+}
+
+// Each of a block's nodes is the one that its id refers to.
+pub spec fn refers_to(joined: JoinedBlock, nodes: [Point]) -> Bool {
+  has_shape_of(joined.node_ids, joined.grid) and every row, ids in joined.node_ids {
+    every column, id in ids {
+      id < nodes.size and identical(joined.grid.nodes[row][column], nodes[id])
     }
+  }
+}
+
+// The cells of a block's first few rows, a row at a time.
+pub spec fn cells_in_rows(block: JoinedBlock, rows: Int) -> [[Size; 4]] {
+  range_list(0, rows).flat_map(row => {
+    range_list(0, block.grid.columns).map(column => corner_ids(block, row, column))
+  })
+}
+
+// A cell's ids, from its bottom left corner around against the clock.
+pub spec fn corner_ids(block: JoinedBlock, row: Int, column: Int) -> [Size; 4] {
+  (first, opposite) = (id_of(block, row, column), id_of(block, row + 1, column + 1))
+  (in_row, in_column) = (id_of(block, row, column + 1), id_of(block, row + 1, column))
+  if block.grid.is_clockwise {
+    [first, in_column, opposite, in_row]
+  } else {
+    [first, in_row, opposite, in_column]
+  }
+}
+
+spec fn id_of(block: JoinedBlock, row: Int, column: Int) -> Size {
+  line = block.node_ids.get(row) else return 0
+  line.get(column) else 0
 }
 
 // Two sides have the same nodes, in the same order or the opposite one.
