@@ -1,17 +1,29 @@
 // Several blocks with one list of nodes.
+
+part proofs/merging
+
 import graph { UnionFind }
 import ./cell { Quad }
 import ./errors { JoinError }
 import ./geometry { Point, can_be_node }
 import ./grid { Cell, Grid, edge_of }
 import ./region { Side, Tolerance, default_tolerance }
-import ./seam { Block, Link, Seam, has_cells, has_conflict, has_distinct_names, link, names_only }
+import ./seam {
+  Block, Link, Seam, has_cells, has_conflict, has_distinct_names, link, names_only,
+  run_opposite_ways,
+}
+import ./ties {
+  Group, Place, along, is_closed, is_place, is_point, is_untied, keeps_points, keeps_seam, node_at,
+}
 
 // A UnionFind holds the numbers below this.
 const max_nodes = 1 << 32
 
 // A number for each of a block's nodes, by row and then column.
 type Numbers = List<List<Size>>
+
+// All the blocks' nodes in one list, and where each block's are in it.
+type Numbering { points: List<Point>, numbers: List<Numbers>, places: ProofOnly<List<Place>> }
 
 // `node_ids[row][column]` is where `grid.nodes[row][column]` is in the mesh's list.
 pub data JoinedBlock { name: Text, grid: Grid, node_ids: List<List<Size>> }
@@ -46,6 +58,12 @@ pub fn Mesh.join(blocks: [Block], seams: [Seam], tolerance: Tolerance = default_
     }
   }
 
+  claim if succeeds { merges_only_tied_nodes(result, blocks, seams) }
+  claim if succeeds { keeps_earliest_nodes(result, blocks) }
+  claim if succeeds { leaves_other_nodes(result, blocks, seams) } by {
+    untied_nodes_are_left(result, blocks, seams)
+  }
+
   claim if has_distinct_names(blocks)
       and names_only(seams, blocks)
       and has_conflict(seams, blocks) {
@@ -63,19 +81,42 @@ pub fn Mesh.join(blocks: [Block], seams: [Seam], tolerance: Tolerance = default_
   count = blocks.sum(block => (block.grid.rows + 1) * (block.grid.columns + 1))
   if count > max_nodes { fail :too_many_nodes(count) }
 
-  (points, numbers) = numbered(blocks)
-  (nodes, ids) = without_repeats(points, shared_nodes(blocks, numbers, links).labels(points.size))
-  joined = List.filled_by(blocks.size, i => joined_block(blocks[i], numbers[i], ids, nodes))
-  for i, block in joined {
+  mesh = merged(blocks, links)
+  for i, block in mesh.blocks {
     if has_new_fold(blocks[i].grid, block.grid) { fail :would_fold(block.name) }
   }
 
-  // Names are distinct, so each seam's blocks are the ones that its link points to.
-  prove every link in links {
-    share_side(joined[link.a], link.a_side, joined[link.b], link.b_side)
+  prove every group: Group {
+    if is_closed(group, blocks, seams) { keeps_links(group, blocks, links) }
   }
 
-  Mesh { nodes, blocks: joined }
+  mesh
+}
+
+fn merged(blocks: [Block], links: [Link]) -> Mesh {
+  proved require every link in links { is_sound(link, blocks) }
+  claim result.blocks.size == blocks.size
+  claim every i, block in result.blocks { is_made_from(block, blocks[i], result.nodes) }
+  claim every link in links {
+    share_side(result.blocks[link.a], link.a_side, result.blocks[link.b], link.b_side)
+  }
+
+  claim every group: Group {
+    if keeps_links(group, blocks, links) { has_own_ids(group, result, blocks) }
+  }
+
+  claim keeps_earliest_nodes(result, blocks)
+
+  all = numbered(blocks)
+  firsts = shared_nodes(blocks, all, links).labels(all.points.size)
+  (nodes, ids) = without_repeats(all.points, firsts)
+  joined = List.filled_by(blocks.size, i => joined_block(blocks[i], all.numbers[i], ids, nodes))
+  mesh = Mesh { nodes, blocks: joined }
+  prove every at: Place {
+    if is_place(blocks, at) { mesh.id_for(at) == ids[number_for(all.numbers, at)] }
+  }
+
+  mesh
 }
 
 // Lists each cell's four nodes counterclockwise, by block, then row, then column.
@@ -131,89 +172,176 @@ pub proof fn lists_cells_as_judged(mesh: Mesh, block_at: Size, cell: Cell) {
     }.is_folded()
 }
 
-// Returns all the blocks' nodes in one list, and where each block's are in it.
-fn numbered(blocks: [Block]) -> (List<Point>, List<Numbers>) {
-  claim every node in result.0 { can_be_node(node) }
-  claim result.1.size == blocks.size
-  claim every i, numbers in result.1 { has_shape_of(numbers, blocks[i].grid) }
+fn numbered(blocks: [Block]) -> Numbering {
+  claim every node in result.points { can_be_node(node) }
+  claim is_numbering(result, blocks)
 
-  var points = List<Point>(), numbers = List<Numbers>()
-  for block in blocks {
-    (first, width) = (points.size, block.grid.columns + 1)
-    numbers.push(List.filled_by(block.grid.rows + 1, row => {
-      List.filled_by(width, column => Size(first + row * width + column))
-    }))
+  var all = Numbering { points: [], numbers: [], places: proof_only([]) }
+  for at, block in blocks {
+    invariant all.numbers.size == at and is_one_to_one(all, blocks)
+    invariant every i, table in all.numbers { has_shape_of(table, blocks[i].grid) }
 
-    for row in block.grid.nodes { points.extend(row) }
+    all.numbers.push([])
+    for row in 0..block.grid.rows + 1 {
+      invariant all.numbers.size == at + 1 and is_one_to_one(all, blocks)
+      invariant every i in 0..at { has_shape_of(all.numbers[i], blocks[i].grid) }
+      invariant all.numbers[at].size == row
+      invariant every line in all.numbers[at] { line.size == block.grid.columns + 1 }
+
+      all.add_row(blocks, at, row)
+    }
   }
 
-  (points, numbers)
+  all
+}
+
+fn Numbering.add_row(edit self, blocks: [Block], block: Size, row: Size) {
+  proved require block < blocks.size, row <= blocks[block].grid.rows, is_one_to_one(self, blocks)
+  proved require @numbers.size == block + 1, @numbers[block].size == row
+  claim is_one_to_one(self, blocks)
+  claim @numbers.size == block + 1 and @numbers[..block] == (old @numbers)[..block]
+  claim @numbers[block].size == row + 1 and @numbers[block][..row] == (old @numbers)[block]
+  claim @numbers[block][row].size == blocks[block].grid.columns + 1
+
+  (first, line) = (@points.size, blocks[block].grid.nodes[row][..])
+  @numbers[block].push(List.filled_by(line.size, column => Size(first + column)))
+  @points.extend(line)
+  @places =
+    proof_only(@places + range_list(0, line.size).map(column => Place { block, row, column }))
 }
 
 // Groups the numbers that stand for one node. Where several seams meet at a corner, this reaches
 // blocks that have no seam with each other.
-fn shared_nodes(blocks: [Block], numbers: [Numbers], links: [Link]) -> UnionFind {
-  proved require numbers.size == blocks.size
-  proved require every i, table in numbers { has_shape_of(table, blocks[i].grid) }
-  proved require every link in links { link.a < blocks.size and link.b < blocks.size }
-  claim every link in links { is_paired(result, link, blocks, numbers) }
+fn shared_nodes(blocks: [Block], all: Numbering, links: [Link]) -> UnionFind {
+  proved require is_numbering(all, blocks)
+  proved require every link in links { is_sound(link, blocks) }
+  claim every link in links { is_paired(result, link, blocks, all.numbers) }
+  claim every group: Group {
+    if keeps_links(group, blocks, links) { stays_apart(group, result, all.places) }
+  }
 
   var sets = UnionFind.new()
 
   // A side that's a single point is one node, or else a seam could move just its end.
   for i, block in blocks {
+    invariant every group: Group {
+      if keeps_points(group, blocks) { stays_apart(group, sets, all.places) }
+    }
+
     for side in Side.all {
+      invariant every group: Group {
+        if keeps_points(group, blocks) { stays_apart(group, sets, all.places) }
+      }
+
       points = block.grid.side(side)
       if points.all(point => point == points[0]) {
-        edge = edge_of(numbers[i], side)
-        for number in edge { _ = sets.union(edge[0], number) }
+        prove is_point(block.grid, side)
+        edge = numbers_along(blocks, all, i, side)
+        pair_up(edit sets, List.filled(edge.size, edge[0]), edge, all.places)
       }
     }
   }
 
   for at, link in links {
-    invariant every done in links[..at] { is_paired(sets, done, blocks, numbers) }
+    invariant every done in links[..at] { is_paired(sets, done, blocks, all.numbers) }
+    invariant every group: Group {
+      if keeps_links(group, blocks, links) { stays_apart(group, sets, all.places) }
+    }
 
-    theirs = edge_of(numbers[link.b], link.b_side)
-    pair_up(
-      edit sets,
-      edge_of(numbers[link.a], link.a_side),
-      if link.is_reversed { theirs.reversed() } else { theirs },
-    )
+    ours = numbers_along(blocks, all, link.a, link.a_side)
+    var theirs = numbers_along(blocks, all, link.b, link.b_side)
+    if link.is_reversed { theirs.reverse() }
+    pair_up(edit sets, ours, theirs, all.places)
   }
 
   sets
 }
 
-fn pair_up(edit sets: UnionFind, ours: [Size], theirs: [Size]) {
+fn numbers_along(blocks: [Block], all: Numbering, block: Size, side: Side) -> List<Size> {
+  proved require is_numbering(all, blocks), block < blocks.size
+  spec grid = blocks[block].grid
+  claim result.size == grid.cells_along(side) + 1
+  claim every k, number in result {
+    number == number_at(all.numbers[block], grid, side, k)
+      and number < all.places.size
+      and all.places[number] == along(block, grid, side, k)
+  }
+
+  prove every k in 0..=grid.cells_along(side) { is_place(blocks, along(block, grid, side, k)) }
+  edge_of(all.numbers[block], side)
+}
+
+fn pair_up(edit sets: UnionFind, ours: [Size], theirs: [Size], places: ProofOnly<List<Place>>) {
   require ours.size == theirs.size
+  proved require every i, number in ours { number < places.size and theirs[i] < places.size }
   claim every i, number in ours { are_together(sets, number, theirs[i]) }
   claim stay_together(old sets, sets)
+  claim every group: Group {
+    if stays_apart(group, old sets, places) and keeps_pairs(group, ours, theirs, places) {
+      stays_apart(group, sets, places)
+    }
+  }
 
-  for i, number in ours { _ = sets.union(number, theirs[i]) }
+  for i, number in ours {
+    invariant every done in 0..i { are_together(sets, ours[done], theirs[done]) }
+    invariant stay_together(old sets, sets)
+    invariant every group: Group {
+      if stays_apart(group, old sets, places) and keeps_pairs(group, ours, theirs, places) {
+        stays_apart(group, sets, places)
+      }
+    }
+
+    _ = sets.union(number, theirs[i])
+  }
 }
 
 // `firsts` has the first point that each point is the same node as. This returns those first
 // points, and each point's position among them.
 fn without_repeats(points: [Point], firsts: [Size]) -> (List<Point>, List<Size>) {
+  proved require points.size == firsts.size
+  proved require every i, first in firsts { first <= i and firsts[first] == first }
   claim if every at in points { can_be_node(at) } {
     every node in result.0 { can_be_node(node) }
   }
 
   claim result.1.size == firsts.size
   claim every i in 0..firsts.size {
-    every j in 0..firsts.size {
-      if firsts[i] == firsts[j] { result.1[i] == result.1[j] }
-    }
+    every j in 0..firsts.size { (firsts[i] == firsts[j]) == (result.1[i] == result.1[j]) }
+  }
+
+  claim every i, id in result.1 {
+    id < result.0.size and identical(result.0[id], points[firsts[i]])
+  }
+
+  claim every id in 0..result.0.size {
+    any i in 0..firsts.size { result.1[i] == id }
   }
 
   var nodes = List<Point>(), ranks = List<Size>()
+  spec var sources: [Int] = []
   for i, first in firsts {
+    invariant ranks.size == i and sources.size == nodes.size
+    invariant every id, source in sources {
+      0 <= source < i
+        and firsts[source] == source
+        and ranks[source] == id
+        and identical(nodes[id], points[source])
+    }
+
+    invariant every done in 0..i {
+      if firsts[done] == done { ranks[done] < nodes.size and sources[ranks[done]] == done }
+    }
+
     ranks.push(nodes.size)
-    if first == i { nodes.push(points[i]) }
+    if first == i {
+      nodes.push(points[i])
+      spec sources += [i]
+    }
   }
 
-  (nodes, firsts.map(first => ranks[first]))
+  ids = firsts.map(first => ranks[first])
+  prove every id in 0..nodes.size { ids[sources[id]] == id }
+  (nodes, ids)
 }
 
 fn joined_block(block: Block, numbers: Numbers, ids: [Size], nodes: [Point]) -> JoinedBlock {
@@ -296,30 +424,54 @@ spec fn number_at(table: [List<Size>], grid: Grid, side: Side, k: Int) -> Int {
   table[grid.row_at(side, k)][grid.column_at(side, k)]
 }
 
-spec fn is_paired(sets: UnionFind, link: Link, blocks: [Block], numbers: [Numbers]) -> Bool {
-  cells = blocks[link.a].grid.cells_along(link.a_side)
-  cells == blocks[link.b].grid.cells_along(link.b_side) and every k in 0..=cells {
-    are_together(
-      sets,
-      number_at(numbers[link.a], blocks[link.a].grid, link.a_side, k),
-      number_at(
-        numbers[link.b],
-        blocks[link.b].grid,
-        link.b_side,
-        if link.is_reversed { cells - k } else { k },
-      ),
-    )
+// Two nodes only get one id if a chain of ties leads from one to the other.
+pub spec fn merges_only_tied_nodes(mesh: Mesh, blocks: [Block], seams: [Seam]) -> Bool {
+  every group: Group {
+    if is_closed(group, blocks, seams) { has_own_ids(group, mesh, blocks) }
   }
 }
 
-spec fn are_together(sets: UnionFind, a: Int, b: Int) -> Bool {
-  sets.smallest_in_set(a) == sets.smallest_in_set(b)
-}
-
-spec fn stay_together(before: UnionFind, after: UnionFind) -> Bool {
-  every a: Size {
-    every b: Size {
-      if are_together(before, a, b) { are_together(after, a, b) }
+spec fn has_own_ids(group: Group, mesh: Mesh, blocks: [Block]) -> Bool {
+  every a: Place {
+    every b: Place {
+      if is_place(blocks, a) and is_place(blocks, b) and mesh.id_for(a) == mesh.id_for(b) {
+        group.places.has(a) == group.places.has(b)
+      }
     }
   }
+}
+
+// Each of the mesh's nodes is used, and is exactly where the earliest block that uses it had it.
+pub spec fn keeps_earliest_nodes(mesh: Mesh, blocks: [Block]) -> Bool {
+  every id, node in mesh.nodes {
+    any source: Place {
+      is_source(source, id, mesh, blocks) and identical(node, node_at(blocks, source))
+    }
+  }
+}
+
+// A node that's on no seam, and on no side that's a single point, has its own id and hasn't moved.
+pub spec fn leaves_other_nodes(mesh: Mesh, blocks: [Block], seams: [Seam]) -> Bool {
+  every at: Place {
+    if is_untied(at, blocks, seams) { is_left_alone(at, mesh, blocks) }
+  }
+}
+
+spec fn is_left_alone(at: Place, mesh: Mesh, blocks: [Block]) -> Bool {
+  mesh.id_for(at) < mesh.nodes.size
+    and identical(mesh.nodes[mesh.id_for(at)], node_at(blocks, at))
+    and every other: Place {
+      if is_place(blocks, other) and other != at { mesh.id_for(other) != mesh.id_for(at) }
+    }
+}
+
+spec fn is_source(source: Place, id: Int, mesh: Mesh, blocks: [Block]) -> Bool {
+  is_place(blocks, source) and mesh.id_for(source) == id and every at: Place {
+    if is_place(blocks, at) and mesh.id_for(at) == id { source.block <= at.block }
+  }
+}
+
+spec fn Mesh.id_for(self, at: Place) -> Size {
+  block = @blocks.get(at.block) else return 0
+  id_of(block, at.row, at.column)
 }

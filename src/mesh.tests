@@ -63,6 +63,14 @@ test "slices of a disc share one node at its center" {
   expect mesh.nodes.size == 12 * 2 + 1 and open_edges(mesh) == 12
 }
 
+test "nodes that lie together stay apart, unless a seam or a pointed side ties them" {
+  ring = block("ring", between(arc(1.0, 0.0, 360.0), arc(2.0, 0.0, 360.0)), 12, 3)
+  fan = block("fan", between([point(0, 0), point(2, 0)], [point(1, 0.5)]), 4, 2)
+  mesh = Mesh.join([ring, fan, Block { ..fan, name: "twin" }], [])
+  expect mesh.nodes.size == 13 * 4 + 2 * (5 * 2 + 1)
+  expect mesh.blocks.map(it => it.grid.nodes) == [ring, fan, fan].map(it => it.grid.nodes)
+}
+
 test "a join that would fold a thin cell is refused" {
   floor = block("floor", rectangle(0, 0, 1, 1.0000005), 2, 2)
   layer = Block {

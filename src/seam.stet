@@ -133,6 +133,26 @@ pub spec fn is_link_for(link: Link, seam: Seam, blocks: [Block]) -> Bool {
     and blocks[link.b].name == seam.b.block
     and link.b_side == seam.b.side
     and blocks[link.a].grid.cells_along(link.a_side) == blocks[link.b].grid.cells_along(link.b_side)
+    and link.is_reversed
+      == run_opposite_ways(blocks[link.a].grid, link.a_side, blocks[link.b].grid, link.b_side)
+}
+
+// The step along their side that's across the seam from step k along ours.
+pub spec fn facing(ours: Grid, our_side: Side, theirs: Grid, their_side: Side, k: Int) -> Int {
+  if run_opposite_ways(ours, our_side, theirs, their_side) {
+    ours.cells_along(our_side) - k
+  } else {
+    k
+  }
+}
+
+// A walk around each of two neighbors, against the clock, goes along their seam in opposite ways.
+pub spec fn run_opposite_ways(a: Grid, a_side: Side, b: Grid, b_side: Side) -> Bool {
+  runs_against_the_clock(a, a_side) == runs_against_the_clock(b, b_side)
+}
+
+spec fn runs_against_the_clock(grid: Grid, side: Side) -> Bool {
+  if grid.is_clockwise { side is :top | :left } else { side is :bottom | :right }
 }
 
 pub spec fn names_only(seams: [Seam], blocks: [Block]) -> Bool {
