@@ -9,11 +9,12 @@ import ./geometry { Point, can_be_node }
 import ./grid { Cell, Grid, edge_of }
 import ./region { Side, Tolerance, default_tolerance }
 import ./seam {
-  Block, Link, Seam, has_cells, has_conflict, has_distinct_names, link, names_only,
+  Block, Link, Seam, can_be_linked, has_cells, has_conflict, has_distinct_names, link, names_only,
   run_opposite_ways,
 }
 import ./ties {
-  Group, Place, along, is_closed, is_place, is_point, is_untied, keeps_points, keeps_seam, node_at,
+  Group, Place, along, has_no_gaps, is_closed, is_place, is_point, is_untied, keeps_points,
+  keeps_seam, node_at,
 }
 
 // A UnionFind holds the numbers below this.
@@ -64,6 +65,19 @@ pub fn Mesh.join(blocks: [Block], seams: [Seam], tolerance: Tolerance = default_
     untied_nodes_are_left(result, blocks, seams)
   }
 
+  // Sides are joined if they match, and only then, unless closing a gap would fold a cell.
+  spec can_be_joined = can_be_linked(blocks, seams, tolerance) and node_count(blocks) <= 1 << 32
+  claim can_be_joined == (succeeds or fails :would_fold(_))
+  claim if can_be_joined and has_no_gaps(blocks, seams) {
+    succeeds and moves_nothing(result, blocks)
+  }
+
+  claim if succeeds {
+    every i, block in result.blocks {
+      block.grid.nodes == blocks[i].grid.nodes or adds_no_fold(blocks[i].grid, block.grid)
+    }
+  }
+
   claim if has_distinct_names(blocks)
       and names_only(seams, blocks)
       and has_conflict(seams, blocks) {
@@ -82,12 +96,18 @@ pub fn Mesh.join(blocks: [Block], seams: [Seam], tolerance: Tolerance = default_
   if count > max_nodes { fail :too_many_nodes(count) }
 
   mesh = merged(blocks, links)
-  for i, block in mesh.blocks {
-    if has_new_fold(blocks[i].grid, block.grid) { fail :would_fold(block.name) }
+  prove merges_only_tied_nodes(mesh, blocks, seams) by {
+    prove every group: Group {
+      if is_closed(group, blocks, seams) { keeps_links(group, blocks, links) }
+    }
   }
 
-  prove every group: Group {
-    if is_closed(group, blocks, seams) { keeps_links(group, blocks, links) }
+  prove if has_no_gaps(blocks, seams) { moves_nothing(mesh, blocks) } by {
+    no_gaps_move_nothing(mesh, blocks, seams)
+  }
+
+  for i, block in mesh.blocks {
+    if has_new_fold(blocks[i].grid, block.grid) { fail :would_fold(block.name) }
   }
 
   mesh
@@ -360,7 +380,7 @@ fn joined_block(block: Block, numbers: Numbers, ids: [Size], nodes: [Point]) -> 
 }
 
 fn has_new_fold(before: Grid, after: Grid) -> Bool {
-  after.folded_cells().any(cell => not before.is_folded(cell))
+  after.nodes != before.nodes and after.folded_cells().any(cell => not before.is_folded(cell))
 }
 
 spec fn has_shape_of(table: [List<Size>], grid: Grid) -> Bool {
@@ -474,4 +494,21 @@ spec fn is_source(source: Place, id: Int, mesh: Mesh, blocks: [Block]) -> Bool {
 spec fn Mesh.id_for(self, at: Place) -> Size {
   block = @blocks.get(at.block) else return 0
   id_of(block, at.row, at.column)
+}
+
+pub spec fn moves_nothing(mesh: Mesh, blocks: [Block]) -> Bool {
+  mesh.blocks.size == blocks.size
+    and every i, block in blocks { mesh.blocks[i].grid.nodes == block.grid.nodes }
+}
+
+pub spec fn node_count(blocks: [Block]) -> Int {
+  blocks.sum(block => (block.grid.rows + 1) * (block.grid.columns + 1))
+}
+
+pub spec fn adds_no_fold(before: Grid, after: Grid) -> Bool {
+  before.columns == after.columns and before.rows == after.rows and every row in 0..after.rows {
+    every column in 0..after.columns {
+      if after.is_folded(Cell { column, row }) { before.is_folded(Cell { column, row }) }
+    }
+  }
 }

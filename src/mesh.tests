@@ -1,6 +1,6 @@
 import ./geometry { distance, point, signed_area }
 import ./region { Region }
-import ./shapes { arc, between, mirrored, rectangle, renamed }
+import ./shapes { Scribble, arc, between, mirrored, rectangle, renamed }
 import ./spacing { Crowding }
 
 fn block(name: Str, region: Region, columns: Int, rows: Int) -> Block {
@@ -82,6 +82,25 @@ test "a join that would fold a thin cell is refused" {
     "layer"
   )
 }
+
+test "sides whose nodes are the same are joined with no tolerance, whatever the blocks' shape" (
+  scribble: Scribble,
+  columns: FewCells,
+  rows: FewCells,
+) {
+  // The second block has the first one's top as its bottom, and is folded back over it.
+  grid = Grid.fill(scribble.region(), columns, rows)
+  turned = grid.with_nodes(grid.nodes.reversed())
+  blocks = [Block { name: "a", grid }, Block { name: "b", grid: turned }]
+  mesh = Mesh.join(blocks, [Seam("a", :top, "b", :bottom)], tolerance: 0.0)
+  expect mesh.blocks.map(it => it.grid.nodes) == [grid.nodes, turned.nodes]
+  expect mesh.blocks[0].node_ids[rows] == mesh.blocks[1].node_ids[0]
+}
+
+expect "{JoinError.would_fold("wake")}" == "closing the gaps at its seams would fold a cell of wake"
+
+expect "{JoinError.too_many_nodes(1 << 33)}"
+  == "the blocks have 8589934592 nodes, and a mesh can number at most 2^32"
 
 type FewCells = Int where 1 <= it <= 4
 

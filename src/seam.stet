@@ -23,6 +23,7 @@ pub data Link { a: Size, a_side: Side, b: Size, b_side: Side, is_reversed: Bool 
 
 // Returns a link for each seam.
 pub fn link(blocks: [Block], seams: [Seam], tolerance: Tolerance) -> List<Link> fails JoinError {
+  claim succeeds == can_be_linked(blocks, seams, tolerance)
   claim if succeeds { has_distinct_names(blocks) and result.size == seams.size }
   claim if succeeds {
     every i, seam in seams { is_link_for(result[i], seam, blocks) }
@@ -47,6 +48,15 @@ pub fn link(blocks: [Block], seams: [Seam], tolerance: Tolerance) -> List<Link> 
   links = seams.map(seam => with_equal_counts(blocks, positions, seam))
   var joined = Set<BlockSide>()
   for i, seam in seams {
+    invariant joins_each_side_once(seams[..i])
+    invariant every side: BlockSide {
+      joined.has(side) == any done in seams[..i] { done.a == side or done.b == side }
+    }
+
+    invariant every done in links[..i] {
+      fits(blocks[done.a].grid, done.a_side, blocks[done.b].grid, done.b_side, tolerance)
+    }
+
     for side in [seam.a, seam.b] {
       if not joined.add(side) { fail :joined_twice(side) }
     }
@@ -92,18 +102,26 @@ fn with_equal_counts(blocks: [Block], positions: Map<Text, Size>, seam: Seam) ->
 fn lies_to_left(grid: Grid, side: Side) -> Bool { (side is :bottom | :right) != grid.is_clockwise }
 
 fn check_fit(blocks: [Block], seam: Seam, link: Link, tolerance: Tolerance) fails JoinError {
+  proved require is_link_for(link, seam, blocks)
+  claim succeeds
+    == fits(blocks[link.a].grid, link.a_side, blocks[link.b].grid, link.b_side, tolerance)
+
   ours = blocks[link.a].grid.side(link.a_side)
   var theirs = blocks[link.b].grid.side(link.b_side)
-  if link.is_reversed { theirs.reverse() }
-
   allowed = tolerance * max(length(ours), length(theirs))
-  gap = widest_gap(ours, theirs)
-  if gap <= allowed { return }
+  if link.is_reversed { theirs.reverse() }
+  if are_near(ours, theirs, allowed) { return }
 
   // Blocks that match the other way around would cover some ground twice.
-  overlap_gap = widest_gap(ours, theirs.reversed())
-  if overlap_gap <= allowed { fail :overlap(seam.a, seam.b) }
-  fail :apart(seam.a, seam.b, min(gap, overlap_gap))
+  other_way = theirs.reversed()
+  if are_near(ours, other_way, allowed) { fail :overlap(seam.a, seam.b) }
+  fail :apart(seam.a, seam.b, min(widest_gap(ours, theirs), widest_gap(ours, other_way)))
+}
+
+fn are_near(ours: [Point], theirs: [Point], allowed: F64) -> Bool {
+  require ours.size == theirs.size
+
+  every i, node in ours { node == theirs[i] or distance(node, theirs[i]) <= allowed }
 }
 
 fn widest_gap(ours: [Point], theirs: [Point]) -> F64 {
@@ -177,5 +195,39 @@ pub spec fn has_conflict(seams: [Seam], blocks: [Block]) -> Bool {
           and a.grid.cells_along(seam.a.side) != b.grid.cells_along(seam.b.side)
       }
     }
+  }
+}
+
+// The seams name the blocks' sides, each at most once, and every seam's two sides match.
+pub spec fn can_be_linked(blocks: [Block], seams: [Seam], tolerance: Tolerance) -> Bool {
+  has_distinct_names(blocks)
+    and names_only(seams, blocks)
+    and joins_each_side_once(seams)
+    and every seam in seams {
+      every a in blocks {
+        every b in blocks {
+          if a.name == seam.a.block and b.name == seam.b.block {
+            fits(a.grid, seam.a.side, b.grid, seam.b.side, tolerance)
+          }
+        }
+      }
+    }
+}
+
+pub spec fn joins_each_side_once(seams: [Seam]) -> Bool {
+  every i, seam in seams {
+    seam.a != seam.b and every earlier in seams[..i] {
+      earlier.a != seam.a and earlier.a != seam.b and earlier.b != seam.a and earlier.b != seam.b
+    }
+  }
+}
+
+// Two sides have one count, and each node is within the tolerance of the one across the seam.
+pub spec fn fits(a: Grid, a_side: Side, b: Grid, b_side: Side, tolerance: Tolerance) -> Bool {
+  (ours, theirs) = (a.side(a_side), b.side(b_side))
+  allowed = tolerance * max(length(ours), length(theirs))
+  ours.size == theirs.size and every k, node in ours {
+    across = theirs[facing(a, a_side, b, b_side, k)]
+    node == across or distance(node, across) <= allowed
   }
 }

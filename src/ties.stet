@@ -96,3 +96,21 @@ pub spec fn keeps_seam(
       == group.places.has(along(b, theirs, b_side, facing(ours, a_side, theirs, b_side, k)))
   }
 }
+
+// Every two nodes that face each other across a seam are already at one point.
+pub spec fn has_no_gaps(blocks: [Block], seams: [Seam]) -> Bool {
+  every seam in seams {
+    every a, ours in blocks {
+      every b, theirs in blocks {
+        if ours.name == seam.a.block and theirs.name == seam.b.block {
+          ours.grid.cells_along(seam.a.side) == theirs.grid.cells_along(seam.b.side)
+            and every k in 0..=ours.grid.cells_along(seam.a.side) {
+              across = facing(ours.grid, seam.a.side, theirs.grid, seam.b.side, k)
+              node_at(blocks, along(a, ours.grid, seam.a.side, k))
+                == node_at(blocks, along(b, theirs.grid, seam.b.side, across))
+            }
+        }
+      }
+    }
+  }
+}

@@ -16,6 +16,66 @@ proof fn untied_nodes_are_left(mesh: Mesh, blocks: [Block], seams: [Seam]) {
   }
 }
 
+// If tied nodes are at one point, then all the nodes at any point are a closed group.
+proof fn no_gaps_move_nothing(mesh: Mesh, blocks: [Block], seams: [Seam]) {
+  require merges_only_tied_nodes(mesh, blocks, seams), keeps_earliest_nodes(mesh, blocks)
+  require mesh.blocks.size == blocks.size, has_no_gaps(blocks, seams)
+  require every i, block in mesh.blocks { is_made_from(block, blocks[i], mesh.nodes) }
+  claim moves_nothing(mesh, blocks)
+
+  prove every i, block in blocks {
+    every row, line in block.grid.nodes {
+      every column, node in line { mesh.blocks[i].grid.nodes[row][column] == node }
+    }
+  } by {
+    at = Place { block: i, row, column }
+    group = Group { places: places_at(blocks, node) }
+    prove is_place(blocks, at) and group.places.has(at)
+    prove is_closed(group, blocks, seams)
+    prove has_own_ids(group, mesh, blocks)
+    prove mesh.nodes[mesh.id_for(at)] == node
+  }
+}
+
+spec fn places_at(blocks: [Block], node: Point) -> [Place] {
+  opaque
+
+  claim every at: Place {
+    result.has(at) == (is_place(blocks, at) and node_at(blocks, at) == node)
+  }
+
+  places_in_blocks(blocks, blocks.size).filter(at => node_at(blocks, at) == node)
+}
+
+spec fn places_in_blocks(blocks: [Block], count: Int) -> [Place] {
+  require 0 <= count <= blocks.size
+  claim every at: Place {
+    result.has(at) == (is_place(blocks, at) and at.block < count)
+  }
+
+  if count == 0 { return [] }
+  grid = blocks[count - 1].grid
+  places_in_blocks(blocks, count - 1) + places_in_rows(count - 1, grid.rows + 1, grid.columns + 1)
+}
+
+spec fn places_in_rows(block: Int, rows: Int, width: Int) -> [Place] {
+  claim every at: Place {
+    result.has(at) == (at.block == block and 0 <= at.row < rows and 0 <= at.column < width)
+  }
+
+  if rows <= 0 { return [] }
+  places_in_rows(block, rows - 1, width) + places_in_row(block, rows - 1, width)
+}
+
+spec fn places_in_row(block: Int, row: Int, width: Int) -> [Place] {
+  claim every at: Place {
+    result.has(at) == (at.block == block and at.row == row and 0 <= at.column < width)
+  }
+
+  if width <= 0 { return [] }
+  places_in_row(block, row, width - 1) + [Place { block, row, column: width - 1 }]
+}
+
 spec fn is_sound(link: Link, blocks: [Block]) -> Bool {
   link.a < blocks.size
     and link.b < blocks.size
