@@ -18,8 +18,10 @@ test "a region with a kink, or with arcs that have no common center, isn't recog
   region = each(
     between(dented, outer),
     between(inner, arc(3.0, 0.0, 90.0, 9)),
+    between(arc(1.0, 0.0, 90.0, 30), outer),  // Its steps are of 3 degrees.
     between(inner, outer.map(at => at + point(0.2, 0))),
     Region { ..between(inner, outer), left: polyline([(1, 0), (2, 0.1), (3, 0)]) },
+    Region { ..between(inner, outer), right: polyline([(0, 1), (0.1, 2), (0, 3)]) },
     between(polyline([(0, 0), (1, 1), (2, 2)]), polyline([(0, 1), (1, 2.5), (2, 3)])),
     rectangle(0, 0, 2, 1),
     step(),

@@ -9,7 +9,7 @@ pub fn is_exactly_folded(a: Point, b: Point, c: Point, d: Point) -> Bool {
 }
 
 // This is in proportion to a triangle's signed area.
-fn area(p: Point, q: Point, r: Point) -> Integer {
+pub fn area(p: Point, q: Point, r: Point) -> Integer {
   whole(p.x)
     .mul(whole(q.y).sub(whole(r.y)))
     .add(whole(q.x).mul(whole(r.y).sub(whole(p.y))))

@@ -1,5 +1,5 @@
 import ./geometry { point }
-import ./shapes { arc, between, rectangle }
+import ./shapes { arc, between, moved, rectangle }
 
 test "each side may run either way" {
   given = between(arc(1.0, 90.0, 0.0), arc(2.0, 90.0, 0.0))
@@ -63,6 +63,22 @@ test "a gap within the tolerance is closed, and a wider one is refused by name" 
   }
 
   expect outline(region, 0.02) fails :open_corner(:top, :right, _)
+}
+
+test "at each corner, the shorter side keeps its end, if that's within the tolerance" {
+  (width, height) = each((4.0, 1.0), (1.0, 4.0))
+  exact = rectangle(0, 0, width, height)
+
+  // The longer sides are both 0.1 too high, and the perimeter is 10.
+  shifted = moved(exact, at => at + point(0, 0.1))
+  given = if width > height {
+    Region { ..exact, bottom: shifted.bottom, top: shifted.top }
+  } else {
+    Region { ..exact, left: shifted.left, right: shifted.right }
+  }
+
+  expect outline(given, 0.0101) == exact
+  expect outline(given, 0.0099) fails :open_corner(_, _, _)
 }
 
 test "a side that's a single point stays one" {
