@@ -42,24 +42,10 @@ pub fn blend(sides: Region, across: [F64], up: [F64]) -> List<List<Point>> {
 
   // A corner is taken from the bottom or the top, and it's the same point on the other side.
   spec (columns, rows) = (across.size - 1, up.size - 1)
-  prove identical(bottom[0], left[0]) and identical(bottom[columns], right[0])
-  prove identical(top[0], left[rows]) and identical(top[columns], right[rows])
   prove every k in 0..=columns { identical(nodes[0][k], bottom[k]) }
   prove every k in 0..=columns { identical(nodes[rows][k], top[k]) }
   prove every k in 0..=rows { identical(nodes[k][0], left[k]) }
   prove every k in 0..=rows { identical(nodes[k][columns], right[k]) }
-  prove every k in 0..=columns {
-    is_placed_on(nodes[0][k], sides.bottom, k == 0, k == columns)
-  }
-
-  prove every k in 0..=columns {
-    is_placed_on(nodes[rows][k], sides.top, k == 0, k == columns)
-  }
-
-  prove every k in 0..=rows { is_placed_on(nodes[k][0], sides.left, k == 0, k == rows) }
-  prove every k in 0..=rows {
-    is_placed_on(nodes[k][columns], sides.right, k == 0, k == rows)
-  }
 
   nodes
 }

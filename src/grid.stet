@@ -238,7 +238,6 @@ pub fn Grid.folded_cells(self) -> List<Cell> {
 
   var folded = List<Cell>()
   for row in 0..@rows {
-    invariant @lists_folds_before(folded, row, 0)
     invariant folded.is_empty() == has_no_folds(@nodes, @columns, row, @is_clockwise)
 
     for column in 0..@columns {

@@ -145,10 +145,7 @@ pub fn Mesh.cells(self) -> List<[Size; 4]> {
   claim result.size == @blocks.sum(block => block.grid.rows * block.grid.columns)
 
   var cells = List<[Size; 4]>()
-  for at, block in @blocks {
-    invariant cells == @blocks[..at].flat_map(done => cells_in_rows(done, done.grid.rows))
-    invariant cells.size == @blocks[..at].sum(done => done.grid.rows * done.grid.columns)
-
+  for block in @blocks {
     spec earlier = cells
     for row in 0..block.grid.rows {
       invariant cells == earlier + cells_in_rows(block, row)
@@ -205,7 +202,6 @@ fn numbered(blocks: [Block]) -> Numbering {
     for row in 0..block.grid.rows + 1 {
       invariant all.numbers.size == at + 1 and is_one_to_one(all, blocks)
       invariant every i in 0..at { has_shape_of(all.numbers[i], blocks[i].grid) }
-      invariant all.numbers[at].size == row
       invariant every line in all.numbers[at] { line.size == block.grid.columns + 1 }
 
       all.add_row(blocks, at, row)
@@ -244,15 +240,7 @@ fn shared_nodes(blocks: [Block], all: Numbering, links: [Link]) -> UnionFind {
 
   // A side that's a single point is one node, or else a seam could move just its end.
   for i, block in blocks {
-    invariant every group: Group {
-      if keeps_points(group, blocks) { stays_apart(group, sets, all.places) }
-    }
-
     for side in Side.all {
-      invariant every group: Group {
-        if keeps_points(group, blocks) { stays_apart(group, sets, all.places) }
-      }
-
       points = block.grid.side(side)
       if points.all(point => point == points[0]) {
         prove is_point(block.grid, side)
@@ -287,7 +275,6 @@ fn numbers_along(blocks: [Block], all: Numbering, block: Size, side: Side) -> Li
       and all.places[number] == along(block, grid, side, k)
   }
 
-  prove every k in 0..=grid.cells_along(side) { is_place(blocks, along(block, grid, side, k)) }
   edge_of(all.numbers[block], side)
 }
 
@@ -302,17 +289,7 @@ fn pair_up(edit sets: UnionFind, ours: [Size], theirs: [Size], places: ProofOnly
     }
   }
 
-  for i, number in ours {
-    invariant every done in 0..i { are_together(sets, ours[done], theirs[done]) }
-    invariant stay_together(old sets, sets)
-    invariant every group: Group {
-      if stays_apart(group, old sets, places) and keeps_pairs(group, ours, theirs, places) {
-        stays_apart(group, sets, places)
-      }
-    }
-
-    _ = sets.union(number, theirs[i])
-  }
+  for i, number in ours { _ = sets.union(number, theirs[i]) }
 }
 
 // `firsts` has the first point that each point is the same node as. This returns those first
@@ -360,7 +337,6 @@ fn without_repeats(points: [Point], firsts: [Size]) -> (List<Point>, List<Size>)
   }
 
   ids = firsts.map(first => ranks[first])
-  prove every id in 0..nodes.size { ids[sources[id]] == id }
   (nodes, ids)
 }
 

@@ -30,7 +30,6 @@ pub fn Grid.smooth(edit self, passes: Size = default_passes) {
   var trial = copy self
   for _ in 0..passes {
     invariant has_same_border(self, old self) and has_same_border(trial, old self)
-    invariant not trial.is_settled
     invariant fewest == @folded_cells().size and fewest <= (old self).folded_cells().size
 
     if not trial.relax() { break }

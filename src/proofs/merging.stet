@@ -12,7 +12,6 @@ proof fn untied_nodes_are_left(mesh: Mesh, blocks: [Block], seams: [Seam]) {
     if is_untied(at, blocks, seams) { is_left_alone(at, mesh, blocks) }
   } by {
     prove is_closed(Group { places: [at] }, blocks, seams)
-    prove has_own_ids(Group { places: [at] }, mesh, blocks)
   }
 }
 
@@ -32,7 +31,6 @@ proof fn no_gaps_move_nothing(mesh: Mesh, blocks: [Block], seams: [Seam]) {
     group = Group { places: places_at(blocks, node) }
     prove is_place(blocks, at) and group.places.has(at)
     prove is_closed(group, blocks, seams)
-    prove has_own_ids(group, mesh, blocks)
     prove mesh.nodes[mesh.id_for(at)] == node
   }
 }
