@@ -19,6 +19,7 @@
 - Sides match if their nodes already coincide. Those on one curve with different crowding are refused, and not spaced again.
 - A cell is folded if any corner turns the wrong way, or if it has no area. A triangle isn't.
 - Around a body that isn't round, smoothing makes no sharp kink at the cut: at most 30 degrees for a 2:1 ellipse whose blend turns by 11.5.
+- A grid between concentric arcs is still left alone after a join, unless that moved a node by more than a millionth of its row's or its column's length, whichever is longer.
 - Where two sides nearly meet, the corner is the end of the shorter one.
 - A side that's shorter than the tolerance meets its neighbors either way around, and is turned to fit them best.
 - If two opposite sides are both closed rings and run opposite ways, the top or the right one is turned around. A ring's ends are within the tolerance, and within a tenth of its own length.

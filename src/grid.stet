@@ -7,7 +7,7 @@ import ./blend { blend, has_border_on }
 import ./cell { Quad }
 import ./distortion { Quarter, better_place }
 import ./errors { FillError }
-import ./geometry { Point, can_be_node, length, mix }
+import ./geometry { Point, can_be_node, distance, length, mix }
 import ./region {
   Region, Side, Tolerance, can_be_outlined, default_tolerance, is_clockwise, is_outline_of, outline,
 }
@@ -177,10 +177,20 @@ internal fn Grid.with_nodes(self, take nodes: List<List<Point>>) -> Grid {
     every node in row { can_be_node(node) }
   }
 
-  is_unmoved = nodes == @nodes
+  stays_settled = @is_settled and @has_nearly(nodes)
   var grid = Grid { ..self, is_settled: false, nodes }
-  if @is_settled and is_unmoved { grid.settle() }
+  if stays_settled { grid.settle() }
   grid
+}
+
+// Whether each node has barely moved from this grid's own, as when a ring's cut is closed.
+fn Grid.has_nearly(self, nodes: [List<Point>]) -> Bool {
+  every row, line in nodes {
+    every column, node in line {
+      distance(node, @nodes[row][column])
+        <= default_tolerance * max(@row_lengths[row], @column_lengths[column])
+    }
+  }
 }
 
 // Marks the grid as one that smoothing leaves alone, unless it has a fold.

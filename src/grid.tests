@@ -1,6 +1,6 @@
 import math
 import ./exact { is_exactly_folded }
-import ./geometry { distance, point }
+import ./geometry { point }
 import ./shapes {
   Scribble, arc, between, hairpin, mirrored, moved, polyline, quadrilateral, rectangle, step,
   transposed,

@@ -53,6 +53,16 @@ test "a ring is joined to itself" {
   expect mesh.nodes.size == 12 * 4 and open_edges(mesh) == 24
 }
 
+test "a ring that's joined to itself is still left as blended, even if its cut slants" {
+  ring = block("ring", between(arc(0.5, 0.0, 360.0), arc(20.0, 45.0, 405.0)), 48, 24)
+  joined = Mesh.join([ring], [Seam("ring", :left, "ring", :right)]).blocks[0].grid
+  expect joined.nodes != ring.grid.nodes  // The two sides of its cut differ by rounding.
+
+  var smoothed = copy joined
+  smoothed.smooth()
+  expect smoothed.nodes == joined.nodes
+}
+
 test "slices of a disc share one node at its center" {
   slices = List.filled_by(3, i => {
     rim = arc(1.0, 120.0 * F64(i), 120.0 * F64(i + 1))
