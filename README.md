@@ -41,7 +41,7 @@ demo/main.stet meshes the flow past a cylinder with five blocks, and prints a pi
 | `grid.nodes[row][column]` | A node. Row 0 is the bottom side, and column 0 is the left. |
 | `grid.side(:top)`, `grid.cells_along(:top)` | A side's nodes, and its count of cells. |
 | `grid.skew(cell)`, `grid.skews()` | How far the worst corner is from a right angle: 0 for a rectangle, 0.5 at 45 degrees, and 1 if it's flat or folded. |
-| `grid.is_folded(cell)`, `grid.folded_cells()` | The cells that are inside out, crossed or concave, or have no area. |
+| `grid.is_folded(cell)`, `grid.folded_cells()` | The cells that are inside out, crossed or concave, or have no area. There's no rounding in that judgment. |
 | `grid.smooth(passes)` | Smooths it further. |
 
 - **Sides** may run either way, and the region may wind either way. A side may be one point, to make a triangle, and two opposite sides may be closed curves, to make a ring. Ends have to meet to within `tolerance` (a millionth) of the perimeter. Coordinates have to be within 1e60 of 0.
@@ -65,18 +65,40 @@ A seam joins two whole sides, which may belong to one block. Their nodes have to
 
 ## What's proved
 These hold for every call that returns.
+
+**Filling**
+- A region is filled if its counts, crowding and points are in range and its sides can be turned to meet within the tolerance. Otherwise it's refused.
 - A grid has exactly the rows and columns that were asked for.
-- Smoothing ends, and leaves every border node the same to the bit.
-- Smoothing never increases the number of folded cells. This is checked on every call: the folds are counted after each pass, and a result that has more isn't kept.
+- No node of a grid or a mesh is NaN or infinite. Two parts of this are checked on every call: that the spacing's fractions run from 0 to 1, which would panic otherwise, and that a smoothing move stays within 1e63 of 0, or it isn't made.
+- Each border node lies on a segment of its side's curve, to within the rounding of `from + (to - from) * t`, and the corner nodes are the curves' ends. Only those ends can differ from what you gave: each corner is an end of one of the two curves that meet there. The two ends are within the tolerance of each other, though that's only tested if two opposite curves each end within the tolerance of their own start. The order and spacing of the nodes along a side are only tested.
+
+**Smoothing,** whether by `smooth` or as part of `fill`
+- It ends, and leaves every border node the same to the bit.
+- It never increases the number of folded cells. This is checked on every call: the folds are counted after each pass, and a result that has more isn't kept.
+- A blend that's recognized as lying between concentric arcs, and has no folds, is left the same to the bit at any number of passes. No grid with a fold is ever left alone for that reason. Recognizing the arcs is only tested.
+
+**Reports**
 - `folded_cells` lists exactly the cells for which `is_folded` is true. That `is_folded` judges a cell rightly is only tested.
-- After a join, the two sides of every seam have the same node ids, in the same or the opposite order, and each block's nodes are exactly the ones that its ids refer to. Blocks keep their names and counts. That no other nodes are merged or moved is only tested.
+- `skews()[row][column]` is that cell's `skew`, which is 1 if it's folded. Its value for a sound cell is only tested.
+- `mesh.cells()` lists every cell of every block once, by block, row and column. Its four ids are in `mesh.nodes`, and in that order they make the very shape that the block's `is_folded` judges.
+
+**Joining**
+- A join is accepted only if the names are distinct and known, no side is in two seams, there are at most 2^32 nodes, and each seam's sides have one count and nodes that face each other within the tolerance. If all that holds, it can only be refused as `would_fold`. If the facing nodes also coincide, it's accepted and moves no node.
+- After a join, the two sides of every seam have the same node ids, in the same or the opposite order, and each block's nodes are exactly the ones that its ids refer to. Blocks keep their names, counts and winding.
+- Two nodes share an id only if a chain of seams, and of sides that are a single point, leads from one to the other. That node is exactly where the earliest of those blocks had it. A node on no such side has its own id and doesn't move, and `mesh.nodes` has none that's unused.
+- A join that moves a block's nodes folds none of its cells. This is checked on every call.
 - If block names are distinct and the seams use only those, a conflict of counts is refused as one. The error has the two sides of such a seam, and their true counts.
 
-## What's only tested
-- That good input is accepted, and the other refusals and the wording of errors.
-- Spacing, blending, skew and `mesh.cells()`, against known answers.
-- That smoothing removes kinks and folds and keeps the crowding, on sample shapes and generated ovals.
-- That smoothing keeps a grid between concentric arcs as blended, on generated ones.
-- That nodes are finite, on generated curves that may cross or have no length.
+Where these speak of a tolerance, they use the code's own measures of distance and length. Those, and which way a region winds, are only tested.
 
-That a join folds no cell is checked on every call. Asking about a cell that's outside the grid panics, as do negative passes and a tolerance that's negative or isn't under 1.
+## What's only tested
+- That `is_folded` is exact, against whole-number arithmetic. The cases include thin cells, corners that are a few bits from flat, cells far from the origin, and cells whose area is too small for an F64.
+- Spacing, blending and skew, against known answers and plain versions.
+- Which way a side is turned when both ways meet, and which side keeps its end at a corner.
+- That smoothing removes kinks and folds and keeps the crowding, on sample shapes and generated ovals.
+- That the passes themselves keep a grid between concentric arcs close to its blend, on the cylinder, the elbows and generated bends with radial ends.
+- That a join which closes small gaps is accepted if it folds nothing.
+- Which error any other refusal gives, and the wording of errors.
+- That no call panics, on generated curves that may cross, have no length, or mix the largest and smallest coordinates.
+
+Asking about a cell that's outside the grid panics, as do negative passes and a tolerance that's negative or isn't under 1.
