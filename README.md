@@ -64,7 +64,7 @@ A million cells take 9 to 12 seconds to fill at 50 passes, and about 50 ms to jo
 A seam joins two whole sides, which may belong to one block. Their nodes have to be within `tolerance` (a millionth) of the side's length of each other, so give both blocks the same count and crowding along it. The earlier block's nodes are kept. A join is also refused if the two blocks lie over each other, or if closing the gap would fold a cell. Sides with no seam stay separate, even if they touch.
 
 ## What's proved
-These hold for every call that returns.
+These hold for every call that returns. They assume that the functions which they mention, such as `is_folded`, return too.
 
 **Filling**
 - A region is filled if its counts, crowding and points are in range and its sides can be turned to meet within the tolerance. Otherwise it's refused.
@@ -80,7 +80,7 @@ These hold for every call that returns.
 **Reports**
 - `folded_cells` lists exactly the cells for which `is_folded` is true. That `is_folded` judges a cell rightly is only tested.
 - `skews()[row][column]` is that cell's `skew`, which is 1 if it's folded. Its value for a sound cell is only tested.
-- `mesh.cells()` lists every cell of every block once, by block, row and column. Its four ids are in `mesh.nodes`, and in that order they make the very shape that the block's `is_folded` judges.
+- `mesh.cells()` lists every cell of every block once, by block, row and column. Its four ids are in `mesh.nodes`. Taken in that order as counterclockwise, they make a folded cell only if the block reports it as one.
 
 **Joining**
 - A join is accepted only if the names are distinct and known, no side is in two seams, there are at most 2^32 nodes, and each seam's sides have one count and nodes that face each other within the tolerance. If all that holds, it can only be refused as `would_fold`. If the facing nodes also coincide, it's accepted and moves no node.
