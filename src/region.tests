@@ -55,6 +55,20 @@ test "a ring on the right is turned to follow the ring on the left" {
   expect sides.left[90] == left[90] and sides.right[90] == right[270]
 }
 
+test "a ring isn't turned if that would move its ends by more than the tolerance" {
+  // As it's given, the top's ends are 0.15 from the cuts'. The other way around, they're 0.35.
+  given = Region {
+    bottom: arc(1.0, 0.0, 360.0),
+    right: [point(1, 0), point(3, 0.25)],
+    top: [point(3, -0.1)] + arc(3.0, 355.0, 5.0) + [point(3, 0.1)],
+    left: [point(1, 0), point(3, -0.25)],
+  }
+
+  // So it's the bottom that has to follow the top.
+  sides = outline(given, 0.2 / given.perimeter())
+  expect sides.top[1] == given.top[1] and sides.bottom[90] == given.bottom[270]
+}
+
 test "a gap within the tolerance is closed, and a wider one is refused by name" {
   region = Region { ..rectangle(0, 0, 4, 1), right: [point(4, 0), point(4, 1.25)] }
   expect outline(region, 0.03).top == [point(0, 1), point(4, 1.25)]
