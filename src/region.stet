@@ -215,14 +215,13 @@ spec fn can_meet(region: Region, allowed: F64) -> Bool {
 
 // The sides are the region's curves, each running one way or the other, with only their ends moved.
 // They meet exactly, each corner is an end of one of its two curves, and no end has moved by more
-// than the tolerance, unless two opposite curves are closed. One of those may have swapped its
-// ends.
+// than the tolerance.
 pub spec fn is_outline_of(sides: Region, region: Region, tolerance: Tolerance) -> Bool {
   allowed = tolerance * region.perimeter()
   has_closed_corners(sides) and any turned: Region {
     is_turned_from(turned, region)
       and has_corners_from(sides, turned)
-      and (has_corners_within(turned, allowed) or has_opposite_loops(region, allowed))
+      and has_corners_within(turned, allowed)
   }
 }
 
@@ -268,16 +267,6 @@ spec fn has_corners_within(sides: Region, allowed: F64) -> Bool {
     and distance(last_of(sides.bottom), first_of(sides.right)) <= allowed
     and distance(first_of(sides.top), last_of(sides.left)) <= allowed
     and distance(last_of(sides.top), last_of(sides.right)) <= allowed
-}
-
-spec fn has_opposite_loops(region: Region, allowed: F64) -> Bool {
-  (is_loop(region.bottom, allowed) and is_loop(region.top, allowed))
-    or (is_loop(region.left, allowed) and is_loop(region.right, allowed))
-}
-
-spec fn is_loop(line: [Point], allowed: F64) -> Bool {
-  distance(first_of(line), last_of(line)) <= allowed
-    or distance(last_of(line), first_of(line)) <= allowed
 }
 
 spec fn is_either(at: Point, a: Point, b: Point) -> Bool { identical(at, a) or identical(at, b) }
