@@ -70,7 +70,7 @@ These hold for every call that returns. They assume that the functions which the
 - A region is filled if its counts, crowding and points are in range and its sides can be turned to meet within the tolerance. Otherwise it's refused.
 - A grid has exactly the rows and columns that were asked for.
 - No node of a grid or a mesh is NaN or infinite. Two parts of this are checked on every call: that the spacing's fractions run from 0 to 1, which would panic otherwise, and that a smoothing move stays within 1e63 of 0, or it isn't made.
-- Each border node lies on a segment of its side's curve, to within the rounding of `from + (to - from) * t`, and the corner nodes are the curves' ends. Only those ends can differ from what you gave: each corner is an end of one of the two curves that meet there. The two ends are within the tolerance of each other, though that's only tested if two opposite curves each end within the tolerance of their own start. The order and spacing of the nodes along a side are only tested.
+- Each border node lies on a segment of its side's curve, to within the rounding of `from + (to - from) * t`, and the corner nodes are the curves' ends. Only those ends can differ from what you gave: each corner is an end of one of the two curves that meet there. The two ends are within the tolerance of each other. The order and spacing of the nodes along a side are only tested.
 
 **Smoothing,** whether by `smooth` or as part of `fill`
 - It ends, and leaves every border node the same to the bit.

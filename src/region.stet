@@ -35,11 +35,7 @@ pub fn outline(region: Region, tolerance: Tolerance) -> Region fails FillError {
   claim succeeds == can_be_outlined(region, tolerance)
 
   check_points(region)
-  allowed = tolerance * region.perimeter()
-  var sides = turned_to_meet(region, allowed)
-  if are_opposed_rings(sides.bottom, sides.top, allowed) { sides.top.reverse() }
-  if are_opposed_rings(sides.left, sides.right, allowed) { sides.right.reverse() }
-  with_closed_corners(sides)
+  with_closed_corners(turned_to_meet(region, tolerance * region.perimeter()))
 }
 
 fn check_points(region: Region) fails FillError {
@@ -65,7 +61,7 @@ data Gap { across: Side, upright: Side, size: F64 }
 
 // Tries each of the 16 ways to turn the sides. If several meet, it takes the closest fit, since a
 // side that's shorter than `allowed` meets either way. But a ring's ends don't say which way it
-// runs, so it's only turned if it has to be.
+// runs, so it's only turned if it has to be, to meet or to follow the ring that's opposite.
 fn turned_to_meet(region: Region, allowed: F64) -> Region fails FillError {
   proved require has_points_in_range(region)
   claim if succeeds {
@@ -89,7 +85,10 @@ fn turned_to_meet(region: Region, allowed: F64) -> Region fails FillError {
 
   ways = List.filled_by(16, way => way)
   meeting = ways.filter(way => meets(ends.turned(way), allowed))
-  best = meeting.min_by(way => ((way & rings).count_ones(), total_gap(ends.turned(way))))
+  best = meeting.min_by(way => {
+    (has_opposed_rings(region.turned(way), allowed), way & rings, total_gap(ends.turned(way)))
+  })
+
   if best is some(way) {
     prove meets(ends.turned(way), allowed)
     return region.turned(way)
@@ -100,10 +99,11 @@ fn turned_to_meet(region: Region, allowed: F64) -> Region fails FillError {
   fail :open_corner(least.across, least.upright, least.size)
 }
 
-// A way to turn the sides is a number, with a bit for each side that's reversed.
+// A way to turn the sides is a number, with a bit for each side that's reversed. The lowest is
+// preferred, so the right is turned sooner than the left, and the top sooner than the bottom.
 table bit_for(side: Side) -> Int {
-  :left   => 1
-  :right  => 2
+  :right  => 1
+  :left   => 2
   :top    => 4
   :bottom => 8
 }
@@ -155,6 +155,11 @@ fn is_ring(line: [Point], allowed: F64) -> Bool {
 }
 
 // A grid between two rings is twisted unless they run the same way.
+fn has_opposed_rings(sides: Region, allowed: F64) -> Bool {
+  are_opposed_rings(sides.bottom, sides.top, allowed)
+    or are_opposed_rings(sides.left, sides.right, allowed)
+}
+
 fn are_opposed_rings(a: [Point], b: [Point], allowed: F64) -> Bool {
   is_ring(a, allowed) and is_ring(b, allowed) and winding(a) * winding(b) < 0.0
 }
