@@ -55,6 +55,28 @@ test "a ring on the right is turned to follow the ring on the left" {
   expect sides.left[90] == left[90] and sides.right[90] == right[270]
 }
 
+test "a closed body may run either way, in a block whose far side is open" {
+  given = between(arc(1.0, 0.0, 360.0), arc(5.0, 40.0, 320.0))
+  expect outline(given.turned(each(0..16)), default_tolerance) == given
+}
+
+test "a ring with a slit that's narrower than the tolerance may run either way" {
+  given = between(arc(1.0, 0.0, 355.0), arc(1.1, 0.0, 355.0))
+  expect outline(given.turned(each(0..16)), 0.01) == given
+}
+
+test "two rings may run either way, if there's a vane between their cuts" {
+  (hub, casing) = (arc(1.0, 0.0, 360.0), arc(3.0, 0.0, 360.0))
+  given = Region {
+    bottom: hub,
+    right: [hub[360], point(2, -0.3), casing[360]],
+    top: casing,
+    left: [hub[0], point(2, 0.3), casing[0]],
+  }
+
+  expect outline(given.turned(each(0..16)), default_tolerance) == given
+}
+
 test "a ring isn't turned if that would move its ends by more than the tolerance" {
   // As it's given, the top's ends are 0.15 from the cuts'. The other way around, they're 0.35.
   given = Region {
