@@ -1,5 +1,5 @@
 import ./geometry { point }
-import ./shapes { arc, between, moved, rectangle }
+import ./shapes { arc, between, moved, rectangle, transposed }
 
 test "each side may run either way" {
   given = between(arc(1.0, 90.0, 0.0), arc(2.0, 90.0, 0.0))
@@ -75,6 +75,50 @@ test "two rings may run either way, if there's a vane between their cuts" {
   }
 
   expect outline(given.turned(each(0..16)), default_tolerance) == given
+}
+
+type Pick = Int where 0 <= it < 4
+
+// The space between two ovals, less a slit that may have no width at either end or in its middle.
+data Collar { start: u8, squash: Pick, radius: Pick, slit: [Pick; 3], has_one_start: Bool }
+
+fn Collar.region(self) -> Region {
+  (from, radius) = (F64(@start), [1.1, 3.0, 1000.0, 0.2][@radius])
+  [inner, middle, outer] = @slit.map(pick => [0.0, 0.01, 2.0, 40.0][pick]) else panic("three")
+  var region = between(
+    arc(1.0, from + inner, from + 360.0 - inner, 60),
+    arc(radius, from + outer, from + 360.0 - outer, 60),
+  )
+
+  bends = arc((1.0 + radius) / 2.0, from + middle, from + 360.0 - middle, 1)
+  region.left.insert(1, bends[0])
+  region.right.insert(1, bends[1])
+  if @has_one_start and inner == 0.0 { region.right[0] = region.left[0] }
+  moved(region, at => at * point(1, [1.0, 0.5, 0.1, -1.0][@squash]))
+}
+
+fn middles(region: Region) -> List<List<Point>> {
+  Side.all.map(side => copy region.side(side)[1..region.side(side).size - 1])
+}
+
+test "each side is turned the right way, however it's given and however nearly it closes" (
+  collar: Collar,
+  is_transposed: Bool,
+  tolerance: Pick,
+) {
+  (right, rings) = if is_transposed {
+    (transposed(collar.region()), bit_for(:left) | bit_for(:right))
+  } else {
+    (collar.region(), bit_for(:bottom) | bit_for(:top))
+  }
+
+  // With no slit at all, the rings can both run backward, and they follow the bottom or the left.
+  leader = bit_for(if is_transposed { :left } else { :bottom })
+  for way in 0..16 {
+    is_backward = collar.slit == [0, 0, 0] and (way & leader) != 0
+    found = outline(right.turned(way), Tolerance([1e-12, 1e-6, 1e-3, 0.02][tolerance]))
+    expect middles(found) == middles(right.turned(if is_backward { rings } else { 0 }))
+  }
 }
 
 test "a ring isn't turned if that would move its ends by more than the tolerance" {
