@@ -21,8 +21,8 @@
 - Around a body that isn't round, smoothing makes no sharp kink at the cut: at most 30 degrees for a 2:1 ellipse whose blend turns by 11.5.
 - A grid between concentric arcs is still left alone after a join, unless that moved a node by more than a millionth of its row's or its column's length, whichever is longer.
 - Where two sides nearly meet, the corner is the end of the shorter one.
-- A side that's shorter than the tolerance meets its neighbors either way around, and is turned to fit them best.
-- If two opposite sides are both closed rings and run opposite ways, the top or the right one is turned around, or the other if the ends only meet that way. A ring's ends are within the tolerance, and within a tenth of its own length.
+- A side whose ends are close together meets its neighbors either way around. It's turned so that the region covers no ground twice, and then to fit them best. Ends that are within a millionth of the side's length count as one point for that fit.
+- If both ways are as good, a side runs as it was given. If one of two rings has to follow the other, it's the top or the right one.
 - Smoothing leaves a node where it is if its cells are too small to measure in an F64, as they are below about 1e-70.
 - When seams have several faults, wrong names and conflicting counts are reported first.
 - Only blocks that share a seam are checked for overlap, and only at that seam.

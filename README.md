@@ -44,7 +44,7 @@ demo/main.stet meshes the flow past a cylinder with five blocks, and prints a pi
 | `grid.is_folded(cell)`, `grid.folded_cells()` | The cells that are inside out, crossed or concave, or have no area. There's no rounding in that judgment. |
 | `grid.smooth(passes)` | Smooths it further. |
 
-- **Sides** may run either way, and the region may wind either way. A side may be one point, to make a triangle, and two opposite sides may be closed curves, to make a ring. Ends have to meet to within `tolerance` (a millionth) of the perimeter. Coordinates have to be within 1e60 of 0.
+- **Sides** may run either way, and the region may wind either way. A side may be one point, to make a triangle, or a closed curve, to go around a body. Two opposite closed curves make a ring. Ends have to meet to within `tolerance` (a millionth) of the perimeter. Coordinates have to be within 1e60 of 0.
 - **Border nodes** are spaced by length, so they cut across a corner in the middle of a side. To keep such a corner, end a block there.
 - **Crowding** is how many times thinner the cells at a side are than the widest ones, and cells grow by a constant factor in between. It's exact along the border, unless opposite sides are both crowded, when the widest cell can fall short by up to half a step.
 - **Smoothing** is Winslow's, and takes 50 passes unless you say otherwise. `passes: 0` gives the plain blend. It aims at smooth lines with the crowding that you asked for, so the worst skew can rise, and a wall's cells get thinner where it bulges most and thicker elsewhere. A ring's cut is part of the border and can't follow them, so rows bend there: by 28 degrees at the tip of a 2:1 ellipse, where the blend has 11.

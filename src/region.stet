@@ -2,6 +2,7 @@
 import math
 import ./errors { FillError }
 import ./geometry { Point, distance, is_in_range, length, point, winding }
+import ./overlap { overlaps, probes_beside }
 
 // These are places in the grid. On the page, a bottom side may be anywhere.
 pub type Side = bottom | right | top | left
@@ -14,9 +15,6 @@ pub type Tolerance = F64 where 0.0 <= it < 1.0
 
 // This allows for points that were once rounded to an F32.
 pub const default_tolerance: Tolerance = 1e-6
-
-// How far apart a ring's ends can be, as a fraction of its own length.
-const max_ring_gap = 0.1
 
 pub fn Region.side(self, side: Side) -> [Point] {
   match side {
@@ -53,15 +51,15 @@ fn Region.perimeter(self) -> F64 {
 }
 
 // Whether an outline's bottom, right, top and left follow one another clockwise, with y upward.
-pub fn is_clockwise(sides: Region) -> Bool {
-  winding(sides.bottom + sides.right + sides.top.reversed() + sides.left.reversed()) < 0.0
-}
+pub fn is_clockwise(sides: Region) -> Bool { winding(sides.polygon()) < 0.0 }
+
+fn Region.polygon(self) -> List<Point> { @bottom + @right + @top.reversed() + @left.reversed() }
 
 data Gap { across: Side, upright: Side, size: F64 }
 
-// Tries each of the 16 ways to turn the sides. If several meet, it takes the closest fit, since a
-// side that's shorter than `allowed` meets either way. But a ring's ends don't say which way it
-// runs, so it's only turned if it has to be, to meet or to follow the ring that's opposite.
+// Tries each of the 16 ways to turn the sides. A side whose ends are close together meets either
+// way, so of the ways that meet it takes the one that overlaps itself least, and then the closest
+// fit.
 fn turned_to_meet(region: Region, allowed: F64) -> Region fails FillError {
   proved require has_points_in_range(region)
   claim if succeeds {
@@ -71,22 +69,13 @@ fn turned_to_meet(region: Region, allowed: F64) -> Region fails FillError {
   claim if succeeds { has_corners_within(result, allowed) }
   claim succeeds == can_meet(region, allowed)
 
-  var rings = 0
-  for side in Side.all {
-    if is_ring(region.side(side), allowed) { rings |= bit_for(side) }
-  }
-
-  ends = Region {
-    bottom: ends_of(region.bottom),
-    right: ends_of(region.right),
-    top: ends_of(region.top),
-    left: ends_of(region.left),
-  }
-
+  ends = region.map(ends_of)
   ways = List.filled_by(16, way => way)
   meeting = ways.filter(way => meets(ends.turned(way), allowed))
+  probes = region.probes()
+  telling = region.map(telling_ends_of)
   best = meeting.min_by(way => {
-    (has_opposed_rings(region.turned(way), allowed), way & rings, total_gap(ends.turned(way)))
+    (overlaps(region.turned(way).polygon(), probes), total_gap(telling.turned(way)))
   })
 
   if best is some(way) {
@@ -99,13 +88,28 @@ fn turned_to_meet(region: Region, allowed: F64) -> Region fails FillError {
   fail :open_corner(least.across, least.upright, least.size)
 }
 
-// A way to turn the sides is a number, with a bit for each side that's reversed. The lowest is
-// preferred, so the right is turned sooner than the left, and the top sooner than the bottom.
+// Points that are beside each side, and so inside any overlap that's thicker than rounding. Beside
+// a ring's cut, that's the rounding of the whole ring. But a side that loops back may go around a
+// body that's far smaller than the region.
+fn Region.probes(self) -> List<Point> {
+  Side.all.flat_map(side => {
+    line = @side(side)
+    loops_back = distance(start(line), end(line)) < length(line) / 2.0
+    probes_beside(line, default_tolerance * if loops_back { length(line) } else { @perimeter() })
+  })
+}
+
+// A way to turn the sides is a number, with a bit for each side that's reversed. A tie goes to the
+// lowest, so the right is turned sooner than the left, and the top sooner than the bottom.
 table bit_for(side: Side) -> Int {
   :right  => 1
   :left   => 2
   :top    => 4
   :bottom => 8
+}
+
+inline fn Region.map(self, f: fn([Point]) -> List<Point>) -> Region {
+  Region { bottom: f(@bottom), right: f(@right), top: f(@top), left: f(@left) }
 }
 
 fn Region.turned(self, way: Int) -> Region {
@@ -145,23 +149,16 @@ fn widest_gap(sides: Region) -> Gap {
   gaps.max_by(gap => gap.size) else panic("there are four gaps")
 }
 
-fn total_gap(sides: Region) -> F64 { math.sum_of(corner_gaps(sides), gap => gap.size) }
-
-// A short side's ends are within `allowed` of each other too, but it doesn't come back to its
-// start.
-fn is_ring(line: [Point], allowed: F64) -> Bool {
-  gap = distance(start(line), end(line))
-  gap <= allowed and gap <= max_ring_gap * length(line)
+// The gaps are added in order of size, so that two ways with the same gaps tie exactly.
+fn total_gap(sides: Region) -> F64 {
+  sizes = corner_gaps(sides).map(gap => gap.size)
+  math.sum_of(sizes.sorted_by(size => size), size => size)
 }
 
-// A grid between two rings is twisted unless they run the same way.
-fn has_opposed_rings(sides: Region, allowed: F64) -> Bool {
-  are_opposed_rings(sides.bottom, sides.top, allowed)
-    or are_opposed_rings(sides.left, sides.right, allowed)
-}
-
-fn are_opposed_rings(a: [Point], b: [Point], allowed: F64) -> Bool {
-  is_ring(a, allowed) and is_ring(b, allowed) and winding(a) * winding(b) < 0.0
+// A ring's ends differ only by rounding, which mustn't decide the way that it runs.
+fn telling_ends_of(line: [Point]) -> List<Point> {
+  is_ring = distance(start(line), end(line)) <= default_tolerance * length(line)
+  if is_ring { [start(line), start(line)] } else { ends_of(line) }
 }
 
 // At each corner the shorter side keeps its end, so a side that's a single point stays one.

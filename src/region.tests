@@ -77,6 +77,34 @@ test "two rings may run either way, if there's a vane between their cuts" {
   expect outline(given.turned(each(0..16)), default_tolerance) == given
 }
 
+test "two rings run the same way, even if their cuts were drawn apart and cross each other" {
+  given = Region {
+    ..between(arc(1.0, 0.0, 360.0), arc(3.0, 0.0, 360.0)),
+    left: [point(1, 0), point(1.5, 0.001), point(2.5, -0.001), point(3, 0)],
+  }
+
+  sides = outline(given.turned(each(0..16)), 0.01)
+  expect sides.bottom[90].y * sides.top[90].y > 0.0
+}
+
+test "a thin ring keeps the way that it was given, if it overlaps itself by an F32's rounding" {
+  given = between(arc(1.0, 0.0, 360.00001), arc(each(1.1, 1.001), 0.0, 360.00001))
+  expect outline(given, default_tolerance) == given
+}
+
+test "rings run the same way around a body that's very thin or very small" {
+  size = each(point(1, 1e-5), point(1e-9, 1e-9))
+  given = between(arc(1.0, 0.0, 360.0).map(at => at * size), arc(2.0, 0.0, 360.0))
+  expect outline(Region { ..given, top: given.top.reversed() }, default_tolerance) == given
+}
+
+test "a bulb with a narrow neck isn't taken for a hole" {
+  bulb = arc(1.0, 1.0, 359.0)
+  far = bulb.map(at => point(10.0 - at.x, at.y))
+  given = Region { ..between(bulb, far), top: each(far, [far[0], far[360]]) }
+  expect outline(given.turned(each(0..16)), 0.01) == given
+}
+
 type Pick = Int where 0 <= it < 4
 
 // The space between two ovals, less a slit that may have no width at either end or in its middle.

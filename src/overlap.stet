@@ -1,0 +1,36 @@
+// Finds where an outline covers the same ground twice, as it does if a closed side runs backward.
+import ./geometry { Point, distance, points_along }
+import ./turn { turn_at }
+
+// A curve's direction is measured over this fraction of its length.
+const span = 1e-6
+
+// Returns points that are `reach` away from a curve, on both sides of it and at a few places.
+pub fn probes_beside(line: [Point], reach: F64) -> List<Point> {
+  var probes = List<Point>()
+  for fraction in [0.25, 0.5, 0.75] {
+    near = points_along(line, [fraction, fraction + span])
+    if near[0] == near[1] { continue }
+    aside = (near[1] - near[0]).perpendicular() / distance(near[0], near[1]) * reach
+    probes.extend([near[0] + aside, near[0] - aside])
+  }
+
+  probes
+}
+
+// How many extra times a polygon goes around the probes, in all. It's 0 if it doesn't cross itself.
+pub fn overlaps(polygon: [Point], probes: [Point]) -> Int {
+  probes.sum(probe => max(times_around(polygon, probe).abs() - 1, 0))
+}
+
+// Counts the edges that pass to the right of a point going up, less those that pass going down.
+fn times_around(polygon: [Point], at: Point) -> Int {
+  var times = 0
+  for i, to in polygon {
+    from = polygon[if i == 0 { polygon.size - 1 } else { i - 1 }]
+    if from.y <= at.y < to.y and turn_at(from, to, at) is :left { times += 1 }
+    if to.y <= at.y < from.y and turn_at(from, to, at) is :right { times -= 1 }
+  }
+
+  times
+}
