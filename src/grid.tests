@@ -473,6 +473,18 @@ test "a grid between concentric arcs stays as blended if its ends slant, or its 
   expect_as_blended(grid, blended, [:bottom, :top])
 }
 
+test "a grid between concentric arcs stays as blended if their points have been rounded" {
+  elbow = between(arc(1.0, 0.0, 90.0), arc(3.0, 0.0, 140.0))
+
+  // An arc that's made of two halves has a point twice, and the two may differ in their last bits.
+  halves = arc(1.0, 0.0, 45.0) + arc(1.0, -315.0, -270.0)
+  region = each(moved(elbow, at => at.map(x => x.round_to(4))), Region { ..elbow, bottom: halves })
+  expect_as_blended(Grid.fill(region, 20, 10), Grid.fill(region, 20, 10, passes: 0), [
+    :bottom,
+    :top,
+  ])
+}
+
 test "a grid between concentric arcs is still smoothed if it's folded, or an end has a kink" {
   twisted = between(arc(1.0, 0.0, 120.0), arc(2.0, 0.0, 200.0))
   folds = Grid.fill(twisted, 30, 10, passes: 0).folded_cells().size
