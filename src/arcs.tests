@@ -1,4 +1,7 @@
-import ./shapes { arc, between, mirrored, polyline, rectangle, step, transposed }
+import random
+import ./geometry { mix }
+import ./region { Side }
+import ./shapes { arc, between, mirrored, moved, polyline, rectangle, step, transposed }
 
 fn is_recognized(region: Region) -> Bool {
   is_between_arcs(each(region, mirrored(region), transposed(region)))
@@ -28,4 +31,69 @@ test "a region with a kink, or with arcs that have no common center, isn't recog
   )
 
   expect not is_recognized(region)
+}
+
+type Pick = Int where 0 <= it < 4
+
+// How a region between a unit arc and a larger one was drawn and saved.
+data Drawing { start: u8, sweep: Pick, radius: Pick, slant: Pick, steps: [Pick; 4], seed: u8 }
+
+fn Drawing.exact(self) -> Region {
+  (from, sweep) = (F64(@start), [360.0, 90.0, 6.0, 250.0][@sweep])
+  slant = [0.0, 2.0, -15.0, 45.0][@slant]
+  inner = drawn_arc(1.0, from, sweep, @steps[0])
+  outer = drawn_arc([3.0, 1.05, 40.0, 1000.0][@radius], from + slant, sweep, @steps[1])
+  Region { bottom, right, top, left } = between(inner, outer)
+  Region { bottom, right: divided(right, @steps[2]), top, left: divided(left, @steps[3]) }
+}
+
+// The last choice has most of its points in its first hundredth of a degree.
+fn drawn_arc(radius: F64, from: F64, sweep: F64, steps: Pick) -> List<Point> {
+  segments = (sweep / [2.0, 1.0, 0.1, 2.0][steps]).to_int_clamped(1, 3600)
+  if steps < 3 { return arc(radius, from, from + sweep, segments) }
+  arc(radius, from, from + 0.01, 900) + arc(radius, from + 0.01, from + sweep, segments)
+}
+
+fn divided(line: [Point], steps: Pick) -> List<Point> {
+  count = [1, 3, 40, 1000][steps]
+  var points: List<Point> = [line[0]]
+  for i in 1..line.size {
+    for k in 1..=count { points.push(mix(line[i - 1], line[i], F64(k) / F64(count))) }
+  }
+
+  points
+}
+
+// Moves each point as far as README.md allows, in any direction.
+fn Drawing.rounded(self, region: Region) -> Region {
+  var size = 1.0, rng = random.new(@seed)
+  for side in Side.all { size = min(size, length(region.side(side))) }
+  moved(region, at => {
+    angle = (360.0 * rng.float()).to_radians()
+    at + point(angle.cos(), angle.sin()) * 1e-4 * size
+  })
+}
+
+test "concentric arcs are recognized, however finely they're drawn and rounded" (drawing: Drawing) {
+  expect is_recognized(each(drawing.exact(), drawing.rounded(drawing.exact())))
+}
+
+test "a kink of 6 degrees is never taken for rounding, however finely it's drawn" (
+  drawing: Drawing,
+  steps: Pick,
+) {
+  region = drawing.exact()
+  (from, to) = (region.left[0], region.left[region.left.size - 1])
+  bend = mix(from, to, 0.5) + (to - from).perpendicular() * 3.0.to_radians().tan() / 2.0
+  expect not is_recognized(Region { ..region, left: divided([from, bend, to], steps) })
+}
+
+test "a step isn't taken for an arc, opposite a side that's straight but for rounding" (
+  steps: Pick,
+  degrees: u8,
+) {
+  turn = point(F64(degrees).to_radians().cos(), F64(degrees).to_radians().sin())
+  floor = divided(step().bottom, steps)
+  region = between(floor, divided(polyline([(-1, 1), (4, 1)]), 2))
+  expect not is_recognized(moved(region, at => at.rotate(turn)))
 }
