@@ -20,6 +20,7 @@
 - A cell is folded if any corner turns the wrong way, or if it has no area. A triangle isn't.
 - Around a body that isn't round, smoothing makes no sharp kink at the cut: at most 30 degrees for a 2:1 ellipse whose blend turns by 11.5.
 - A grid between concentric arcs is still left alone after a join, unless that moved a node by more than a millionth of its row's or its column's length, whichever is longer.
+- Sides that stray from concentric arcs or straight lines by about a degree count as those, so a kink of up to about 3 degrees in one isn't smoothed. An arc that spans less than about a tenth of a degree counts as straight.
 - Where two sides nearly meet, the corner is the end of the shorter one.
 - A side whose ends are close together meets its neighbors either way around. It's turned so that the region covers no ground twice, and then to fit them best. Ends that are within a millionth of the side's length count as one point for that fit.
 - If both ways are as good, a side runs as it was given. If one of two rings has to follow the other, it's the top or the right one.

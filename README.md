@@ -48,7 +48,7 @@ demo/main.stet meshes the flow past a cylinder with five blocks, and prints a pi
 - **Border nodes** are spaced by length, so they cut across a corner in the middle of a side. To keep such a corner, end a block there.
 - **Crowding** is how many times thinner the cells at a side are than the widest ones, and cells grow by a constant factor in between. It's exact along the border, unless opposite sides are both crowded, when the widest cell can fall short by up to half a step.
 - **Smoothing** is Winslow's, and takes 50 passes unless you say otherwise. `passes: 0` gives the plain blend. It aims at smooth lines with the crowding that you asked for, so the worst skew can rise, and a wall's cells get thinner where it bulges most and thicker elsewhere. A ring's cut is part of the border and can't follow them, so rows bend there: by 28 degrees at the tip of a 2:1 ellipse, where the blend has 11.
-- **Between concentric arcs,** closed or not, smoothing leaves the blend exactly as it is, however coarse the grid. The other two sides have to be straight, the blend unfolded, and the arcs drawn in steps of 2 degrees or less. An arc with longer steps is a polygon, whose kinks are smoothed. Its grid stays close to the blend, unless the ends slant or the cells are very uneven or span more than about 15 degrees.
+- **Between concentric arcs,** closed or not, smoothing leaves the blend exactly as it is, however coarse the grid. The other two sides have to be straight, the blend unfolded, and the arcs drawn in two or more steps of 2 degrees or less. Points may be rounded, by up to a ten-thousandth of the inner radius or of the shortest side, whichever is less. An arc that's rougher than that is a polygon, whose kinks are smoothed. Its grid stays close to the blend, unless the ends slant or the cells are very uneven or span more than about 15 degrees.
 - **If folds remain,** try more passes. Thin layers around a sharp bend can take a few hundred. Sides that cross, or a corner that points into the region, fold whatever you do.
 
 A million cells take 9 to 12 seconds to fill at 50 passes, and about 50 ms to join.

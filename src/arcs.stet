@@ -1,10 +1,18 @@
 // Recognizes a region that lies between concentric arcs, since its blend has no kinks to take out.
-import ./geometry { Point, length, point }
+import ./geometry { Point, distance, length, mix, point }
 import ./region { Region }
 
-// How far a segment may point off its arc or line, as a slope. It allows a little over 1 degree,
+// How far a side may point off its arc or line, as a slope. It allows a little over 1 degree,
 // which is enough for an arc that's drawn in steps of 2.
 const max_stray = 0.02
+
+// Rounding can turn a short segment any way. So a stretch of a side may be off its course by this
+// much more, as a fraction of the side's size. That's 1e-4 for each end, and a little to spare.
+const max_rounding = 2.5e-4
+
+// Short segments are taken together, in stretches of up to this fraction of the side's size, so
+// that a finely drawn bend can't pass for rounding. On an arc, it's under 2 degrees.
+const max_stretch = 0.03
 
 // Whether two opposite sides of an outline are arcs with one center, and the others are straight.
 pub fn is_between_arcs(sides: Region) -> Bool {
@@ -14,31 +22,50 @@ pub fn is_between_arcs(sides: Region) -> Bool {
 }
 
 fn are_concentric(a: [Point], b: [Point]) -> Bool {
-  center = center_of(if length(a) >= length(b) { a } else { b })
-  center.is_finite() and goes_around(a, center) and goes_around(b, center)
+  center = center_of(if length(a) >= length(b) { a } else { b }) else return false
+
+  // A short arc shows the way to its center better than the distance, so try what both say too.
+  [center, where_axes_cross(a, b)].any(at => {
+    at.is_finite() and goes_around(a, at) and goes_around(b, at)
+  })
 }
 
-// The center of a circle through three of a line's points. It isn't finite if they're in a row.
-fn center_of(line: [Point]) -> Point {
-  u = line[line.size / 3] - line[0]
-  v = line[2 * line.size / 3] - line[0]
+// The point that's as far from each line's start as from its end.
+fn where_axes_cross(a: [Point], b: [Point]) -> Point {
+  (a_end, b_end) = (a[a.size - 1], b[b.size - 1])
+  (middle, axis, chord) = (mix(a[0], a_end, 0.5), (a_end - a[0]).perpendicular(), b_end - b[0])
+  middle + axis * ((mix(b[0], b_end, 0.5) - middle).dot(chord) / axis.dot(chord))
+}
+
+// The center of a circle through three of a line's points, which are far apart so that their
+// rounding matters little. There's none if the line is straight but for rounding.
+fn center_of(line: [Point]) -> Point? {
+  offsets = line.map(at => at - line[0])
+  u = offsets.max_by(it => it.length_squared()) else panic("a side has points")
+  v = offsets.max_by(it => it.cross(u).abs()) else panic("a side has points")
+  if v.cross(u).abs() <= max_rounding * u.length_squared() { return none }
   line[0] + (v * u.length_squared() - u * v.length_squared()).perpendicular() / (2.0 * v.cross(u))
 }
 
 fn goes_around(line: [Point], center: Point) -> Bool {
-  follows(line, at => (at - center).perpendicular())
+  follows(line, min(distance(line[0], center), length(line)), at => (at - center).perpendicular())
 }
 
 fn is_straight(line: [Point]) -> Bool {
   chord = line[line.size - 1] - line[0]
-  chord != point(0, 0) and follows(line, _ => chord)
+  chord != point(0, 0) and follows(line, chord.length(), _ => chord)
 }
 
-// Whether each segment is nearly parallel to the direction that's given for its start.
-fn follows(line: [Point], direction_at: fn(Point) -> Point) -> Bool {
+// Whether each stretch of a line is nearly parallel to the direction that's given for its start.
+fn follows(line: [Point], size: F64, direction_at: fn(Point) -> Point) -> Bool {
+  var from = line[0]
   for i in 1..line.size {
-    (step, direction) = (line[i] - line[i - 1], direction_at(line[i - 1]))
-    if step.cross(direction).abs() > max_stray * step.dot(direction).abs() { return false }
+    if distance(from, line[i]) > max_stretch * size { from = line[i - 1] }
+    (step, direction) = (line[i] - from, direction_at(from))
+    rounding = max_rounding * size * direction.length()
+    if step.cross(direction).abs() > max_stray * step.dot(direction).abs() + rounding {
+      return false
+    }
   }
 
   true

@@ -78,6 +78,15 @@ test "concentric arcs are recognized, however finely they're drawn and rounded" 
   expect is_recognized(each(drawing.exact(), drawing.rounded(drawing.exact())))
 }
 
+test "arcs are recognized if they're short and far apart, or two points are rounded opposite ways" {
+  drawing = each(
+    Drawing { start: 0, sweep: 2, radius: 0, slant: 3, steps: [0, 0, 0, 0], seed: 2 },
+    Drawing { start: 197, sweep: 0, radius: 0, slant: 0, steps: [3, 0, 0, 0], seed: 207 },
+  )
+
+  expect is_recognized(drawing.rounded(drawing.exact()))
+}
+
 test "a kink of 6 degrees is never taken for rounding, however finely it's drawn" (
   drawing: Drawing,
   steps: Pick,
@@ -95,5 +104,12 @@ test "a step isn't taken for an arc, opposite a side that's straight but for rou
   turn = point(F64(degrees).to_radians().cos(), F64(degrees).to_radians().sin())
   floor = divided(step().bottom, steps)
   region = between(floor, divided(polyline([(-1, 1), (4, 1)]), 2))
+  expect not is_recognized(moved(region, at => at.rotate(turn)))
+}
+
+test "straight sides aren't taken for arcs, however they're turned" (steps: Pick, degrees: u8) {
+  turn = point(F64(degrees).to_radians().cos(), F64(degrees).to_radians().sin())
+  (floor, roof) = (polyline([(0, 0), (4, 0)]), polyline([(1, 1), (3, 1)]))
+  region = between(divided(floor, steps), divided(roof, steps))
   expect not is_recognized(moved(region, at => at.rotate(turn)))
 }
