@@ -2,6 +2,10 @@
 
 ## Open questions about the spec
 - **Does rule 8 cover concentric arcs whose other two sides aren't straight, or whose blend is folded?** We take it not to, since rule 9 then asks for the nodes to move. Such a grid is smoothed like any other. Straight sides needn't be radial.
+- **Does rule 8 cover arcs that are drawn more roughly than README.md allows?** We take them for polygons, and smooth them. An elbow with a slanted end that's drawn in steps of 4 degrees, or saved to three places at a radius of 1, gets wall cells up to 32% taller. The alternative is to leave them alone, kinks and all.
+- **Should a join refuse blocks that lie over each other away from a seam?** It doesn't, so three slices of 150 degrees are joined into a spiral that covers 90 degrees twice, with no report. Refusing would take a search of all the borders, and would rule out meshes that overlap on purpose.
+- **Should a side that runs past its corner, by less than the tolerance, be trimmed?** Only its last point is moved. If others lie past the corner too, the border doubles back, and a small cell there is reported as folded. Trimming would drop points that were given.
+- **Should a join be refused for what rounding alone does?** It is in two cases. Closing a gap of a few bits can tip a corner of 180 degrees into a fold, which is `would_fold`. And two sides that are single points have no length to take a tolerance from, so they're `apart` unless they're equal.
 
 ## Rules that must always hold
 1. I get exactly the rows and columns that I asked for.

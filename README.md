@@ -40,14 +40,14 @@ demo/main.stet meshes the flow past a cylinder with five blocks, and prints a pi
 | `Grid.fill(region, columns, rows, crowding, passes, tolerance)` | Makes a smoothed grid with that many cells, or fails with a `FillError`. The last three are optional. |
 | `grid.nodes[row][column]` | A node. Row 0 is the bottom side, and column 0 is the left. |
 | `grid.side(:top)`, `grid.cells_along(:top)` | A side's nodes, and its count of cells. |
-| `grid.skew(cell)`, `grid.skews()` | How far the worst corner is from a right angle: 0 for a rectangle, 0.5 at 45 degrees, and 1 if it's flat or folded. |
+| `grid.skew(cell)`, `grid.skews()` | How far the worst corner is from a right angle: 0 for a rectangle, 0.5 at 45 degrees, and 1 if it's flat or folded. A cell on a side that's one point is a triangle, and has 1 too. |
 | `grid.is_folded(cell)`, `grid.folded_cells()` | The cells that are inside out, crossed or concave, or have no area. There's no rounding in that judgment. |
 | `grid.smooth(passes)` | Smooths it further. |
 
 - **Sides** may run either way, and the region may wind either way. A side may be one point, to make a triangle, or a closed curve, to go around a body. Two opposite closed curves make a ring. Ends have to meet to within `tolerance` (a millionth) of the perimeter. Coordinates have to be within 1e60 of 0.
 - **Border nodes** are spaced by length, so they cut across a corner in the middle of a side. To keep such a corner, end a block there.
 - **Crowding** is how many times thinner the cells at a side are than the widest ones, and cells grow by a constant factor in between. It's exact along the border, unless opposite sides are both crowded, when the widest cell can fall short by up to half a step.
-- **Smoothing** is Winslow's, and takes 50 passes unless you say otherwise. `passes: 0` gives the plain blend. It aims at smooth lines with the crowding that you asked for, so the worst skew can rise, and a wall's cells get thinner where it bulges most and thicker elsewhere. A ring's cut is part of the border and can't follow them, so rows bend there: by 28 degrees at the tip of a 2:1 ellipse, where the blend has 11.
+- **Smoothing** is Winslow's, and takes 50 passes unless you say otherwise. `passes: 0` gives the plain blend. It aims at smooth lines with the crowding that you asked for, so the worst skew can rise, and a wall's cells get thinner where it bulges most and thicker elsewhere: from a quarter to three times their height around an airfoil, and 16 times at the foot of a step. A ring's cut is part of the border and can't follow them, so rows bend there: by 28 degrees at the tip of a 2:1 ellipse, where the blend has 11.
 - **Between concentric arcs,** closed or not, smoothing leaves the blend exactly as it is, however coarse the grid. The other two sides have to be straight, the blend unfolded, and the arcs drawn in two or more steps of 2 degrees or less. Points may be rounded, by up to a ten-thousandth of the inner radius or of the shortest side, whichever is less. An arc that's rougher than that is a polygon, whose kinks are smoothed. Its grid stays close to the blend, unless the ends slant or the cells are very uneven or span more than about 15 degrees.
 - **If folds remain,** try more passes. Thin layers around a sharp bend can take a few hundred. Sides that cross, or a corner that points into the region, fold whatever you do.
 
@@ -61,7 +61,7 @@ A million cells take 9 to 12 seconds to fill at 50 passes, and about 50 ms to jo
 | `mesh.cells()` | Each cell's four positions in `nodes`, counterclockwise with y upward. |
 | `mesh.blocks[i]` | A block's `name`, its joined `grid`, and `node_ids[row][column]`. |
 
-A seam joins two whole sides, which may belong to one block. Their nodes have to be within `tolerance` (a millionth) of the side's length of each other, so give both blocks the same count and crowding along it. The earlier block's nodes are kept. A join is also refused if the two blocks lie over each other, or if closing the gap would fold a cell. Sides with no seam stay separate, even if they touch.
+A seam joins two whole sides, which may belong to one block. Their nodes have to be within `tolerance` (a millionth) of the side's length of each other, so give both blocks the same count and crowding along it. The earlier block's nodes are kept. A join is also refused if the two blocks lie on the same side of their seam, or if closing the gap would fold a cell. Blocks are only compared at their seams, so sides with no seam stay separate, even if they touch or cross.
 
 ## What's proved
 These hold for every call that returns. They assume that the functions which they mention, such as `is_folded`, return too.
@@ -74,7 +74,7 @@ These hold for every call that returns. They assume that the functions which the
 
 **Smoothing,** whether by `smooth` or as part of `fill`
 - It ends, and leaves every border node the same to the bit.
-- It never increases the number of folded cells. This is checked on every call: the folds are counted after each pass, and a result that has more isn't kept.
+- It never increases the number of folded cells. This is checked on every call: the folds are counted after each pass, and a result that has more isn't kept. Those that remain may be other cells than before.
 - A blend that's recognized as lying between concentric arcs, and has no folds, is left the same to the bit at any number of passes. No grid with a fold is ever left alone for that reason. Recognizing the arcs is only tested.
 
 **Reports**
@@ -94,7 +94,7 @@ Where these speak of a tolerance, they use the code's own measures of distance a
 ## What's only tested
 - That `is_folded` is exact, against whole-number arithmetic. The cases include thin cells, corners that are a few bits from flat, cells far from the origin, and cells whose area is too small for an F64.
 - Spacing, blending and skew, against known answers and plain versions.
-- Which way a side is turned when both ways meet, and which side keeps its end at a corner.
+- Which way a side is turned when both ways meet, as they do for a closed one, and which side keeps its end at a corner.
 - That smoothing removes kinks and folds and keeps the crowding, on sample shapes and generated ovals.
 - That the passes themselves keep a grid between concentric arcs close to its blend, on the cylinder, the elbows and generated bends with radial ends.
 - That a join which closes small gaps is accepted if it folds nothing.
