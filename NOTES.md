@@ -1,22 +1,21 @@
 # Notes
 
 ## Open questions about the spec
-- **Does rule 8 cover concentric arcs whose other two sides aren't straight, or whose blend is folded?** We take it not to, since rule 9 then asks for the nodes to move. Such a grid is smoothed like any other. Straight sides needn't be radial.
-- **Does rule 8 cover arcs that are drawn more roughly than README.md allows?** We take them for polygons, and smooth them. An elbow with a slanted end that's drawn in steps of 4 degrees, or saved to three places at a radius of 1, gets wall cells up to 32% taller. The alternative is to leave them alone, kinks and all.
-- **Should a join refuse blocks that lie over each other away from a seam?** It doesn't, so three slices of 150 degrees are joined into a spiral that covers 90 degrees twice, with no report. Refusing would take a search of all the borders, and would rule out meshes that overlap on purpose.
-- **Should a side that runs past its corner, by less than the tolerance, be trimmed?** Only its last point is moved. If others lie past the corner too, the border doubles back, and a small cell there is reported as folded. Trimming would drop points that were given.
-- **Should a join be refused for what rounding alone does?** It is in two cases. Closing a gap of a few bits can tip a corner of 180 degrees into a fold, which is `would_fold`. And two sides that are single points have no length to take a tolerance from, so they're `apart` unless they're equal.
+There are none.
 
 ## Rules that must always hold
 1. I get exactly the rows and columns that I asked for.
-2. Smoothing never moves a border node.
-3. Smoothing never leaves me with more folded cells than I had.
+2. Smoothing never moves a border node, with walls or without.
+3. Smoothing never leaves me with more folded cells than I had, with walls or without.
 4. Every folded cell is reported, and no other.
 5. Joined blocks share their border nodes exactly, so there's no crack between them.
 6. Sides with conflicting counts are refused, and I'm told which they are.
 7. No node is ever NaN or infinite: input that can't make a grid is refused.
-8. Smoothing doesn't spoil a grid between concentric arcs, at any number of passes. The worst skew rises by at most 0.03, no row's sharpest turn grows by more than 2 degrees, and each cell on either arc keeps its height to within 10%.
+8. Smoothing doesn't spoil a grid between concentric arcs, at any number of passes. The worst skew rises by at most 0.03, no row's sharpest turn grows by more than 2 degrees, and each cell on either arc keeps its height to within 10%. In a grid with walls, this holds where only the arcs are walls and the other two sides are radial.
 9. Smoothing takes out the kinks and folds that blending leaves.
+10. Every wall node has the height and the angle that I asked for, or is reported as a miss, and no other is reported.
+11. A shared side that meets a wall joins with no crack, if both blocks give it the same count and end heights.
+12. A grid without walls is the same to the bit as it was before there were walls, and as fast. One with walls takes up to about twice as long.
 
 ## Other rules
 - Only two sides that are to be joined can have conflicting counts, since a grid takes one count each way.
@@ -34,3 +33,15 @@
 - In a mesh, a side that's a single point is one node, so each cell on it lists that node twice.
 - A cell is judged exactly, by the nodes that I'm given. One with a corner of 180 degrees is on the edge of folding, so the rounding of its nodes decides whether it's folded. Its skew is 1 or nearly so either way.
 - A grid can have at most 2^48 nodes, and the blocks of a mesh 2^32 between them, since nothing could hold or number more.
+- Rule 8 doesn't cover concentric arcs whose other two sides aren't straight, or whose blend is folded. Such a grid is smoothed like any other. Without walls, straight sides needn't be radial.
+- Arcs that are drawn more roughly than README.md allows are polygons, and are smoothed.
+- A join doesn't refuse or report blocks that lie over each other away from a seam.
+- A side that runs past its corner, by less than the tolerance, isn't trimmed. Only its last point is moved, so if others lie past the corner too, a small cell there is reported as folded.
+- Rounding alone can refuse a join. Closing a gap of a few bits can tip a corner of 180 degrees into a fold, which is `would_fold`. Two sides that are single points are `apart` unless they're equal.
+
+### Walls
+- Any side may be a wall, with its own height. Along a side that meets one, the first cell is that height, measured along the side, and cells grow by the one factor that fills that side. With a wall at both ends, they grow from each by the same factor until the runs meet.
+- After smoothing, each line leaves a wall at right angles, with a first edge of the wall's height, and then grows and turns gradually. Further smoothing keeps that, also after a join. With no passes, the grid is a plain blend of its border.
+- A wall's node is a miss if its first edge is more than 2% from the height, or more than 5 degrees from the direction that halves the region's angle there, or if there's no such direction. End nodes are judged by height alone, and a joined block by its joined nodes.
+- A miss is never a refusal. Where a wall can't be met without a fold, it's missed.
+- A wall is refused by name if its height isn't a finite number above 0, it has no length, fewer than three cells lead away from it, a side that meets it is shorter than its cells times the height, or there's crowding toward it or toward the opposite side.
