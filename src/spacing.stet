@@ -22,17 +22,69 @@ pub fn fractions(cells: Size, start_ratio: F64, end_ratio: F64) -> List<F64> {
   require cells >= 1
   claim result.size == cells + 1
 
-  // Widths are worked out as logarithms, so that no ratio can overflow.
-  start = -start_ratio.ln()
-  end = -end_ratio.ln()
-  growth = -(start + end) / F64(max(cells - 1, 1))
+  runs = Runs { cells, start: -start_ratio.ln(), end: -end_ratio.ln() }
+  runs.fractions(-(runs.start + runs.end) / F64(max(cells - 1, 1)))
+}
+
+// Returns `cells + 1` fractions that rise from exactly 0 to exactly 1, along a line of some length
+// whose first and last cells have the heights that are given. An end with none isn't at a wall.
+//
+// Going in from each wall, every cell is wider than the last by one constant factor, until the two
+// runs meet. The line has to be long enough for every cell to have the greater height.
+pub fn fractions_from_walls(cells: Size, length: F64, first: F64?, last: F64?) -> List<F64> {
+  require cells >= 3, first is not none or last is not none
+  claim result.size == cells + 1
+
+  runs = Runs { cells, start: log_share(first, length), end: log_share(last, length) }
+  runs.fractions(runs.growth_to_fill())
+}
+
+// A run from an end that has no wall is infinitely wide, so it's never the narrower one.
+fn log_share(height: F64?, length: F64) -> F64 {
+  if height is some(it) { it.ln() - length.ln() } else { F64.infinity() }
+}
+
+// Cells that grow in from each end of a line. Widths and the factor that they grow by are held as
+// logarithms, so that no ratio can overflow.
+data Runs { cells: Size, start: F64, end: F64 }
+
+fn Runs.fractions(self, growth: F64) -> List<F64> {
+  claim result.size == @cells + 1
+
   var sums: List<F64> = [0.0], total = 0.0
-  for cell in 0..cells {
-    total += min(start + growth * F64(cell), end + growth * F64(cells - 1 - cell)).exp()
+  for cell in 0..@cells {
+    total += min(@start + growth * F64(cell), @end + growth * F64(@cells - 1 - cell)).exp()
     sums.push(total)
   }
 
   sums.map(sum => sum / total)
+}
+
+// The growth at which the widths add up to 1, which is found by halving.
+fn Runs.growth_to_fill(self) -> F64 {
+  // At `high`, the second cell from a wall would fill the line by itself.
+  var low = 0.0, high = -min(@start, @end)
+  for _ in 0..100 {
+    middle = (low + high) / 2.0
+    if @total(middle) < 1.0 { low = middle } else { high = middle }
+  }
+
+  high
+}
+
+// What the widths add up to.
+fn Runs.total(self, growth: F64) -> F64 {
+  cells = F64(@cells)
+  if not @end.is_finite() { return run_total(@start, growth, cells) }
+  if not @start.is_finite() { return run_total(@end, growth, cells) }
+
+  from_start = ((cells + (@end - @start) / growth) / 2.0).round().clamp(0.0, cells)
+  run_total(@start, growth, from_start) + run_total(@end, growth, cells - from_start)
+}
+
+// This is summed from the last cell back, so that it only overflows if that cell does.
+fn run_total(first: F64, growth: F64, cells: F64) -> F64 {
+  (first + growth * (cells - 1.0)).exp() * (-growth * cells).expm1() / (-growth).expm1()
 }
 
 pub spec fn is_usable(crowding: Crowding) -> Bool {
