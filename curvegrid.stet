@@ -9,6 +9,7 @@ import ./src/mesh
 import ./src/region
 import ./src/seam
 import ./src/spacing
+import ./src/walls
 
 // This is std's `vectors.Vec2<F64>`.
 pub type Point = geometry.Point
@@ -18,6 +19,7 @@ pub fn point(x: F64, y: F64) -> Point { geometry.point(x, y) }
 pub type Region = region.Region
 pub type Side = region.Side
 pub type Crowding = spacing.Crowding
+pub type Walls = walls.Walls
 pub type Tolerance = region.Tolerance
 pub type Grid = grid.Grid
 pub type Cell = grid.Cell

@@ -39,3 +39,21 @@ test "a region that's refused says why" {
   expect refusal(Region { ..stretch(0), top: [point(F64.nan(), 1)] })
     == "point 0 of the top side isn't a number within 1e+60 of 0"
 }
+
+fn wall_refusal(walls: Walls, rows: Int = 4, crowding: Crowding = Crowding {}) -> Text {
+  fan = Region { ..stretch(0), top: [point(0, 1)], right: [point(2, 0), point(0, 1)] }
+  _ = Grid.fill(fan, 2, rows, crowding, walls: walls) catch e { return "{e}" }
+  "accepted"
+}
+
+test "a wall that's refused says why" {
+  expect wall_refusal(Walls { bottom: 0.0 })
+    == "the height of the bottom wall isn't a finite number above 0"
+  expect wall_refusal(Walls { top: 0.1 }) == "the top wall has no length"
+  expect wall_refusal(Walls { bottom: 0.1 }, rows: 2)
+    == "the bottom wall needs 3 or more cells leading away from it, but has 2"
+  expect wall_refusal(Walls { bottom: 0.3 })
+    == "the left side is shorter than its count of cells times the bottom wall's height"
+  expect wall_refusal(Walls { bottom: 0.1 }, crowding: Crowding { top: 5.0 })
+    == "the bottom wall sets its own spacing, so there can't be crowding toward the top"
+}

@@ -4,25 +4,52 @@ import ./geometry {
 }
 import ./region { Region, has_closed_corners, has_points_in_range }
 
-// Returns a row of nodes for each fraction in `up`, with a node for each fraction in `across`. The
-// sides have to be an outline.
-pub fn blend(sides: Region, across: [F64], up: [F64]) -> List<List<Point>> {
-  require across.size >= 2, up.size >= 2, goes_from_0_to_1(across), goes_from_0_to_1(up)
+// How far along each side its nodes are. Opposite sides only differ where they meet a wall.
+pub data Fractions { bottom: List<F64>, right: List<F64>, top: List<F64>, left: List<F64> }
+
+// Where each column falls, on the whole, between the left and the right.
+pub fn Fractions.across(self) -> List<F64> { halfway(@bottom, @top) }
+
+// Where each row falls, on the whole, between the bottom and the top.
+pub fn Fractions.up(self) -> List<F64> { halfway(@left, @right) }
+
+fn halfway(ours: [F64], theirs: [F64]) -> List<F64> {
+  require ours.size == theirs.size
+
+  List.filled_by(ours.size, i => fraction_from(ours[i], theirs[i], 0.5))
+}
+
+// The fraction that's part of the way from one to another. It's exact if they're the same.
+fn fraction_from(ours: F64, theirs: F64, part: F64) -> F64 {
+  claim if 0.0 <= ours <= 1.0 and 0.0 <= theirs <= 1.0 and 0.0 <= part <= 1.0 {
+    0.0 <= result <= 1.0
+  }
+
+  ours + (theirs - ours) * part
+}
+
+// Returns a row of nodes for each of the left side's fractions, with a node for each of the
+// bottom's. The sides have to be an outline.
+pub fn blend(sides: Region, along: Fractions) -> List<List<Point>> {
+  require along.bottom.size == along.top.size >= 2, along.left.size == along.right.size >= 2
+  require goes_from_0_to_1(along.bottom), goes_from_0_to_1(along.top)
+  require goes_from_0_to_1(along.left), goes_from_0_to_1(along.right)
   proved require has_points_in_range(sides), has_closed_corners(sides)
-  claim result.size == up.size
-  claim every row in result { row.size == across.size }
+  claim result.size == along.left.size
+  claim every row in result { row.size == along.bottom.size }
   claim every row in result {
     every node in row { can_be_node(node) }
   }
 
-  claim has_border_on(result, across.size - 1, up.size - 1, sides)
+  claim has_border_on(result, along.bottom.size - 1, along.left.size - 1, sides)
 
-  bottom = points_along(sides.bottom, across)
-  top = points_along(sides.top, across)
-  left = points_along(sides.left, up)
-  right = points_along(sides.right, up)
-  bottom_bulge = bulge(bottom, across)
-  top_bulge = bulge(top, across)
+  bottom = points_along(sides.bottom, along.bottom)
+  top = points_along(sides.top, along.top)
+  left = points_along(sides.left, along.left)
+  right = points_along(sides.right, along.right)
+  bottom_bulge = bulge(bottom, along.bottom)
+  top_bulge = bulge(top, along.top)
+  (across, up) = (along.across(), along.up())
 
   // The formula would give the border too, but only to within rounding.
   nodes = List.filled_by(up.size, row => List.filled_by(across.size, column => {
@@ -33,10 +60,10 @@ pub fn blend(sides: Region, across: [F64], up: [F64]) -> List<List<Point>> {
     inner_node(
       left[row],
       right[row],
-      across[column],
+      fraction_from(along.bottom[column], along.top[column], up[row]),
       bottom_bulge[column],
       top_bulge[column],
-      up[row],
+      fraction_from(along.left[row], along.right[row], across[column]),
     )
   }))
 

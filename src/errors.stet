@@ -10,6 +10,11 @@ pub type FillError =
   | empty_side(Side)
   | bad_point(Side, Int)          // The side, and the position of the point in it.
   | open_corner(Side, Side, F64)  // The two sides, and the distance between their ends.
+  | bad_wall_height(Side)
+  | wall_without_length(Side)
+  | too_few_cells_from_wall(Side, Int)  // The wall, and the cells that lead away from it.
+  | wall_too_high(Side, Side)           // The wall, and a side that meets it and is too short.
+  | crowded_wall(Side, Side)            // The wall, and the side that there's crowding toward.
 
 pub FillError is Shown {
   fn text(self) -> Text {
@@ -24,6 +29,12 @@ pub FillError is Shown {
         "point {at} of the {side.name} side isn't a number within {max_coordinate} of 0"
       :open_corner(a, b, gap) =>
         "the {a.name} and {b.name} sides don't meet: their ends are {gap} apart"
+      :bad_wall_height(wall) => "the height of the {wall.name} wall isn't a finite number above 0"
+      :wall_without_length(wall) => "the {wall.name} wall has no length"
+      :too_few_cells_from_wall(wall, cells) =>
+        "the {wall.name} wall needs 3 or more cells leading away from it, but has {cells}"
+      :wall_too_high(wall, side) => "the {side.name} side is shorter than its count of cells times the {wall.name} wall's height"
+      :crowded_wall(wall, side) => "the {wall.name} wall sets its own spacing, so there can't be crowding toward the {side.name}"
     }
   }
 }

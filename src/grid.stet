@@ -3,7 +3,7 @@
 part coarsening, smoothing
 
 import ./arcs { is_between_arcs }
-import ./blend { blend, has_border_on }
+import ./blend { Fractions, blend, has_border_on }
 import ./cell { Quad }
 import ./distortion { Quarter, better_place }
 import ./errors { FillError }
@@ -11,7 +11,8 @@ import ./geometry { Point, can_be_node, distance, length, mix }
 import ./region {
   Region, Side, Tolerance, can_be_outlined, default_tolerance, is_clockwise, is_outline_of, outline,
 }
-import ./spacing { Crowding, fractions, is_usable }
+import ./spacing { Crowding, is_usable }
+import ./walls { Walls, are_usable_walls }
 
 // No list can hold more items than this.
 const max_nodes = 1 << 48
@@ -28,6 +29,7 @@ pub type Grid {
   pub readonly nodes: List<List<Point>>,
   // Whether the bottom, right, top and left sides follow one another clockwise, with y upward.
   pub readonly is_clockwise: Bool,
+  pub readonly walls: Walls = Walls {},
   // Where the columns and rows of nodes would be if the region were a unit square, and how long
   // each was in the blend. Smoothing aims for edges that are that share of their own line's length,
   // and so it keeps the crowding, even where the lines grow longer as they do around a bend.
@@ -59,12 +61,16 @@ pub fn Grid.fill(
   crowding: Crowding = Crowding {},
   passes: Size = default_passes,
   tolerance: Tolerance = default_tolerance,
+  walls: Walls = Walls {},
 ) -> Grid fails FillError {
   claim succeeds
     == (are_usable_counts(columns, rows)
       and is_usable(crowding)
-      and can_be_outlined(region, tolerance))
+      and can_be_outlined(region, tolerance)
+      and outline(region, tolerance) returns sides
+      and are_usable_walls(walls, sides, columns, rows, crowding))
   claim if succeeds { result.columns == columns and result.rows == rows }
+  claim if succeeds { identical(result.walls, walls) }
 
   // The border lies on the curves that were given, even after smoothing.
   claim if succeeds {
@@ -74,14 +80,14 @@ pub fn Grid.fill(
   }
 
   // Smoothing keeps the blend's border, adds no folds to it, and leaves a settled one as it is.
-  claim if Grid.blended(region, columns, rows, crowding, tolerance) returns blended {
+  claim if Grid.blended(region, columns, rows, crowding, tolerance, walls) returns blended {
     succeeds
       and has_same_border(result, blended)
       and result.folded_cells().size <= blended.folded_cells().size
       and if blended.is_settled or passes == 0 { identical(result, blended) }
   }
 
-  var grid = Grid.blended(region, columns, rows, crowding, tolerance)
+  var grid = Grid.blended(region, columns, rows, crowding, tolerance, walls)
   grid.smooth(passes)
   grid
 }
@@ -92,12 +98,16 @@ fn Grid.blended(
   rows: Int,
   crowding: Crowding,
   tolerance: Tolerance,
+  walls: Walls,
 ) -> Grid fails FillError {
   claim succeeds
     == (are_usable_counts(columns, rows)
       and is_usable(crowding)
-      and can_be_outlined(region, tolerance))
+      and can_be_outlined(region, tolerance)
+      and outline(region, tolerance) returns sides
+      and are_usable_walls(walls, sides, columns, rows, crowding))
   claim if succeeds { result.columns == columns and result.rows == rows }
+  claim if succeeds { identical(result.walls, walls) }
   claim if succeeds {
     any sides: Region {
       is_outline_of(sides, region, tolerance) and has_border_on(result.nodes, columns, rows, sides)
@@ -115,9 +125,15 @@ fn Grid.blended(
   }
 
   sides = outline(region, tolerance)
-  across = fractions(columns, crowding.left, crowding.right)
-  up = fractions(rows, crowding.bottom, crowding.top)
-  nodes = blend(sides, across, up)
+  walls.check(sides, columns, rows, crowding)
+  along = Fractions {
+    bottom: walls.fractions_along(:bottom, sides, columns, crowding),
+    right: walls.fractions_along(:right, sides, rows, crowding),
+    top: walls.fractions_along(:top, sides, columns, crowding),
+    left: walls.fractions_along(:left, sides, rows, crowding),
+  }
+
+  nodes = blend(sides, along)
   column_lengths = List.filled_by(columns + 1, column => length(nodes.map(row => row[column])))
   row_lengths = nodes.map(row => length(row))
   var grid = Grid {
@@ -125,8 +141,9 @@ fn Grid.blended(
     rows,
     nodes,
     is_clockwise: is_clockwise(sides),
-    ideal_xs: across,
-    ideal_ys: up,
+    walls,
+    ideal_xs: along.across(),
+    ideal_ys: along.up(),
     column_lengths,
     row_lengths,
   }

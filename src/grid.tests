@@ -5,6 +5,7 @@ import ./shapes {
   Scribble, arc, between, hairpin, mirrored, moved, polyline, quadrilateral, rectangle, step,
   transposed,
 }
+import ./spacing { fractions }
 
 test "a rectangle gets evenly spaced rows and columns" {
   grid = Grid.fill(rectangle(1, 1, 4, 2), 2, 1)
