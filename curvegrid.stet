@@ -23,6 +23,7 @@ pub type Walls = walls.Walls
 pub type Tolerance = region.Tolerance
 pub type Grid = grid.Grid
 pub type Cell = grid.Cell
+pub type WallNode = grid.WallNode
 pub type FillError = errors.FillError
 
 pub type Block = seam.Block

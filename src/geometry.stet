@@ -37,6 +37,13 @@ pub fn distance(a: Point, b: Point) -> F64 {
   if plain >= tiny { plain } else { (step * magnification).length() / magnification }
 }
 
+// The unit direction from one point to another, unless they're the same.
+pub fn heading(from: Point, to: Point) -> Point? {
+  if from == to { return none }
+  step = (to - from) / (to - from).max_abs_component()
+  step / step.length()
+}
+
 // Unlike a weighted sum, this is exact in any coordinate that the two points share.
 pub fn mix(from: Point, to: Point, fraction: F64) -> Point { from + (to - from) * fraction }
 

@@ -1,17 +1,18 @@
 // One block of rows and columns.
 
-part coarsening, smoothing
+part coarsening, misses, smoothing
 
 import ./arcs { is_between_arcs }
 import ./blend { Fractions, blend, has_border_on }
 import ./cell { Quad }
 import ./distortion { Quarter, better_place }
 import ./errors { FillError }
-import ./geometry { Point, can_be_node, distance, length, mix }
+import ./geometry { Point, can_be_node, distance, heading, length, mix }
 import ./region {
   Region, Side, Tolerance, can_be_outlined, default_tolerance, is_clockwise, is_outline_of, outline,
 }
 import ./spacing { Crowding, is_usable }
+import ./turn { bisector }
 import ./walls { Walls, are_usable_walls }
 
 // No list can hold more items than this.

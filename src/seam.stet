@@ -93,13 +93,9 @@ fn with_equal_counts(blocks: [Block], positions: Map<Text, Size>, seam: Seam) ->
   if a_cells != b_cells { fail :conflicting_counts(seam.a, a_cells, seam.b, b_cells) }
 
   // The blocks have to lie on opposite sides of the seam, and that settles which way it runs.
-  is_reversed =
-    lies_to_left(blocks[a].grid, seam.a.side) == lies_to_left(blocks[b].grid, seam.b.side)
+  is_reversed = blocks[a].grid.lies_to_left(seam.a.side) == blocks[b].grid.lies_to_left(seam.b.side)
   Link { a, a_side: seam.a.side, b, b_side: seam.b.side, is_reversed }
 }
-
-// Whether the grid is on the left of someone who walks along this side's nodes in order.
-fn lies_to_left(grid: Grid, side: Side) -> Bool { (side is :bottom | :right) != grid.is_clockwise }
 
 fn check_fit(blocks: [Block], seam: Seam, link: Link, tolerance: Tolerance) fails JoinError {
   proved require is_link_for(link, seam, blocks)

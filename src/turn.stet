@@ -1,6 +1,6 @@
 // Which way a path turns at a corner. The answer is exact, however thin or small the corner is.
 import big { Integer }
-import ./geometry { Point }
+import ./geometry { Point, heading }
 
 pub type Turn = left | straight | right
 
@@ -17,6 +17,20 @@ pub inline fn turn_at(before: Point, corner: Point, after: Point) -> Turn {
   if plus - minus > doubt { return :left }
   if minus - plus > doubt { return :right }
   close_turn_at(before, corner, after)
+}
+
+// The unit direction that halves the angle on a path's left at a corner. There's none if an edge
+// has no length, or if the path turns straight back, since that angle could be 0 or 360 degrees.
+pub fn bisector(before: Point, corner: Point, after: Point) -> Point? {
+  (back, out) = (try heading(corner, before), try heading(corner, after))
+
+  // The edges' difference is lost in rounding at a sharp corner, and their sum at a flat one.
+  if back.dot(out) < 0.0 { return (out - back).perpendicular().normalize() }
+  match turn_at(before, corner, after) {
+    :left => (back + out).normalize()
+    :straight => none
+    :right => (-(back + out)).normalize()
+  }
 }
 
 fn close_turn_at(before: Point, corner: Point, after: Point) -> Turn {

@@ -1,0 +1,110 @@
+// What each node of a wall really has, and whether that's what was asked for.
+part of grid
+
+// A first edge may be off by this fraction of the height, and by this many degrees.
+const height_slack = 0.02
+const angle_slack = 5.0
+
+// A node of a wall, at `position` in its `side`, and its first edge.
+pub data WallNode {
+  side: Side,
+  position: Size,
+  // The straight distance to the next node away from the wall.
+  height: F64,
+  // How many degrees the first edge is from the direction that halves the region's angle, or at
+  // the wall's end, from square to its one edge. It's none if either direction doesn't exist.
+  angle: F64?,
+}
+
+// Measures each node of a side, in the order that `side` lists them. It needn't be a wall.
+pub fn Grid.wall_nodes(self, side: Side) -> List<WallNode> {
+  claim result.size == @cells_along(side) + 1
+  claim every position, node in result { identical(node, @wall_node(side, position)) }
+
+  List.filled_by(@cells_along(side) + 1, position => @wall_node(side, position))
+}
+
+// Lists the wall nodes that don't have their height or their angle, by side and then position.
+pub fn Grid.misses(self) -> List<WallNode> {
+  claim every miss in result {
+    miss.position <= @cells_along(miss.side)
+      and identical(miss, @wall_node(miss.side, miss.position))
+      and @falls_short(miss.side, miss.position)
+  }
+
+  claim every side: Side {
+    every position in 0..=@cells_along(side) {
+      if @falls_short(side, position) {
+        any miss in result { miss.side == side and miss.position == position }
+      }
+    }
+  }
+
+  @misses_on(:bottom) + @misses_on(:right) + @misses_on(:top) + @misses_on(:left)
+}
+
+fn Grid.misses_on(self, side: Side) -> List<WallNode> {
+  height = @walls.height(side) else return []
+  @wall_nodes(side).filter(node => {
+    is_end = node.position == 0 or node.position == @cells_along(side)
+    not (node.has_height(height) and (is_end or node.is_square()))
+  })
+}
+
+fn WallNode.has_height(self, height: F64) -> Bool {
+  (@height - height).abs() <= height_slack * height
+}
+
+fn WallNode.is_square(self) -> Bool { @angle is some(angle) and angle <= angle_slack }
+
+fn Grid.wall_node(self, side: Side, position: Size) -> WallNode {
+  require position <= @cells_along(side)
+  claim result.side == side and result.position == position
+
+  (node, next) = (@node_off(side, position, 0), @node_off(side, position, 1))
+  angle = if @inward(side, position) is some(inward) and heading(node, next) is some(edge) {
+    inward.cross(edge).abs().atan2(inward.dot(edge)).to_degrees()
+  } else {
+    none
+  }
+
+  WallNode { side, position, height: distance(node, next), angle }
+}
+
+// The node that's `depth` cells in from a position along a side.
+fn Grid.node_off(self, side: Side, position: Int, depth: Int) -> Point {
+  match side {
+    :bottom => @nodes[depth][position]
+    :right => @nodes[position][@columns - depth]
+    :top => @nodes[@rows - depth][position]
+    :left => @nodes[position][depth]
+  }
+}
+
+// The unit direction in which a line leaves a side squarely.
+fn Grid.inward(self, side: Side, position: Int) -> Point? {
+  node = @node_off(side, position, 0)
+  before = @node_off(side, max(position - 1, 0), 0)
+  after = @node_off(side, min(position + 1, @cells_along(side)), 0)
+  leftward = if position == 0 or position == @cells_along(side) {
+    (try heading(before, after)).perpendicular()
+  } else {
+    try bisector(before, node, after)
+  }
+
+  if @lies_to_left(side) { leftward } else { -leftward }
+}
+
+// Whether the grid is on the left of someone who walks along this side's nodes in order.
+internal fn Grid.lies_to_left(self, side: Side) -> Bool {
+  (side is :bottom | :right) != @is_clockwise
+}
+
+// The side is a wall, and its node there is a miss, in the words of the rule.
+pub spec fn Grid.falls_short(self, side: Side, position: Size) -> Bool {
+  asked = @walls.height(side) else return false
+  node = @wall_node(side, position)
+  is_inner = 0 < position < @cells_along(side)
+  not (node.height - asked).abs() <= 0.02 * asked
+    or (is_inner and not (node.angle is some(degrees) and degrees <= 5.0))
+}
