@@ -1,6 +1,7 @@
 // Recognizes a region that lies between concentric arcs, since its blend has no kinks to take out.
 import ./geometry { Point, distance, length, mix, point }
 import ./region { Region }
+import ./walls { Walls }
 
 // How far a side may point off its arc or line, as a slope. It allows a little over 1 degree,
 // which is enough for an arc that's drawn in steps of 2.
@@ -21,11 +22,43 @@ pub fn is_between_arcs(sides: Region) -> Bool {
     or (are_concentric(left, right) and is_straight(bottom) and is_straight(top))
 }
 
-fn are_concentric(a: [Point], b: [Point]) -> Bool {
-  center = center_of(if length(a) >= length(b) { a } else { b }) else return false
+// Whether an outline lies between concentric arcs, and its blend also suits any walls. It does if
+// only the arcs are walls, and the other two sides are radial.
+pub fn is_best_left_blended(sides: Region, walls: Walls) -> Bool {
+  claim if walls.is_empty() { result == is_between_arcs(sides) }
+
+  Region { bottom, right, top, left } = sides
+  if walls.is_empty() { return is_between_arcs(sides) }
+  if walls.left is none and walls.right is none { return is_polar(bottom, top, left, right) }
+  walls.bottom is none and walls.top is none and is_polar(left, right, bottom, top)
+}
+
+fn is_polar(a: [Point], b: [Point], start: [Point], end: [Point]) -> Bool {
+  common_centers(a, b).any(center => {
+    (keeps_radius(a, center) and keeps_radius(b, center))
+      and (is_radial(start, center) and is_radial(end, center))
+  })
+}
+
+// Across a narrow gap, arcs that are off center by under a degree would still miss a wall's height.
+// So this only allows for rounding, of the points and of the center.
+fn keeps_radius(line: [Point], center: Point) -> Bool {
+  radius = distance(line[0], center)
+  line.all(at => (distance(at, center) - radius).abs() <= 3.0 * max_rounding * radius)
+}
+
+fn is_radial(line: [Point], center: Point) -> Bool {
+  [line[0], line[line.size - 1]].all(end => follows(line, length(line), _ => end - center))
+}
+
+fn are_concentric(a: [Point], b: [Point]) -> Bool { not common_centers(a, b).is_empty() }
+
+// The estimates of a center that both lines go around.
+fn common_centers(a: [Point], b: [Point]) -> List<Point> {
+  center = center_of(if length(a) >= length(b) { a } else { b }) else return []
 
   // A short arc shows the way to its center better than the distance, so try what both say too.
-  [center, where_axes_cross(a, b)].any(at => {
+  [center, where_axes_cross(a, b)].filter(at => {
     at.is_finite() and goes_around(a, at) and goes_around(b, at)
   })
 }

@@ -113,3 +113,25 @@ test "straight sides aren't taken for arcs, however they're turned" (steps: Pick
   region = between(divided(floor, steps), divided(roof, steps))
   expect not is_recognized(moved(region, at => at.rotate(turn)))
 }
+
+test "arcs that are walls are left as blended if their ends are radial, however they're drawn" (
+  drawing: Drawing,
+) {
+  radial = Drawing { ..drawing, slant: 0 }
+  region = each(radial.exact(), radial.rounded(radial.exact()))
+  expect is_best_left_blended(region, each(Walls { bottom: 0.001 }, Walls { top: 0.001 }))
+  expect is_best_left_blended(transposed(region), Walls { left: 0.001, right: 0.001 })
+}
+
+test "arcs aren't left as blended if an end slants or is a wall, or the gap between them varies" {
+  (inner, wall) = (arc(1.0, 0.0, 90.0), Walls { bottom: 0.001 })
+  (region, walls) = each(
+    (between(inner, arc(3.0, 0.0, 93.0)), wall),
+    (between(arc(40.0, 0.0, 110.0), inner), wall),  // It slants by half a degree at the outer arc.
+    (between(inner, arc(3.0, 0.0, 90.0)), Walls { left: 0.001 }),
+    (between(inner, arc(3.0, 0.0, 90.0)), Walls { ..wall, right: 0.001 }),
+    (between(arc(1.0, 0.0, 360.0), arc(1.02, 0.0, 360.0).map(at => at + point(0.005, 0))), wall),
+  )
+
+  expect is_between_arcs(region) and not is_best_left_blended(region, walls)
+}

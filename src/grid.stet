@@ -2,7 +2,7 @@
 
 part coarsening, misses, smoothing
 
-import ./arcs { is_between_arcs }
+import ./arcs { is_best_left_blended }
 import ./blend { Fractions, blend, has_border_on }
 import ./cell { Quad }
 import ./distortion { Quarter, better_place }
@@ -116,7 +116,7 @@ fn Grid.blended(
   }
 
   claim if succeeds and outline(region, tolerance) returns sides {
-    result.is_settled == (is_between_arcs(sides) and result.folded_cells().is_empty())
+    result.is_settled == (is_best_left_blended(sides, walls) and result.folded_cells().is_empty())
   }
 
   if columns < 1 or rows < 1 { fail :no_cells(columns, rows) }
@@ -149,7 +149,7 @@ fn Grid.blended(
     row_lengths,
   }
 
-  if is_between_arcs(sides) { grid.settle() }
+  if is_best_left_blended(sides, walls) { grid.settle() }
   grid
 }
 
@@ -197,7 +197,7 @@ internal fn Grid.with_nodes(self, take nodes: List<List<Point>>) -> Grid {
 
   stays_settled = @is_settled and @has_nearly(nodes)
   var grid = Grid { ..self, is_settled: false, nodes }
-  if stays_settled { grid.settle() }
+  if stays_settled and grid.misses().size <= @misses().size { grid.settle() }
   grid
 }
 

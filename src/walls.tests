@@ -3,7 +3,7 @@ import ./geometry { Point, distance, point }
 import ./grid { Grid }
 import ./mesh { Mesh }
 import ./seam { Block, Seam }
-import ./shapes { Scribble, between, polyline, quadrilateral, rectangle, transposed }
+import ./shapes { Scribble, arc, between, polyline, quadrilateral, rectangle, transposed }
 
 fn are_at_heights(nodes: [Point], ys: [F64]) -> Bool {
   nodes.size == ys.size and every i, node in nodes { (node.y - ys[i]).abs() < 1e-12 }
@@ -273,4 +273,24 @@ test "any four curves with any walls report just their misses, and smoothing doe
     expect Side.all.all(side => grid.side(side) == before.side(side))
     expect grid.folded_cells().size <= before.folded_cells().size
   }
+}
+
+test "a ring with a wall on its inner circle is a polar grid, at any number of passes" {
+  ring = between(arc(0.5, 0.0, 360.0, 720), arc(20.0, 0.0, 360.0, 720))
+  grid = Grid.fill(ring, 96, 48, passes: each(0, 50, 1000), walls: Walls { bottom: 0.001 })
+  expect grid.misses() == [] and grid.skews().all(row => row.all(skew => skew < 0.03))
+  for line in lines_from(grid, :bottom) {
+    for i in 2..line.size {
+      expect (distance(line[i - 1], line[i]) / distance(line[i - 2], line[i - 1])).round_to(3)
+        == 1.186
+    }
+  }
+}
+
+// Smoothing mustn't spoil such a grid, and squaring up these cells would.
+test "a polar grid is left as blended, even if its cells are so uneven that it has misses" {
+  (ring, crowding) = (between(arc(1.0, 0.0, 360.0), arc(3.0, 0.0, 360.0)), Crowding { left: 50.0 })
+  grid = Grid.fill(ring, 8, 6, crowding, walls: Walls { bottom: 0.01 })
+  expect grid.nodes == Grid.fill(ring, 8, 6, crowding, passes: 0, walls: grid.walls).nodes
+  expect grid.misses() != []
 }
