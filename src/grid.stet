@@ -1,6 +1,6 @@
 // One block of rows and columns.
 
-part coarsening, misses, smoothing
+part coarsening, fitting, misses, smoothing
 
 import ./arcs { is_best_left_blended }
 import ./blend { Fractions, blend, has_border_on }
@@ -8,12 +8,13 @@ import ./cell { Quad }
 import ./distortion { Quarter, better_place }
 import ./errors { FillError }
 import ./geometry { Point, can_be_node, distance, heading, length, mix }
+import ./layers { Layers }
 import ./region {
   Region, Side, Tolerance, can_be_outlined, default_tolerance, is_clockwise, is_outline_of, outline,
 }
 import ./spacing { Crowding, is_usable }
 import ./turn { bisector }
-import ./walls { Walls, are_usable_walls }
+import ./walls { Walls, are_usable_walls, opposite }
 
 // No list can hold more items than this.
 const max_nodes = 1 << 48
@@ -41,6 +42,9 @@ pub type Grid {
   // Whether the nodes are an unfolded blend between concentric arcs. Smoothing leaves that alone:
   // it has no kinks, and squaring up any slanted cells would change their heights.
   is_settled: Bool = false,
+  // The nodes as smoothing left them, before they were fitted to the walls. It goes on from these,
+  // since fitting a grid that's already fitted would bend its lines further each time.
+  relaxed: List<List<Point>>? = none,
 }
   claim @columns >= 1 and @rows >= 1 and @nodes.size == @rows + 1
   claim every row in @nodes { row.size == @columns + 1 }

@@ -1,6 +1,7 @@
 import math
 import ./exact { is_exactly_folded }
 import ./geometry { point }
+import ./lines { turn }
 import ./shapes {
   Scribble, arc, between, hairpin, mirrored, moved, polyline, quadrilateral, rectangle, step,
   transposed,
@@ -78,12 +79,6 @@ test "counts and crowding that make no grid are refused" {
 
 fn border(grid: Grid) -> List<Point> {
   grid.nodes[0] + grid.nodes[grid.rows] + grid.nodes.flat_map(row => [row[0], row[grid.columns]])
-}
-
-// The change of direction at a node, in degrees.
-fn turn(before: Point, node: Point, after: Point) -> F64 {
-  (a, b) = (node - before, after - node)
-  a.cross(b).abs().atan2(a.dot(b)).to_degrees()
 }
 
 fn turn_at_cut(ring: [Point]) -> F64 { turn(ring[ring.size - 2], ring[0], ring[1]) }
@@ -365,7 +360,7 @@ fn expect_as_blended(smoothed: Grid, blended: Grid, walls: [Side]) {
 }
 
 type Degrees = Int where 0 <= it < 360
-type Layers = Int where 4 <= it <= 12
+type LayerCount = Int where 4 <= it <= 12
 
 // A grid between a unit arc and another with the same center.
 data Bend {
@@ -373,7 +368,7 @@ data Bend {
   radius: Pick,
   start: Degrees,
   sweep: Pick,
-  layers: Layers,
+  layers: LayerCount,
   crowding: [Pick; 4],
   is_mirrored: Bool,
   is_transposed: Bool,
@@ -441,7 +436,7 @@ test "an oval body gets no kink at its cut, and keeps thin cells even if it's of
   start: Degrees,
   offset: Pick,
   radius: Pick,
-  layers: Layers,
+  layers: LayerCount,
   ratio: Pick,
 ) {
   oval = point(1, [0.5, 0.6, 0.8, 1.0][squash])

@@ -73,11 +73,17 @@ fn Grid.wall_node(self, side: Side, position: Size) -> WallNode {
 
 // The node that's `depth` cells in from a position along a side.
 fn Grid.node_off(self, side: Side, position: Int, depth: Int) -> Point {
+  (column, row) = @place_off(side, position, depth)
+  @nodes[row][column]
+}
+
+// That node's column and row.
+fn Grid.place_off(self, side: Side, position: Int, depth: Int) -> (Int, Int) {
   match side {
-    :bottom => @nodes[depth][position]
-    :right => @nodes[position][@columns - depth]
-    :top => @nodes[@rows - depth][position]
-    :left => @nodes[position][depth]
+    :bottom => (position, depth)
+    :right => (@columns - depth, position)
+    :top => (position, @rows - depth)
+    :left => (depth, position)
   }
 }
 

@@ -42,6 +42,27 @@ pub fn step() -> Region {
   between(polyline([(0, 0), (1, 0), (1, 0.5), (3, 0.5)]), polyline([(0, 1), (3, 1)]))
 }
 
+// A region whose ends lean by 45 degrees.
+pub fn parallelogram() -> Region {
+  quadrilateral(point(0, 0), point(4, 0), point(5, 1), point(1, 1))
+}
+
+// A NACA 0012 airfoil with a closed trailing edge, in a circle that's cut from there.
+pub fn airfoil() -> Region {
+  surface = List.filled_by(401, i => {
+    x = (1.0 + (pi * F64(i) / 200.0).cos()) / 2.0
+    y = 0.6 * (0.2969 * x.sqrt() - x * (0.126 + x * (0.3516 - x * (0.2843 - x * 0.1036))))
+    point(x, if i % 200 == 0 { 0.0 } else if i < 200 { -y } else { y })
+  })
+
+  between(surface, arc(10.0, 0.0, -360.0, 720).map(at => at + point(0.5, 0)))
+}
+
+pub fn u_bend() -> Region {
+  curves = [1.0, 2.0].map(y => [point(-3, -y)] + arc(y, -90.0, 90.0) + [point(-3, y)])
+  between(curves[0], curves[1])
+}
+
 // A hairpin with square corners and uneven arms, which blending folds in the bend.
 pub fn hairpin() -> Region {
   between(polyline([(0, 0), (4, 0), (4, 3), (0, 3)]), polyline([(2, 1), (3, 1), (3, 2), (0, 2)]))

@@ -1,23 +1,31 @@
 // Relaxes a grid's inner nodes, to take out the kinks and folds that blending leaves.
 part of grid
 
-// Goes over the inner nodes up to `passes` times, and stops early once none of them moves. A
-// folded grid is first untangled at a coarser size.
+// Goes over the inner nodes up to `passes` times, and then has the lines meet any walls.
 pub fn Grid.smooth(edit self, passes: Size = default_passes) {
   claim has_same_border(self, old self)
   claim @folded_cells().size <= (old self).folded_cells().size
   claim if (old self).is_settled or passes == 0 { identical(self, old self) }
   claim terminates
+
+  if @is_settled or passes == 0 { return }
+  if @walls.is_empty() { @relax_for(passes) } else { @smooth_to_walls(passes) }
+}
+
+// Stops early once no node moves. A folded grid is first untangled at a coarser size.
+fn Grid.relax_for(edit self, passes: Size) {
+  proved require not @is_settled
+  claim has_same_border(self, old self) and not @is_settled
+  claim @folded_cells().size <= (old self).folded_cells().size
+  claim terminates
   decreases @columns + @rows
 
-  if @is_settled { return }
-
   var fewest = @folded_cells().size
-  if fewest > 0 and passes > 0 and max(@columns, @rows) > coarsest {
+  if fewest > 0 and max(@columns, @rows) > coarsest {
     var coarse = @coarsened()
 
     // allow(deep-input): each level halves the counts, so there are fewer than 48.
-    coarse.smooth(passes)
+    coarse.relax_for(passes)
     guided = @following(coarse)
     folds = guided.folded_cells().size
     if folds < fewest {
@@ -30,6 +38,7 @@ pub fn Grid.smooth(edit self, passes: Size = default_passes) {
   var trial = copy self
   for _ in 0..passes {
     invariant has_same_border(self, old self) and has_same_border(trial, old self)
+    invariant not @is_settled and not trial.is_settled
     invariant fewest == @folded_cells().size and fewest <= (old self).folded_cells().size
 
     if not trial.relax() { break }
@@ -41,11 +50,13 @@ pub fn Grid.smooth(edit self, passes: Size = default_passes) {
   }
 }
 
-// Whether two grids have the same counts and winding, and every border node is the same to the bit.
+// Whether two grids have the same counts, winding and walls, and every border node is the same to
+// the bit.
 pub spec fn has_same_border(a: Grid, b: Grid) -> Bool {
   a.columns == b.columns
     and a.rows == b.rows
     and a.is_clockwise == b.is_clockwise
+    and identical(a.walls, b.walls)
     and every row in 0..=a.rows {
       every column in 0..=a.columns {
         if row == 0 or row == a.rows or column == 0 or column == a.columns {

@@ -23,7 +23,7 @@ pub fn Walls.is_empty(self) -> Bool {
   @bottom is none and @right is none and @top is none and @left is none
 }
 
-table opposite(side: Side) -> Side {
+pub table opposite(side: Side) -> Side {
   :bottom => :top
   :right  => :left
   :top    => :bottom

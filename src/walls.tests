@@ -1,9 +1,12 @@
 import math { pi, tau }
 import ./geometry { Point, distance, point }
 import ./grid { Grid }
+import ./lines { lines_from }
 import ./mesh { Mesh }
 import ./seam { Block, Seam }
-import ./shapes { Scribble, arc, between, polyline, quadrilateral, rectangle, transposed }
+import ./shapes {
+  Scribble, arc, between, parallelogram, polyline, quadrilateral, rectangle, transposed,
+}
 
 fn are_at_heights(nodes: [Point], ys: [F64]) -> Bool {
   nodes.size == ys.size and every i, node in nodes { (node.y - ys[i]).abs() < 1e-12 }
@@ -150,10 +153,6 @@ test "a curved side joins if both blocks give it the same heights, whichever way
 
 fn missed(grid: Grid) -> List<(Side, Int)> { grid.misses().map(it => (it.side, it.position)) }
 
-fn parallelogram(lean: F64 = 1.0) -> Region {
-  quadrilateral(point(0, 0), point(4, 0), point(4.0 + lean, 1), point(lean, 1))
-}
-
 test "a plain blend that leans misses at every node but the wall's ends" {
   grid = Grid.fill(parallelogram(), 8, 16, passes: 0, walls: Walls { bottom: 0.01 })
   expect missed(grid) == List.filled_by(7, i => (Side.bottom, i + 1))
@@ -198,13 +197,6 @@ test "a joined block answers by its joined nodes" {
   mesh = Mesh.join([below, Block { name: "above", grid }], [Seam("below", :top, "above", :bottom)])
   expect grid.misses() == []
   expect mesh.blocks[1].grid.misses().map(miss => miss.height.round_to(9)) == [1.05e-5; 3]
-}
-
-// The lines that leave a side, each from its node on that side.
-fn lines_from(grid: Grid, side: Side) -> List<List<Point>> {
-  columns = List.filled_by(grid.columns + 1, column => grid.nodes.map(row => row[column]))
-  lines = if side is :left | :right { copy grid.nodes } else { columns }
-  lines.map(line => if side is :left | :bottom { copy line } else { line.reversed() })
 }
 
 fn bearing(from: Point, to: Point) -> F64 { (to.y - from.y).atan2(to.x - from.x) }

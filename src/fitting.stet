@@ -1,0 +1,68 @@
+// Smooths a grid that has walls. It's relaxed as if it had none, and then fitted to each in turn.
+part of grid
+
+fn Grid.smooth_to_walls(edit self, passes: Size) {
+  proved require not @is_settled
+  claim has_same_border(self, old self) and not @is_settled
+  claim @folded_cells().size <= (old self).folded_cells().size
+  claim terminates
+
+  var trial = Grid { ..self, relaxed: none }
+  if @relaxed is some(nodes) { trial.set_inner_nodes(nodes) }
+  trial.relax_for(passes)
+
+  relaxed = copy trial.nodes
+  for wall in [Side.bottom, :top, :left, :right] {
+    invariant has_same_border(trial, self) and not trial.is_settled
+
+    if @walls.height(wall) is some(height) { trial.fit_to(wall, height) }
+  }
+
+  if trial.folded_cells().size <= @folded_cells().size { self = trial }
+  @relaxed = relaxed
+}
+
+fn Grid.fit_to(edit self, wall: Side, height: F64) {
+  proved require not @is_settled
+  claim has_same_border(self, old self) and not @is_settled
+
+  var nodes = copy @nodes
+  for depth, layer in @layers_from(wall, height).fitted() {
+    for position, node in layer {
+      (column, row) = @place_off(wall, position, depth)
+      nodes[row][column] = node
+    }
+  }
+
+  @set_inner_nodes(nodes)
+}
+
+// A wall's layers reach to the opposite side, or to the middle if that's a wall too.
+fn Grid.layers_from(self, wall: Side, height: F64) -> Layers {
+  lines = if wall is :bottom | :top { @ideal_ys[..] } else { @ideal_xs[..] }
+  cells = lines.size - 1
+  last = if @walls.height(opposite(wall)) is none { cells } else { cells.ceil_div(2) }
+  count = @cells_along(wall) + 1
+  Layers {
+    nodes: List.filled_by(last + 1, depth => {
+      List.filled_by(count, position => @node_off(wall, position, depth))
+    }),
+    height,
+    inward: List.filled_by(count, position => @inward(wall, position)),
+    fractions: List.filled_by(last + 1, depth => {
+      if wall is :bottom | :left { lines[depth] } else { 1.0 - lines[cells - depth] }
+    }),
+    lie_to_left: @lies_to_left(wall),
+  }
+}
+
+fn Grid.set_inner_nodes(edit self, nodes: [List<Point>]) {
+  proved require not @is_settled
+  claim has_same_border(self, old self) and not @is_settled
+
+  for row in 1..@rows {
+    for column in 1..@columns {
+      if can_be_node(nodes[row][column]) { @nodes[row][column] = nodes[row][column] }
+    }
+  }
+}

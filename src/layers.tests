@@ -1,0 +1,119 @@
+import ./grid { Grid }
+import ./lines { lines_from, turn }
+import ./mesh { Mesh }
+import ./region { Region, Side }
+import ./seam { Block, Seam }
+import ./shapes {
+  airfoil, arc, between, mirrored, moved, parallelogram, polyline, step, transposed, u_bend,
+}
+import ./spacing { Crowding }
+import ./walls { Walls }
+
+// No edge is more than 1.5 times as long as its neighbor, and no turn is over 20 degrees.
+fn is_gradual(line: [Point]) -> Bool {
+  every i in 2..line.size {
+    ratio = distance(line[i - 1], line[i]) / distance(line[i - 2], line[i - 1])
+    max(ratio, 1.0 / ratio) <= 1.5 and turn(line[i - 2], line[i - 1], line[i]) <= 20.0
+  }
+}
+
+fn expect_walls_met(grid: Grid) {
+  expect grid.folded_cells() == [] and grid.misses() == []
+  for wall in Side.all {
+    if grid.walls.height(wall) is none { continue }
+    expect lines_from(grid, wall).all(line => is_gradual(line))
+  }
+}
+
+test "smoothing stands each first edge square on its wall, whichever side that is" {
+  flipped = Region { ..parallelogram(), bottom: parallelogram().top, top: parallelogram().bottom }
+  (region, columns, rows, wall, walls) = each(
+    (parallelogram(), 8, 16, Side.bottom, Walls { bottom: 0.01 }),
+    (mirrored(parallelogram()), 8, 16, Side.bottom, Walls { bottom: 0.01 }),
+    (flipped, 8, 16, Side.top, Walls { top: 0.01 }),
+    (transposed(parallelogram()), 16, 8, Side.left, Walls { left: 0.01 }),
+    (transposed(flipped), 16, 8, Side.right, Walls { right: 0.01 }),
+  )
+
+  grid = Grid.fill(region, columns, rows, passes: each(1, 50), walls: walls)
+  expect_walls_met(grid)
+  for line in lines_from(grid, wall)[1..8] {
+    expect distance(line[1], line[0] + point(0, 0.01)) < 1e-12
+  }
+}
+
+test "an airfoil's wall is met gradually, and still is once its cut is joined" {
+  set_time_limit(120s)
+  grid = Grid.fill(airfoil(), 128, 64, passes: each(50, 1000), walls: Walls { bottom: 0.0001 })
+  expect_walls_met(grid)
+
+  mesh = Mesh.join([Block { name: "foil", grid }], [Seam("foil", :left, "foil", :right)])
+  var joined = copy mesh.blocks[0].grid
+  joined.smooth()
+  expect_walls_met(joined)
+}
+
+test "an airfoil's wall is met with very thin cells, narrow ones, or crowding along it" {
+  (columns, rows, height, ratio) =
+    each((64, 96, 1e-8, 1.0), (400, 40, 0.003, 1.0), (96, 48, 1e-4, 10.0))
+  crowding = Crowding { left: ratio, right: ratio }
+  expect_walls_met(Grid.fill(airfoil(), columns, rows, crowding, walls: Walls { bottom: height }))
+}
+
+test "a step's wall is met gradually, wherever its corners fall and at any scale" {
+  (columns, scale) = each((60, 1.0), (56, 1.0), (70, 1.0), (60, 1e-50), (60, 1e59))
+  region = moved(step(), at => at * scale)
+  expect_walls_met(Grid.fill(region, columns, 32, walls: Walls { bottom: 0.001 * scale }))
+}
+
+test "both walls of a U-bend, or of an elbow with a slanted end, are met gradually" {
+  elbow = between(arc(1.0, 0.0, 90.0), arc(3.0, 0.0, 140.0))
+  walls = Walls { bottom: 0.001, top: 0.001 }
+  expect_walls_met(Grid.fill(each(u_bend(), elbow), 80, 48, walls: walls))
+}
+
+test "a wall's kink doesn't reach the rows that are far from it" {
+  roof = polyline([(0, 0), (1, 0.5), (2, 0)])
+  region = between(roof, roof.map(at => at + point(0, 2)))
+  row = Grid.fill(region, 20, 20, walls: Walls { bottom: 0.01 }).nodes[15]
+  expect turn(row[9], row[10], row[11]) < 10.0  // In the blend it's 53.
+}
+
+test "smoothing a little at a time gives the same grid as all at once" {
+  walls = Walls { bottom: 0.01, top: 0.01 }
+  var grid = Grid.fill(u_bend(), 30, 20, passes: 0, walls: walls)
+  for _ in 0..20 { grid.smooth(1) }
+  expect grid.nodes == Grid.fill(u_bend(), 30, 20, passes: 20, walls: walls).nodes
+}
+
+fn sloping_blocks(second_height: F64) -> Mesh {
+  west = between(polyline([(0, 0), (2, 0)]), polyline([(0, 1), (2, 1.5)]))
+  east = between(polyline([(2, 0), (5, 0)]), polyline([(2, 1.5), (5, 3)]))
+  blocks = [
+    Block { name: "a", grid: Grid.fill(west, 10, 20, walls: Walls { bottom: 0.001 }) },
+    Block { name: "b", grid: Grid.fill(east, 15, 20, walls: Walls { bottom: second_height }) },
+  ]
+
+  Mesh.join(blocks, [Seam("a", :right, "b", :left)])
+}
+
+test "two blocks on one wall join if they give it one height" {
+  mesh = sloping_blocks(0.001)
+  expect mesh.nodes.size == 26 * 21 and mesh.blocks.all(block => block.grid.misses() == [])
+  expect sloping_blocks(0.002) fails :apart(_, _, _)
+}
+
+test "smoothing mends the misses that a join has made, even between concentric arcs" {
+  core = Grid.fill(between(arc(0.5, 0.0, 90.0), arc(1.0 - 5e-7, 0.0, 90.0)), 12, 2)
+  grid = Grid.fill(between(arc(1.0, 0.0, 90.0), arc(2.0, 0.0, 90.0)), 12, 40, walls: Walls {
+    bottom: 1e-5,
+  })
+
+  blocks = [Block { name: "core", grid: core }, Block { name: "rim", grid }]
+  var joined = copy Mesh.join(blocks, [Seam("core", :top, "rim", :bottom)]).blocks[1].grid
+  expect joined.misses().size == 13
+
+  // The wall's ends have their first edges on the border, which doesn't move.
+  joined.smooth()
+  expect joined.misses().map(miss => miss.position) == [0, 12]
+}

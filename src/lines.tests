@@ -1,0 +1,17 @@
+// A grid's lines, as several modules' tests look at them.
+import ./geometry { Point }
+import ./grid { Grid }
+import ./region { Side }
+
+// The lines that leave a side, each from its node on that side.
+pub fn lines_from(grid: Grid, side: Side) -> List<List<Point>> {
+  columns = List.filled_by(grid.columns + 1, column => grid.nodes.map(row => row[column]))
+  lines = if side is :left | :right { copy grid.nodes } else { columns }
+  lines.map(line => if side is :left | :bottom { copy line } else { line.reversed() })
+}
+
+// The change of direction at a node, in degrees.
+pub fn turn(before: Point, node: Point, after: Point) -> F64 {
+  (a, b) = (node - before, after - node)
+  a.cross(b).abs().atan2(a.dot(b)).to_degrees()
+}
