@@ -11,6 +11,12 @@ import ./geometry { Point, can_be_node, distance, length, point }
 // The stretch takes about this many layers to open, so that no line kinks at its second cell.
 const opening_layers = 5.0
 
+// A line that has been eased this many times isn't moved at all.
+const max_easing = 8
+
+// Each try eases twice as many lines as the last, so these are enough for a million.
+const max_tries = 20 + max_easing
+
 // A wall's nodes, and the layers of nodes that follow it. Only the inner ones are moved.
 pub data Layers {
   // A node is `nodes[layer][position]`. Layer 0 is the wall.
@@ -28,13 +34,30 @@ pub data Layers {
 // the wall that would put it. In that form, changes can be averaged however thin the layers are.
 data Aim { change: Point = point(0, 0), depth: F64 = 0.0 }
 
-// Returns the nodes with the wall met, unless that would fold a cell.
+// Returns the nodes with the wall met, except around the places where that would fold a cell.
 pub fn Layers.fitted(self) -> List<List<Point>> {
   require @nodes.size >= 3, @inward.size >= 2
 
   aims = List.filled_by(@inward.size, position => @aims_along(position))
-  moved = @moved(aims)
-  if @new_folds(moved).is_empty() { moved } else { copy @nodes }
+  var easings = List.filled(aims.size, 0)
+  for tries in 0..max_tries {
+    moved = @moved(aims, easings)
+    folds = @new_folds(moved)
+    if folds.is_empty() { return moved }
+    ease_around(edit easings, folds, 1 << tries)
+  }
+
+  copy @nodes
+}
+
+// Eases each line that's within `reach` lines of a fold, once. The folds have to be in order.
+fn ease_around(edit easings: List<Int>, folds: [Int], reach: Int) {
+  var done = 0
+  for fold in folds {
+    end = min(fold + 1 + reach, easings.size)
+    for position in max(fold + 1 - reach, done)..end { easings[position] += 1 }
+    done = end
+  }
 }
 
 fn Layers.aims_along(self, position: Int) -> List<Aim> {
@@ -63,11 +86,16 @@ fn Layers.aims_along(self, position: Int) -> List<Aim> {
 
 fn bearing(step: Point) -> F64 { step.y.atan2(step.x) }
 
-fn Layers.moved(self, aims: [List<Aim>]) -> List<List<Point>> {
+// Easing a line widens its stretch, even in the first layer, so it may miss the wall.
+fn Layers.moved(self, aims: [List<Aim>], easings: [Int]) -> List<List<Point>> {
+  widenings = easings.map(times => {
+    if times < max_easing { (F64(times).exp2() - 1.0) / 4.0 } else { F64.infinity() }
+  })
+
   var moved = copy @nodes
   for layer in 1..moved.size - 1 {
     opening = F64(layer - 1) / (F64(layer - 1) + opening_layers)
-    widths = aims.map(line => opening * line[layer].depth)
+    widths = List.filled_by(aims.size, i => (opening + widenings[i]) * aims[i][layer].depth)
 
     // Going by the layer before makes lines that have been pressed together move as one.
     changes = averaged(aims.map(line => line[layer].change), widths, moved[layer - 1])
@@ -101,7 +129,7 @@ fn averaged(values: [Point], widths: [F64], line: [Point]) -> List<Point> {
     (pull_back, pull_ahead) = (spread * (widths[i] / back), spread * (widths[i] / ahead))
     pivot = 1.0 + pull_ahead + pull_back * (1.0 - shares_of_next[i - 1])
 
-    // A point that's on top of its neighbor gets 0 too.
+    // A point that's on top of its neighbor, or whose width is infinite, gets 0 too.
     if not pivot.is_finite() { continue }
     shares_of_next[i] = pull_ahead / pivot
     means[i] = (values[i] + pull_back * means[i - 1]) / pivot

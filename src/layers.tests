@@ -4,7 +4,8 @@ import ./mesh { Mesh }
 import ./region { Region, Side }
 import ./seam { Block, Seam }
 import ./shapes {
-  airfoil, arc, between, mirrored, moved, parallelogram, polyline, step, transposed, u_bend,
+  airfoil, arc, between, mirrored, moved, parallelogram, polyline, quadrilateral, step, transposed,
+  u_bend,
 }
 import ./spacing { Crowding }
 import ./walls { Walls }
@@ -116,4 +117,19 @@ test "smoothing mends the misses that a join has made, even between concentric a
   // The wall's ends have their first edges on the border, which doesn't move.
   joined.smooth()
   expect joined.misses().map(miss => miss.position) == [0, 12]
+}
+
+test "a wall that's too high for a sharp corner is missed there, and met elsewhere" {
+  // The step's foot is 2/7 of the way along its wall.
+  (region, columns, height, corner) = each((step(), 300, 0.02, 86), (parallelogram(), 100, 0.05, 0))
+  grid = Grid.fill(region, columns, 20, walls: Walls { bottom: height })
+  expect grid.folded_cells() == [] and grid.misses() != []
+  expect grid.misses().all(miss => (miss.position - corner).abs() <= 12)
+}
+
+test "a fold that no move can mend doesn't keep the rest of a wall from being met" {
+  dart = quadrilateral(point(0, 0), point(4.5, 0), point(2, 2), point(0, 4.5))
+  grid = Grid.fill(dart, 30, 30, walls: Walls { bottom: 0.01, top: 0.01 })
+  expect grid.folded_cells().size == 1
+  expect grid.misses().all(miss => miss.side == :top and miss.position >= 26)
 }
