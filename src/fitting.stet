@@ -12,24 +12,28 @@ fn Grid.smooth_to_walls(edit self, passes: Size) {
   trial.relax_for(passes)
 
   relaxed = copy trial.nodes
-  for wall in [Side.bottom, :top, :left, :right] {
+
+  // Where two walls meet, the higher one gives way, since its lines start inside the other's
+  // layers.
+  walls = @walls.lowest_first()
+  for i, wall in walls {
     invariant has_same_border(trial, self) and not trial.is_settled
 
-    if @walls.height(wall) is some(height) { trial.fit_to(wall, height) }
+    trial.fit_to(wall, walls[..i])
   }
 
   if trial.folded_cells().size <= @folded_cells().size { self = trial }
   @relaxed = relaxed
 }
 
-fn Grid.fit_to(edit self, wall: Side, height: F64) {
+fn Grid.fit_to(edit self, wall: Wall, done: [Wall]) {
   proved require not @is_settled
   claim has_same_border(self, old self) and not @is_settled
 
   var nodes = copy @nodes
-  for depth, layer in @layers_from(wall, height).fitted() {
+  for depth, layer in @layers_from(wall.side, wall.height, done.map(it => it.side)).fitted() {
     for position, node in layer {
-      (column, row) = @place_off(wall, position, depth)
+      (column, row) = @place_off(wall.side, position, depth)
       nodes[row][column] = node
     }
   }
@@ -38,11 +42,15 @@ fn Grid.fit_to(edit self, wall: Side, height: F64) {
 }
 
 // A wall's layers reach to the opposite side, or to the middle if that's a wall too.
-fn Grid.layers_from(self, wall: Side, height: F64) -> Layers {
+fn Grid.layers_from(self, wall: Side, height: F64, done: [Side]) -> Layers {
   lines = if wall is :bottom | :top { @ideal_ys[..] } else { @ideal_xs[..] }
   cells = lines.size - 1
   last = if @walls.height(opposite(wall)) is none { cells } else { cells.ceil_div(2) }
   count = @cells_along(wall) + 1
+  (start, end) = neighbors(wall)
+  var fixed_lines = List<Int>()
+  if done.has(start) { fixed_lines.push(1) }
+  if done.has(end) { fixed_lines.push(count - 2) }
   Layers {
     nodes: List.filled_by(last + 1, depth => {
       List.filled_by(count, position => @node_off(wall, position, depth))
@@ -53,6 +61,7 @@ fn Grid.layers_from(self, wall: Side, height: F64) -> Layers {
       if wall is :bottom | :left { lines[depth] } else { 1.0 - lines[cells - depth] }
     }),
     lie_to_left: @lies_to_left(wall),
+    fixed_lines,
   }
 }
 

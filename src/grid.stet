@@ -14,7 +14,7 @@ import ./region {
 }
 import ./spacing { Crowding, is_usable }
 import ./turn { bisector }
-import ./walls { Walls, are_usable_walls, opposite }
+import ./walls { Wall, Walls, are_usable_walls, neighbors, opposite }
 
 // No list can hold more items than this.
 const max_nodes = 1 << 48

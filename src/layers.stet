@@ -28,6 +28,8 @@ pub data Layers {
   fractions: List<F64>,
   // Whether the layers are on the left of someone who walks along the wall.
   lie_to_left: Bool,
+  // The positions of any lines that are the first layer of a neighboring wall that's been met.
+  fixed_lines: List<Int>,
 }
 
 // How a node should change, as the logarithm of a stretch in x and an angle in y, and how far from
@@ -101,7 +103,8 @@ fn Layers.moved(self, aims: [List<Aim>], easings: [Int]) -> List<List<Point>> {
     changes = averaged(aims.map(line => line[layer].change), widths, moved[layer - 1])
     fade = @fade_at(layer)
     for position in 1..aims.size - 1 {
-      (foot, change) = (@nodes[0][position], changes[position] * fade)
+      leeway = @leeway(layer, position, aims[position][layer].depth, changes[position])
+      (foot, change) = (@nodes[0][position], changes[position] * (fade * leeway))
       turn = point(change.y.cos(), change.y.sin()) * change.x.exp()
       place = foot + (@nodes[layer][position] - foot).rotate(turn)
       if change != point(0, 0) and can_be_node(place) { moved[layer][position] = place }
@@ -117,6 +120,23 @@ fn Layers.fade_at(self, layer: Int) -> F64 {
   last = @nodes.size - 1
   progress = min(F64(layer - 1) / F64(last - 1), (@fractions[layer] / @fractions[last]).pow(0.3))
   1.0 - progress * progress * (3.0 - 2.0 * progress)
+}
+
+// How much of its change a node can have, and leave the neighboring walls' lines square and
+// gradual. It's 0 on a fixed line, and nears 1 where the node is much further from that than from
+// its wall.
+fn Layers.leeway(self, layer: Int, position: Int, depth: F64, change: Point) -> F64 {
+  var leeway = 1.0
+  for fixed in @fixed_lines {
+    gap = distance(@nodes[layer][position], @nodes[layer][fixed])
+    if gap == 0.0 { return 0.0 }
+
+    // A first edge goes all the way, unless it's among thinner layers, which that would tear apart.
+    closeness = (depth - @height + change.length() * max(@height - gap, 0.0)) / gap
+    leeway /= 1.0 + closeness * closeness
+  }
+
+  leeway
 }
 
 // Gives each of a line's points a mean of the values within about its width of it. The ends get 0.

@@ -119,6 +119,28 @@ test "smoothing mends the misses that a join has made, even between concentric a
   expect joined.misses().map(miss => miss.position) == [0, 12]
 }
 
+test "walls that meet squarely are all met gradually, even if their heights differ widely" {
+  elbow = between(arc(1.0, 0.0, 90.0), arc(3.0, 0.0, 90.0))
+  (columns, rows, walls) = each(
+    (50, 50, Walls { bottom: 0.002, right: 0.002, top: 0.002, left: 0.002 }),
+    (30, 80, Walls { bottom: 1e-6, left: 0.01 }),
+    (80, 30, Walls { top: 0.01, right: 1e-6 }),
+  )
+
+  expect_walls_met(Grid.fill(elbow, columns, rows, walls: walls))
+}
+
+test "walls that meet at a slant are only missed near their corners" {
+  region = quadrilateral(point(0, 0), point(1, 0), point(1.4, 1.3), point(0.2, 1))
+  walls = Walls { bottom: 0.002, right: 0.002, top: 0.002, left: 0.002 }
+  grid = Grid.fill(region, 40, 40, walls: walls)
+  expect grid.folded_cells() == []
+
+  // The node that's one in from a corner can't suit both walls. The sharpest corner costs two more.
+  expect grid.misses().size <= 6
+  expect grid.misses().all(miss => miss.position <= 3 or miss.position >= 37)
+}
+
 test "a wall that's too high for a sharp corner is missed there, and met elsewhere" {
   // The step's foot is 2/7 of the way along its wall.
   (region, columns, height, corner) = each((step(), 300, 0.02, 86), (parallelogram(), 100, 0.05, 0))

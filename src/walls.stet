@@ -23,6 +23,13 @@ pub fn Walls.is_empty(self) -> Bool {
   @bottom is none and @right is none and @top is none and @left is none
 }
 
+pub data Wall { side: Side, height: F64 }
+
+internal fn Walls.lowest_first(self) -> List<Wall> {
+  walls = Side.all.filter_map(side => @height(side).map(height => Wall { side, height }))
+  walls.sorted_by(wall => wall.height)
+}
+
 pub table opposite(side: Side) -> Side {
   :bottom => :top
   :right  => :left
@@ -37,7 +44,7 @@ pub table neighbors(side: Side) -> (Side, Side) {
 }
 
 // The sides have to be an outline.
-pub fn Walls.check(self, sides: Region, columns: Int, rows: Int, crowding: Crowding)
+internal fn Walls.check(self, sides: Region, columns: Int, rows: Int, crowding: Crowding)
     fails FillError {
   claim succeeds == are_usable_walls(self, sides, columns, rows, crowding)
 
@@ -72,7 +79,7 @@ fn has_room(length: F64, cells: Int, height: F64) -> Bool {
 }
 
 // How far along one side of an outline each of its nodes goes.
-pub fn Walls.fractions_along(
+internal fn Walls.fractions_along(
   self,
   side: Side,
   sides: Region,
