@@ -5,8 +5,10 @@ fn Grid.smooth_to_walls(edit self, passes: Size) {
   proved require not @is_settled
   claim has_same_border(self, old self) and not @is_settled
   claim @folded_cells().size <= (old self).folded_cells().size
+  claim keeps_walls_met(old self, self, passes)
   claim terminates
 
+  passes_due = max(@passes_due - passes, 0)
   var trial = Grid { ..self, relaxed: none }
   if @relaxed is some(nodes) { trial.set_inner_nodes(nodes) }
   trial.relax_for(passes)
@@ -22,8 +24,20 @@ fn Grid.smooth_to_walls(edit self, passes: Size) {
     trial.fit_to(wall, walls[..i])
   }
 
-  if trial.folded_cells().size <= @folded_cells().size { self = trial }
+  // Until a grid has had its passes, taking out its kinks matters more than a miss.
+  (folds, old_folds) = (trial.folded_cells().size, @folded_cells().size)
+  adds_misses = @passes_due == 0 and trial.misses().size > @misses().size
+  if folds < old_folds or (folds == old_folds and not adds_misses) { self = trial }
   @relaxed = relaxed
+  @passes_due = passes_due
+}
+
+// Once a grid has had the default number of passes, it only gains misses if it loses folds.
+spec fn keeps_walls_met(before: Grid, after: Grid, passes: Size) -> Bool {
+  after.passes_due == max(before.passes_due - passes, 0)
+    and (before.passes_due > 0
+      or after.misses().size <= before.misses().size
+      or after.folded_cells().size < before.folded_cells().size)
 }
 
 fn Grid.fit_to(edit self, wall: Wall, done: [Wall]) {

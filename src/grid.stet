@@ -45,6 +45,8 @@ pub type Grid {
   // The nodes as smoothing left them, before they were fitted to the walls. It goes on from these,
   // since fitting a grid that's already fitted would bend its lines further each time.
   relaxed: List<List<Point>>? = none,
+  // How many of the default number of passes a grid with walls has yet to have.
+  passes_due: Size = default_passes,
 }
   claim @columns >= 1 and @rows >= 1 and @nodes.size == @rows + 1
   claim every row in @nodes { row.size == @columns + 1 }

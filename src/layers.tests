@@ -4,8 +4,8 @@ import ./mesh { Mesh }
 import ./region { Region, Side }
 import ./seam { Block, Seam }
 import ./shapes {
-  airfoil, arc, between, mirrored, moved, parallelogram, polyline, quadrilateral, step, transposed,
-  u_bend,
+  airfoil, arc, between, hairpin, mirrored, moved, parallelogram, polyline, quadrilateral, step,
+  transposed, u_bend,
 }
 import ./spacing { Crowding }
 import ./walls { Walls }
@@ -85,6 +85,13 @@ test "smoothing a little at a time gives the same grid as all at once" {
   var grid = Grid.fill(u_bend(), 30, 20, passes: 0, walls: walls)
   for _ in 0..20 { grid.smooth(1) }
   expect grid.nodes == Grid.fill(u_bend(), 30, 20, passes: 20, walls: walls).nodes
+}
+
+test "further smoothing adds no misses, even where the smoother grid would be harder to fit" {
+  var grid = Grid.fill(hairpin(), 70, 20, walls: Walls { bottom: 0.001, top: 0.001 })
+  expect grid.misses() == []
+  grid.smooth()
+  expect grid.misses() == [] and grid.folded_cells() == []
 }
 
 fn sloping_blocks(second_height: F64) -> Mesh {
