@@ -17,6 +17,9 @@ const max_easing = 8
 // Each try eases twice as many lines as the last, so these are enough for a million.
 const max_tries = 20 + max_easing
 
+// A smaller change than this is only rounding.
+const least_change = 1e-13
+
 // A wall's nodes, and the layers of nodes that follow it. Only the inner ones are moved.
 pub data Layers {
   // A node is `nodes[layer][position]`. Layer 0 is the wall.
@@ -42,20 +45,37 @@ pub fn Layers.fitted(self) -> List<List<Point>> {
 
   aims = List.filled_by(@inward.size, position => @aims_along(position))
   var easings = List.filled(aims.size, 0)
+
+  // Most folds are near the wall, where it's much cheaper to try again.
+  for count in [16, 128] {
+    if 4 * count <= @nodes.size { _ = @moved_without_folds(aims, edit easings, count) }
+  }
+
+  @moved_without_folds(aims, edit easings, @nodes.size) else copy @nodes
+}
+
+// Moves the first `count` layers, and eases lines until that folds nothing.
+fn Layers.moved_without_folds(
+  self,
+  aims: [List<Aim>],
+  edit easings: List<Int>,
+  count: Int,
+) -> List<List<Point>>? {
   for tries in 0..max_tries {
-    moved = @moved(aims, easings)
+    moved = @moved(aims, easings, count)
     folds = @new_folds(moved)
-    if folds.is_empty() { return moved }
+    if not folds.has(true) { return moved }
     ease_around(edit easings, folds, 1 << tries)
   }
 
-  copy @nodes
+  none
 }
 
-// Eases each line that's within `reach` lines of a fold, once. The folds have to be in order.
-fn ease_around(edit easings: List<Int>, folds: [Int], reach: Int) {
+// Eases each line that's within `reach` lines of a fold, once.
+fn ease_around(edit easings: List<Int>, folds: [Bool], reach: Int) {
   var done = 0
-  for fold in folds {
+  for fold, is_folded in folds {
+    if not is_folded { continue }
     end = min(fold + 1 + reach, easings.size)
     for position in max(fold + 1 - reach, done)..end { easings[position] += 1 }
     done = end
@@ -89,13 +109,13 @@ fn Layers.aims_along(self, position: Int) -> List<Aim> {
 fn bearing(step: Point) -> F64 { step.y.atan2(step.x) }
 
 // Easing a line widens its stretch, even in the first layer, so it may miss the wall.
-fn Layers.moved(self, aims: [List<Aim>], easings: [Int]) -> List<List<Point>> {
+fn Layers.moved(self, aims: [List<Aim>], easings: [Int], count: Int) -> List<List<Point>> {
   widenings = easings.map(times => {
     if times < max_easing { (F64(times).exp2() - 1.0) / 4.0 } else { F64.infinity() }
   })
 
-  var moved = copy @nodes
-  for layer in 1..moved.size - 1 {
+  var moved = copy @nodes[..count]
+  for layer in 1..min(count, @nodes.size - 1) {
     opening = F64(layer - 1) / (F64(layer - 1) + opening_layers)
     widths = List.filled_by(aims.size, i => (opening + widenings[i]) * aims[i][layer].depth)
 
@@ -105,9 +125,10 @@ fn Layers.moved(self, aims: [List<Aim>], easings: [Int]) -> List<List<Point>> {
     for position in 1..aims.size - 1 {
       leeway = @leeway(layer, position, aims[position][layer].depth, changes[position])
       (foot, change) = (@nodes[0][position], changes[position] * (fade * leeway))
+      if change.max_abs_component() < least_change { continue }
       turn = point(change.y.cos(), change.y.sin()) * change.x.exp()
       place = foot + (@nodes[layer][position] - foot).rotate(turn)
-      if change != point(0, 0) and can_be_node(place) { moved[layer][position] = place }
+      if can_be_node(place) { moved[layer][position] = place }
     }
   }
 
@@ -159,13 +180,18 @@ fn averaged(values: [Point], widths: [F64], line: [Point]) -> List<Point> {
   means
 }
 
-// The positions after which moving the nodes has folded a cell, in any layer.
-fn Layers.new_folds(self, moved: [List<Point>]) -> List<Int> {
-  List.filled_by(@inward.size - 1, position => position).filter(position => {
-    any layer in 0..moved.size - 1 {
-      @is_folded(moved, layer, position) and not @is_folded(@nodes, layer, position)
+// Whether moving the nodes has folded a cell, in any layer, between each line and the next.
+fn Layers.new_folds(self, moved: [List<Point>]) -> List<Bool> {
+  var has_fold = List.filled(@inward.size - 1, false)
+  for layer in 0..moved.size - 1 {
+    for position in 0..has_fold.size {
+      if @is_folded(moved, layer, position) and not @is_folded(@nodes, layer, position) {
+        has_fold[position] = true
+      }
     }
-  })
+  }
+
+  has_fold
 }
 
 fn Layers.is_folded(self, nodes: [List<Point>], layer: Int, position: Int) -> Bool {
