@@ -15,6 +15,10 @@ pub fn Fractions.up(self) -> List<F64> { halfway(@left, @right) }
 
 fn halfway(ours: [F64], theirs: [F64]) -> List<F64> {
   require ours.size == theirs.size
+  claim result.size == ours.size
+  claim if goes_from_0_to_1(ours) and goes_from_0_to_1(theirs) {
+    every fraction in result { 0.0 <= fraction <= 1.0 }
+  }
 
   List.filled_by(ours.size, i => fraction_from(ours[i], theirs[i], 0.5))
 }
@@ -25,7 +29,14 @@ fn fraction_from(ours: F64, theirs: F64, part: F64) -> F64 {
     0.0 <= result <= 1.0
   }
 
-  ours + (theirs - ours) * part
+  // Going down from the greater one keeps rounding from passing 0 or 1.
+  (high, low, down) = if ours >= theirs { (ours, theirs, part) } else { (theirs, ours, 1.0 - part) }
+  prove if 0.0 <= low <= high <= 1.0 { 0.0 <= high - low <= high - 0.0 <= high }
+  prove if 0.0 <= low <= high <= 1.0 and 0.0 <= down <= 1.0 {
+    0.0 <= (high - low) * down <= high - low
+  }
+
+  high - (high - low) * down
 }
 
 // Returns a row of nodes for each of the left side's fractions, with a node for each of the
@@ -69,6 +80,13 @@ pub fn blend(sides: Region, along: Fractions) -> List<List<Point>> {
 
   // A corner is taken from the bottom or the top, and it's the same point on the other side.
   spec (columns, rows) = (across.size - 1, up.size - 1)
+  prove nodes.size == rows + 1 and every row in nodes { row.size == columns + 1 }
+  prove bottom.size == columns + 1
+    and top.size == columns + 1
+    and left.size == rows + 1
+    and right.size == rows + 1
+  prove identical(left[0], bottom[0]) and identical(right[0], bottom[columns])
+  prove identical(left[rows], top[0]) and identical(right[rows], top[columns])
   prove every k in 0..=columns { identical(nodes[0][k], bottom[k]) }
   prove every k in 0..=columns { identical(nodes[rows][k], top[k]) }
   prove every k in 0..=rows { identical(nodes[k][0], left[k]) }

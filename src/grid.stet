@@ -79,6 +79,10 @@ pub fn Grid.fill(
   claim if succeeds { result.columns == columns and result.rows == rows }
   claim if succeeds { identical(result.walls, walls) }
 
+  claim if succeeds and not (walls.is_empty() or result.is_settled) {
+    result.passes_due == max(default_passes - passes, 0)
+  }
+
   // The border lies on the curves that were given, even after smoothing.
   claim if succeeds {
     any sides: Region {
@@ -114,7 +118,10 @@ fn Grid.blended(
       and outline(region, tolerance) returns sides
       and are_usable_walls(walls, sides, columns, rows, crowding))
   claim if succeeds { result.columns == columns and result.rows == rows }
-  claim if succeeds { identical(result.walls, walls) }
+  claim if succeeds {
+    identical(result.walls, walls) and result.passes_due == default_passes
+  }
+
   claim if succeeds {
     any sides: Region {
       is_outline_of(sides, region, tolerance) and has_border_on(result.nodes, columns, rows, sides)

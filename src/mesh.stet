@@ -363,12 +363,13 @@ spec fn has_shape_of(table: [List<Size>], grid: Grid) -> Bool {
   table.size == grid.rows + 1 and every row in table { row.size == grid.columns + 1 }
 }
 
-// A block keeps its name, its counts and its winding.
+// A block keeps its name, its counts, its winding and its walls.
 pub spec fn is_made_from(joined: JoinedBlock, block: Block, nodes: [Point]) -> Bool {
   joined.name == block.name
     and joined.grid.columns == block.grid.columns
     and joined.grid.rows == block.grid.rows
     and joined.grid.is_clockwise == block.grid.is_clockwise
+    and identical(joined.grid.walls, block.grid.walls)
     and refers_to(joined, nodes)
 }
 

@@ -26,24 +26,16 @@ pub fn Grid.wall_nodes(self, side: Side) -> List<WallNode> {
 
 // Lists the wall nodes that don't have their height or their angle, by side and then position.
 pub fn Grid.misses(self) -> List<WallNode> {
-  claim every miss in result {
-    miss.position <= @cells_along(miss.side)
-      and identical(miss, @wall_node(miss.side, miss.position))
-      and @falls_short(miss.side, miss.position)
-  }
-
-  claim every side: Side {
-    every position in 0..=@cells_along(side) {
-      if @falls_short(side, position) {
-        any miss in result { miss.side == side and miss.position == position }
-      }
-    }
-  }
+  claim every miss in result { @is_true_miss(miss) }
+  claim every side: Side { @has_misses_on(side, result) }
 
   @misses_on(:bottom) + @misses_on(:right) + @misses_on(:top) + @misses_on(:left)
 }
 
 fn Grid.misses_on(self, side: Side) -> List<WallNode> {
+  claim every miss in result { @is_true_miss(miss) }
+  claim @has_misses_on(side, result)
+
   height = @walls.height(side) else return []
   @wall_nodes(side).filter(node => {
     is_end = node.position == 0 or node.position == @cells_along(side)
@@ -60,6 +52,7 @@ fn WallNode.is_square(self) -> Bool { @angle is some(angle) and angle <= angle_s
 fn Grid.wall_node(self, side: Side, position: Size) -> WallNode {
   require position <= @cells_along(side)
   claim result.side == side and result.position == position
+  claim identical(result.height, @first_edge_length(side, position))
 
   (node, next) = (@node_off(side, position, 0), @node_off(side, position, 1))
   angle = if @inward(side, position) is some(inward) and heading(node, next) is some(edge) {
@@ -113,4 +106,32 @@ pub spec fn Grid.falls_short(self, side: Side, position: Size) -> Bool {
   is_inner = 0 < position < @cells_along(side)
   not (node.height - asked).abs() <= 0.02 * asked
     or (is_inner and not (node.angle is some(degrees) and degrees <= 5.0))
+}
+
+// The node is one that falls short, and has its true measurements.
+pub spec fn Grid.is_true_miss(self, miss: WallNode) -> Bool {
+  miss.position <= @cells_along(miss.side)
+    and identical(miss, @wall_node(miss.side, miss.position))
+    and @falls_short(miss.side, miss.position)
+}
+
+// Each of a side's nodes that falls short is in the list.
+pub spec fn Grid.has_misses_on(self, side: Side, misses: [WallNode]) -> Bool {
+  every position in 0..=@cells_along(side) {
+    if @falls_short(side, position) {
+      any miss in misses { miss.side == side and miss.position == position }
+    }
+  }
+}
+
+spec fn Grid.first_edge_length(self, side: Side, position: Int) -> F64 {
+  (row, column) = (@row_at(side, position), @column_at(side, position))
+  next = match side {
+    :bottom => @nodes[row + 1][column]
+    :right => @nodes[row][column - 1]
+    :top => @nodes[row - 1][column]
+    :left => @nodes[row][column + 1]
+  }
+
+  distance(@nodes[row][column], next)
 }
