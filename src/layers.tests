@@ -73,6 +73,30 @@ test "both walls of a U-bend, or of an elbow with a slanted end, are met gradual
   expect_walls_met(Grid.fill(each(u_bend(), elbow), 80, 48, walls: walls))
 }
 
+type Tenths = Int where -5 <= it <= 5
+type Pick = Int where 0 <= it < 3
+
+test "the walls of any gently waving channel are met gradually, however it's turned" (
+  waves: [Tenths; 4],
+  slants: (Tenths, Tenths),
+  thinness: Pick,
+  has_roof: Bool,
+  degrees: u8,
+) {
+  curves = [0, 1].map(y => List.filled_by(101, i => {
+    along = F64(i) / 100.0
+    (slow, fast) = ((180.0 * along).to_radians().sin(), (540.0 * along).to_radians().sin())
+    slant = F64(y) * (F64(slants.0) * (1.0 - along) + F64(slants.1) * along) / 10.0
+    point(4.0 * along + slant, F64(y) + (F64(waves[y]) * slow + F64(waves[y + 2]) * fast) / 40.0)
+  }))
+
+  heading = point(F64(degrees).to_radians().cos(), F64(degrees).to_radians().sin())
+  region = moved(between(curves[0], curves[1]), at => at.rotate(heading))
+  height = [0.005, 0.002, 0.0005][thinness]
+  walls = Walls { bottom: height, top: if has_roof { height } else { none } }
+  expect_walls_met(Grid.fill(region, 30, 48, passes: 10, walls: walls))
+}
+
 test "a wall's kink doesn't reach the rows that are far from it" {
   roof = polyline([(0, 0), (1, 0.5), (2, 0)])
   region = between(roof, roof.map(at => at + point(0, 2)))

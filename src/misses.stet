@@ -135,3 +135,19 @@ spec fn Grid.first_edge_length(self, side: Side, position: Int) -> F64 {
 
   distance(@nodes[row][column], next)
 }
+
+// What a solver can't bear is a first cell with no height, or one whose line runs along the wall or
+// out through it. Neither goes unreported, whatever the slack is.
+pub proof fn reports_useless_cells(grid: Grid, side: Side, position: Size) {
+  require 0 < position < grid.cells_along(side)
+  require grid.walls.height(side) is not none
+
+  claim if grid.misses() returns misses {
+    if grid.wall_node(side, position) returns node {
+      if grid.node_off(side, position, 0) == grid.node_off(side, position, 1)
+          or (node.angle is some(degrees) and degrees >= 90.0) {
+        any miss in misses { miss.side == side and miss.position == position }
+      }
+    }
+  }
+}

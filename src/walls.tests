@@ -279,10 +279,45 @@ test "a ring with a wall on its inner circle is a polar grid, at any number of p
   }
 }
 
+test "an elbow whose arcs are walls is left as blended, whichever sides those are" {
+  elbow = between(arc(1.0, 0.0, 90.0), arc(3.0, 0.0, 90.0))
+  (region, walls) =
+    each((elbow, Walls { bottom: 0.01, top: 0.002 }), (transposed(elbow), Walls { right: 0.01 }))
+
+  grid = Grid.fill(region, 20, 20, walls: walls)
+  expect grid.nodes == Grid.fill(region, 20, 20, passes: 0, walls: walls).nodes
+  expect grid.misses() == []
+}
+
 // Smoothing mustn't spoil such a grid, and squaring up these cells would.
 test "a polar grid is left as blended, even if its cells are so uneven that it has misses" {
   (ring, crowding) = (between(arc(1.0, 0.0, 360.0), arc(3.0, 0.0, 360.0)), Crowding { left: 50.0 })
   grid = Grid.fill(ring, 8, 6, crowding, walls: Walls { bottom: 0.01 })
   expect grid.nodes == Grid.fill(ring, 8, 6, crowding, passes: 0, walls: grid.walls).nodes
   expect grid.misses() != []
+}
+
+type Extreme = Int where 0 <= it < 9
+
+test "curves and heights that mix the largest and the smallest numbers are filled or refused" (
+  picks: [(Extreme, Extreme); 8],
+  columns: Pick,
+  rows: FewCells,
+  height_picks: [Extreme; 4],
+) {
+  sizes = [0.0, 1.0, -1.0, 1e60, -1e60, 1e-160, -1e-300, F64.from_bits(1), 1e16]
+  at = picks.map(((x, y)) => point(sizes[x], sizes[y]))
+  region = Region { bottom: at[0..3], right: at[2..5], top: at[4..7], left: [at[6], at[7], at[0]] }
+  heights = height_picks.map(pick => if sizes[pick] > 0.0 { some(sizes[pick]) } else { none })
+  walls = Walls { bottom: heights[0], right: heights[1], top: heights[2], left: heights[3] }
+  blended = Grid.fill(region, columns + 1, rows, passes: 0, tolerance: 0.0, walls: walls) catch e {
+    expect e is :wall_without_length(_) | :too_few_cells_from_wall(_, _) | :wall_too_high(_, _)
+    return
+  }
+
+  var grid = copy blended
+  grid.smooth(3)
+  expect grid.nodes.all(row => row.all(node => node.is_finite()))
+  expect grid.folded_cells().size <= blended.folded_cells().size
+  expect grid.misses().all(it => it.height.is_finite() and 0.0 <= (it.angle else 0.0) <= 180.0)
 }

@@ -1,5 +1,5 @@
 // Fills and joins large grids in a built program, and prints how long each part takes.
-import curvegrid { Block, Crowding, Grid, Mesh, Region, Seam, point }
+import curvegrid { Block, Crowding, Grid, Mesh, Region, Seam, Walls, point }
 
 // One wave of a channel, whose walls have 100,001 points each.
 fn wave(x: F64) -> Region {
@@ -12,7 +12,18 @@ fn wave(x: F64) -> Region {
   Region { bottom, top, left: [bottom[0], top[0]], right: [bottom[100_000], top[100_000]] }
 }
 
+// Whether a million cells meet two walls without a fold.
+fn meets_walls() -> Bool {
+  start = Clock.monotonic()
+  grid = Grid.fill(wave(0.0), 1000, 1000, walls: Walls { bottom: 1e-6, top: 1e-5 })
+  (folds, misses) = (grid.folded_cells().size, grid.misses().size)
+  Console.print("filled with walls in {Clock.monotonic() - start}, {folds} folded, {misses} missed")
+  folds == 0 and misses == 0
+}
+
 fn main() -> u8 {
+  if not meets_walls() { return 1 }
+
   start = Clock.monotonic()
   blocks = List.filled_by(4, i => {
     grid = Grid.fill(wave(4.0 * F64(i)), 500, 500, Crowding { bottom: 1000.0, top: 1000.0 })
