@@ -1,7 +1,9 @@
 # Notes
 
 ## Open questions about the spec
-There are none.
+- **Is the tip of a plate with no thickness a miss?** We take it to be. Where a wall's two edges lie on each other, the angle could be 0 or 360 degrees, so no direction halves it. The alternative is to aim straight ahead, which makes two cells with corners of 180 degrees.
+- **Should further smoothing be able to add misses?** Only until a grid has had 50 passes, since rule 9 comes first. After that, a result with more misses isn't kept unless it has fewer folds.
+- **Is it all right that walls make a grid with straight sides two to three times as slow?** We take it to be. Such a grid needs just one pass, so a million cells still take under a second.
 
 ## Rules that must always hold
 1. I get exactly the rows and columns that I asked for.
@@ -45,3 +47,8 @@ There are none.
 - A wall's node is a miss if its first edge is more than 2% from the height, or more than 5 degrees from the direction that halves the region's angle there, or if there's no such direction. End nodes are judged by height alone, and a joined block by its joined nodes.
 - A miss is never a refusal. Where a wall can't be met without a fold, it's missed.
 - A wall is refused by name if its height isn't a finite number above 0, it has no length, fewer than three cells lead away from it, a side that meets it is shorter than its cells times the height, or there's crowding toward it or toward the opposite side.
+- A side that's too short for a wall by under a trillionth of its length is long enough, so that 0.3 has room for three cells of 0.1.
+- Near a place where a wall can't be met, some nodes that could have been met may be missed too, and lines may kink.
+- Where two walls meet, the lower one is met first. Of two with one height, that's the earlier of bottom, right, top and left.
+- With walls, rule 8 takes sides that are within about a degree of radial, and arcs that keep their radius to within 0.075%. It outranks the walls, so such a grid keeps any misses that its blend has. But it's smoothed again once a join has added to them.
+- The angle at a wall's end is measured from square to the wall's one edge there.

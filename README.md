@@ -1,5 +1,5 @@
 # curvegrid
-Fills a curved four-sided region with rows and columns that follow its border, for a flow solver or a gradient mesh. It spaces nodes along the sides, blends the inside from all four, smooths out the kinks and reports any cells that fold over. Blocks can then be joined into one mesh.
+Fills a curved four-sided region with rows and columns that follow its border, for a flow solver or a gradient mesh. It spaces nodes along the sides, blends the inside from all four, smooths out the kinks and reports any cells that fold over. A side can be a wall, whose first cells have the height that you ask for. Blocks can then be joined into one mesh.
 
 Add it to a Stet program with `stet add DIR local/curvegrid`, where DIR is this folder.
 
@@ -37,7 +37,7 @@ demo/main.stet meshes the flow past a cylinder with five blocks, and prints a pi
 ## One block
 | Call | What it does |
 |-|-|
-| `Grid.fill(region, columns, rows, crowding, passes, tolerance)` | Makes a smoothed grid with that many cells, or fails with a `FillError`. The last three are optional. |
+| `Grid.fill(region, columns, rows, crowding, passes, tolerance, walls)` | Makes a smoothed grid with that many cells, or fails with a `FillError`. The last four are optional. |
 | `grid.nodes[row][column]` | A node. Row 0 is the bottom side, and column 0 is the left. |
 | `grid.side(:top)`, `grid.cells_along(:top)` | A side's nodes, and its count of cells. |
 | `grid.skew(cell)`, `grid.skews()` | How far the worst corner is from a right angle: 0 for a rectangle, 0.5 at 45 degrees, and 1 if it's flat or folded. A cell on a side that's one point is a triangle, and has 1 too. |
@@ -47,11 +47,50 @@ demo/main.stet meshes the flow past a cylinder with five blocks, and prints a pi
 - **Sides** may run either way, and the region may wind either way. A side may be one point, to make a triangle, or a closed curve, to go around a body. Two opposite closed curves make a ring. Ends have to meet to within `tolerance` (a millionth) of the perimeter. Coordinates have to be within 1e60 of 0.
 - **Border nodes** are spaced by length, so they cut across a corner in the middle of a side. To keep such a corner, end a block there.
 - **Crowding** is how many times thinner the cells at a side are than the widest ones, and cells grow by a constant factor in between. It's exact along the border, unless opposite sides are both crowded, when the widest cell can fall short by up to half a step.
-- **Smoothing** is Winslow's, and takes 50 passes unless you say otherwise. `passes: 0` gives the plain blend. It aims at smooth lines with the crowding that you asked for, so the worst skew can rise, and a wall's cells get thinner where it bulges most and thicker elsewhere: from a quarter to three times their height around an airfoil, and 16 times at the foot of a step. A ring's cut is part of the border and can't follow them, so rows bend there: by 28 degrees at the tip of a 2:1 ellipse, where the blend has 11.
+- **Smoothing** is Winslow's, and takes 50 passes unless you say otherwise. `passes: 0` gives the plain blend. It aims at smooth lines with the crowding that you asked for, so the worst skew can rise, and a side's cells get thinner where it bulges most and thicker elsewhere: from a quarter to three times their height around an airfoil, and 16 times at the foot of a step. To set their height, make the side a wall. A ring's cut is part of the border and can't follow them, so rows bend there: by 28 degrees at the tip of a 2:1 ellipse, where the blend has 11.
 - **Between concentric arcs,** closed or not, smoothing leaves the blend exactly as it is, however coarse the grid. The other two sides have to be straight, the blend unfolded, and the arcs drawn in two or more steps of 2 degrees or less. Points may be rounded, by up to a ten-thousandth of the inner radius or of the shortest side, whichever is less. An arc that's rougher than that is a polygon, whose kinks are smoothed. Its grid stays close to the blend, unless the ends slant or the cells are very uneven or span more than about 15 degrees.
 - **If folds remain,** try more passes. Thin layers around a sharp bend can take a few hundred. Sides that cross, or a corner that points into the region, fold whatever you do.
 
 A million cells take 9 to 12 seconds to fill at 50 passes, and about 50 ms to join.
+
+## Walls
+A wall is a side whose first cells have a given height, in the region's units, and stand square on it. Any sides may be walls, each with its own height. With `Walls` imported too:
+
+```stet
+grid = Grid.fill(stretch(0), columns: 20, rows: 32, walls: Walls { bottom: 0.001, top: 0.01 })
+
+// A wall that can't be met isn't refused, so look before you use the grid.
+for miss in grid.misses() {
+  Console.print("node {miss.position} of the {miss.side.name} has a height of {miss.height}")
+}
+```
+
+| Call | What it does |
+|-|-|
+| `grid.misses()` | The wall nodes that don't have their height or their angle, by side and then position. |
+| `grid.wall_nodes(:bottom)` | Every node of a side, with its `side`, its `position` in `grid.side(…)`, and the `height` and `angle` that it really has. |
+| `grid.walls` | The heights that were asked for. |
+
+- **The border.** Along a side that meets a wall, the first cell has the wall's height, measured along the side, and the cells grow by the one factor that fills that side. With a wall at both ends, they grow from each until the runs meet. Crowding along a wall works as it does on any side.
+- **The inside.** Smoothing gives each line that leaves a wall a first edge of that height, at right angles, and from there the line grows and turns gradually. Further smoothing keeps that, also after a join. `passes: 0` gives the plain blend, which may well miss. For a growth of 1.2, it takes about 30 cells to cross 1,000 heights, and 13 more for each further factor of 10.
+- **A miss** is a node whose first edge is more than 2% from the height, or more than 5 degrees from the direction that halves the region's angle there. `angle` is that number of degrees. It's none, and the node is a miss, if the first edge or a wall edge has no length, or the wall turns straight back. A wall's two ends are judged by height alone. A joined block answers by its joined nodes.
+- **A wall is refused** by name if its height isn't a finite number above 0, it has no length, fewer than three cells lead away from it, a side that meets it is shorter than its cells times the height, or there's crowding toward the wall or the side opposite it.
+- **Between concentric arcs,** the blend is left as it is only if just the arcs are walls and the other two sides are radial.
+
+**If there are misses,** look at where they are:
+
+| Where | Why | What to try |
+|-|-|-|
+| Around folded cells | Lines near a fold aren't moved into it. | More passes, or mend a border that crosses itself. |
+| In a sharp inside corner, or beside a side that leans over the wall | Square edges would cross. | A lower height, or fewer cells along the wall, so that they're wider than they're high. Or round the corner. |
+| Next to a corner between two walls that isn't square | One node ends a first edge of both. The lower wall gets it, and the lines nearby may kink. | Square the corner, or make only one side a wall. |
+| Along a stretch where lines lean very far | They'd fold as they turned. | More cells leading away from the wall, or split the region so that opposite sides face each other. |
+| At a wall's end | The side that meets it bends within its first cell. | A lower height. |
+| At the tip of a plate with no thickness | The wall turns straight back. | End a block there. |
+| On a ring with few, very uneven cells | The blend is left as it is. | More cells along the wall, or less crowding. |
+| On a wall in a seam, after a join | Closing the gap moved the wall. | List its block first, or smooth the joined grid, which mends all but the ends. |
+
+Walls add about as much time as one to ten passes. That's a few percent of most fills, but a grid with straight sides, which needs only one pass, takes two to three times as long.
 
 ## Several blocks
 | Call | What it does |
@@ -61,30 +100,32 @@ A million cells take 9 to 12 seconds to fill at 50 passes, and about 50 ms to jo
 | `mesh.cells()` | Each cell's four positions in `nodes`, counterclockwise with y upward. |
 | `mesh.blocks[i]` | A block's `name`, its joined `grid`, and `node_ids[row][column]`. |
 
-A seam joins two whole sides, which may belong to one block. Their nodes have to be within `tolerance` (a millionth) of the side's length of each other, so give both blocks the same count and crowding along it. The earlier block's nodes are kept. A join is also refused if the two blocks lie on the same side of their seam, or if closing the gap would fold a cell. Blocks are only compared at their seams, so sides with no seam stay separate, even if they touch or cross.
+A seam joins two whole sides, which may belong to one block. Their nodes have to be within `tolerance` (a millionth) of the side's length of each other, so give both blocks the same count along it, and the same crowding or the same wall heights at its ends. A wall may be in a seam. The earlier block's nodes are kept. A join is also refused if the two blocks lie on the same side of their seam, or if closing the gap would fold a cell. Blocks are only compared at their seams, so sides with no seam stay separate, even if they touch or cross.
 
 ## What's proved
 These hold for every call that returns. They assume that the functions which they mention, such as `is_folded`, return too.
 
 **Filling**
-- A region is filled if its counts, crowding and points are in range and its sides can be turned to meet within the tolerance. Otherwise it's refused.
-- A grid has exactly the rows and columns that were asked for.
+- A region is filled if its counts, crowding and points are in range and its sides can be turned to meet within the tolerance, and no wall has one of the faults above. Otherwise it's refused.
+- A grid has exactly the rows, columns and walls that were asked for.
 - No node of a grid or a mesh is NaN or infinite. Two parts of this are checked on every call: that the spacing's fractions run from 0 to 1, which would panic otherwise, and that a smoothing move stays within 1e63 of 0, or it isn't made.
 - Each border node lies on a segment of its side's curve, to within the rounding of `from + (to - from) * t`, and the corner nodes are the curves' ends. Only those ends can differ from what you gave: each corner is an end of one of the two curves that meet there. The two ends are within the tolerance of each other. The order and spacing of the nodes along a side are only tested.
 
-**Smoothing,** whether by `smooth` or as part of `fill`
+**Smoothing,** whether by `smooth` or as part of `fill`, and with walls or without
 - It ends, and leaves every border node the same to the bit.
-- It never increases the number of folded cells. This is checked on every call: the folds are counted after each pass, and a result that has more isn't kept. Those that remain may be other cells than before.
+- It never increases the number of folded cells. This is checked on every call: the folds are counted after each pass, and after the walls are met, and a result that has more isn't kept. Those that remain may be other cells than before.
 - A blend that's recognized as lying between concentric arcs, and has no folds, is left the same to the bit at any number of passes. No grid with a fold is ever left alone for that reason. Recognizing the arcs is only tested.
+- Once a grid with walls has had 50 passes, further smoothing only adds to the number of misses if it removes folds. This is checked on every call.
 
 **Reports**
+- `misses` lists the wall nodes whose `height` or `angle` is outside the limits above, and no others, each with what `wall_nodes` gives for it. That `height` is the length of the node's first edge, by the code's own measure of distance. The `angle` is only tested, and so is that no node is listed twice.
 - `folded_cells` lists exactly the cells for which `is_folded` is true. That `is_folded` judges a cell rightly is only tested.
 - `skews()[row][column]` is that cell's `skew`, which is 1 if it's folded. Its value for a sound cell is only tested.
 - `mesh.cells()` lists every cell of every block once, by block, row and column. Its four ids are in `mesh.nodes`. Taken in that order as counterclockwise, they make a folded cell only if the block reports it as one.
 
 **Joining**
 - A join is accepted only if the names are distinct and known, no side is in two seams, there are at most 2^32 nodes, and each seam's sides have one count and nodes that face each other within the tolerance. If all that holds, it can only be refused as `would_fold`. If the facing nodes also coincide, it's accepted and moves no node.
-- After a join, the two sides of every seam have the same node ids, in the same or the opposite order, and each block's nodes are exactly the ones that its ids refer to. Blocks keep their names, counts and winding.
+- After a join, the two sides of every seam have the same node ids, in the same or the opposite order, and each block's nodes are exactly the ones that its ids refer to. Blocks keep their names, counts, winding and walls.
 - Two nodes share an id only if a chain of seams, and of sides that are a single point, leads from one to the other. That node is exactly where the earliest of those blocks had it. A node on no such side has its own id and doesn't move, and `mesh.nodes` has none that's unused.
 - A join that moves a block's nodes folds none of its cells. This is checked on every call.
 - If block names are distinct and the seams use only those, a conflict of counts is refused as one. The error has the two sides of such a seam, and their true counts.
@@ -97,6 +138,9 @@ Where these speak of a tolerance, they use the code's own measures of distance a
 - Which way a side is turned when both ways meet, as they do for a closed one, and which side keeps its end at a corner.
 - That smoothing removes kinks and folds and keeps the crowding, on sample shapes and generated ovals.
 - That the passes themselves keep a grid between concentric arcs close to its blend, on the cylinder, the elbows and generated bends with radial ends.
+- That a wall's sides get their heights and one factor, and join if both blocks give them the same.
+- That smoothing meets walls, and that the lines are gradual: on an airfoil, a step, a U-bend, elbows and generated channels. Nothing proves that a miss couldn't have been avoided, and near a fold some could.
+- That the misses are the ones that a plain version finds from bearings, on generated curves.
 - That a join which closes small gaps is accepted if it folds nothing.
 - Which error any other refusal gives, and the wording of errors.
 - That no call panics, on generated curves that may cross, have no length, or mix the largest and smallest coordinates.

@@ -25,6 +25,15 @@ test "the README's channel is joined, unless its rows conflict" {
   expect message == "the right side of inlet has 8 cells, but the left side of outlet has 9"
 }
 
+test "the README's walls are met" {
+  grid = Grid.fill(stretch(0), columns: 20, rows: 32, walls: Walls { bottom: 0.001, top: 0.01 })
+  expect grid.misses() == [] and grid.folded_cells() == []
+
+  node: WallNode = grid.wall_nodes(:top)[7]
+  expect node.side == :top and node.position == 7 and node.height.round_to(9) == 0.01
+  expect node.angle is some(degrees) and degrees < 1e-9
+}
+
 fn refusal(sides: Region, columns: Int = 2, crowding: Crowding = Crowding {}) -> Text {
   _ = Grid.fill(sides, columns, 2, crowding) catch e { return "{e}" }
   "accepted"

@@ -60,7 +60,8 @@ pub type Grid {
   claim @column_lengths.size == @columns + 1 and @row_lengths.size == @rows + 1
 
 // Fills a region with `columns` by `rows` cells, and smooths them for up to `passes` passes. Ends
-// that are within `tolerance` times the region's perimeter of each other make a corner.
+// that are within `tolerance` times the region's perimeter of each other make a corner. A wall that
+// can't be met isn't refused, so look at `misses`.
 pub fn Grid.fill(
   region: Region,
   columns: Int,
