@@ -195,11 +195,13 @@ fn numbered(blocks: [Block]) -> Numbering {
 
   var all = Numbering { points: [], numbers: [], places: proof_only([]) }
   for at, block in blocks {
+    // The blocks so far have a number for each node, and no two are the same.
     invariant all.numbers.size == at and is_one_to_one(all, blocks)
     invariant every i, table in all.numbers { has_shape_of(table, blocks[i].grid) }
 
     all.numbers.push([])
     for row in 0..block.grid.rows + 1 {
+      // So do this block's rows so far.
       invariant all.numbers.size == at + 1 and is_one_to_one(all, blocks)
       invariant every i in 0..at { has_shape_of(all.numbers[i], blocks[i].grid) }
       invariant every line in all.numbers[at] { line.size == block.grid.columns + 1 }

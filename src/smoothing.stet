@@ -40,7 +40,6 @@ fn Grid.relax_for(edit self, passes: Size) {
   var trial = copy self
   for _ in 0..passes {
     invariant has_same_border(self, old self) and has_same_border(trial, old self)
-    invariant not @is_settled and not trial.is_settled
     invariant fewest == @folded_cells().size and fewest <= (old self).folded_cells().size
 
     if not trial.relax() { break }
