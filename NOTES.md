@@ -1,9 +1,8 @@
 # Notes
 
 ## Open questions about the spec
-- **Is the tip of a plate with no thickness a miss?** We take it to be. Where a wall's two edges lie on each other, the angle could be 0 or 360 degrees, so no direction halves it. The alternative is to aim straight ahead, which makes two cells with corners of 180 degrees.
-- **Should further smoothing be able to add misses?** Only until a grid has had 50 passes, since rule 9 comes first. After that, a result with more misses isn't kept unless it has fewer folds.
-- **Is it all right that walls make a grid with straight sides two to three times as slow?** We take it to be. Such a grid needs just one pass, so a million cells still take under a second.
+- **Should a point that's nearly repeated count once too?** We take only equal points in a row to be repeats. Where two pieces of a curve are strung together with ends that differ by rounding, the tiny step between them can make two sharp corners, and the region is refused. The alternative is to merge them, which would leave a corner off the grid.
+- **Should a corner that's exactly at the end of a wall's first cell be refused?** It is, since its nearest node has to stay. The alternative is to accept it, as that node is already there.
 
 ## Rules that must always hold
 1. I get exactly the rows and columns that I asked for.
@@ -16,8 +15,11 @@
 8. Smoothing doesn't spoil a grid between concentric arcs, at any number of passes. The worst skew rises by at most 0.03, no row's sharpest turn grows by more than 2 degrees, and each cell on either arc keeps its height to within 10%. In a grid with walls, this holds where only the arcs are walls and the other two sides are radial.
 9. Smoothing takes out the kinks and folds that blending leaves.
 10. Every wall node has the height and the angle that I asked for, or is reported as a miss, and no other is reported.
-11. A shared side that meets a wall joins with no crack, if both blocks give it the same count and end heights.
-12. A grid without walls is the same to the bit as it was before there were walls, and as fast. One with walls takes up to about twice as long.
+11. A shared side that meets a wall joins with no crack, if both blocks give it the same count, end heights and corner angle.
+12. A grid without walls is the same to the bit as it was before there were walls, and as fast. One with walls takes up to about twice as long, or two to three times if its sides are straight, since that needs just one pass.
+13. In a grid that's filled with a corner angle, every sharp corner is a border node, to the bit.
+14. A side's nodes stay on its curve, and in order.
+15. With no corner angle, a grid is the same to the bit as it was before there were angles, and as fast.
 
 ## Other rules
 - Only two sides that are to be joined can have conflicting counts, since a grid takes one count each way.
@@ -45,6 +47,8 @@
 - Any side may be a wall, with its own height. Along a side that meets one, the first cell is that height, measured along the side, and cells grow by the one factor that fills that side. With a wall at both ends, they grow from each by the same factor until the runs meet.
 - After smoothing, each line leaves a wall at right angles, with a first edge of the wall's height, and then grows and turns gradually. Further smoothing keeps that, also after a join. With no passes, the grid is a plain blend of its border.
 - A wall's node is a miss if its first edge is more than 2% from the height, or more than 5 degrees from the direction that halves the region's angle there, or if there's no such direction. End nodes are judged by height alone, and a joined block by its joined nodes.
+- The tip of a plate with no thickness is a miss, since its angle could be 0 or 360 degrees and no direction halves it.
+- Further smoothing can add misses until a grid has had 50 passes, since rule 9 comes first. After that, a result with more misses isn't kept unless it has fewer folds.
 - A miss is never a refusal. Where a wall can't be met without a fold, it's missed.
 - A wall is refused by name if its height isn't a finite number above 0, it has no length, fewer than three cells lead away from it, a side that meets it is shorter than its cells times the height, or there's crowding toward it or toward the opposite side.
 - A side that's too short for a wall by under a trillionth of its length is long enough, so that 0.3 has room for three cells of 0.1.
@@ -52,3 +56,10 @@
 - Where two walls meet, the lower one is met first. Of two with one height, that's the earlier of bottom, right, top and left.
 - With walls, rule 8 takes sides that are within about a degree of radial, and arcs that keep their radius to within 0.075%. It outranks the walls, so such a grid keeps any misses that its blend has. But it's smoothed again once a join has added to them.
 - The angle at a wall's end is measured from square to the wall's one edge there.
+
+### Sharp corners
+- A sharp corner is a point between a side's ends where it turns, either way, by more than the corner angle. A point that's repeated in a row counts once, but one that the side comes back to is judged each time.
+- Turns are measured on the side as I gave it, so closing a gap at its end neither makes a corner nor hides one.
+- A side is spaced as it is with no angle, and then the node that's nearest each sharp corner, along the side, moves onto it. The side's ends stay, and so does the node that ends a wall's first cell. Between any two nodes that moved onto a corner or have to stay, the cells are stretched or squeezed by one factor.
+- Of two nodes that are as near to within rounding, a corner takes one that avoids a refusal. The choice doesn't depend on which way the side runs, so blocks that share the side still join.
+- A region is refused, with the side and the corner's point, if a corner's nearest node has to stay or is another corner's nearest. An angle is refused unless it's above 0 and under 180.
