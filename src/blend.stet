@@ -1,17 +1,28 @@
 // A grid's first nodes, which are blended from its four sides by transfinite interpolation.
 import ./geometry {
-  Point, can_be_node, is_within, lies_on, mix, mix_is_within, points_along, sum_is_within,
+  Point, can_be_node, is_in_range, is_within, lies_on, mix, mix_is_within, points_along,
+  sum_is_within,
 }
-import ./region { Region, has_closed_corners, has_points_in_range }
+import ./region { Region, has_closed_corners }
 
-// How far along each side its nodes are. Opposite sides only differ where they meet a wall.
-pub data Fractions { bottom: List<F64>, right: List<F64>, top: List<F64>, left: List<F64> }
+// A side's nodes, and how far along it each of them is.
+pub data Edge { nodes: List<Point>, fractions: List<F64> }
+
+pub data Border { bottom: Edge, right: Edge, top: Edge, left: Edge }
+
+pub fn Edge.along(line: [Point], take fractions: List<F64>) -> Edge {
+  require line.size >= 1, goes_from_0_to_1(fractions)
+  claim identical(result.fractions, fractions)
+  claim if every at in line { is_in_range(at) } { result.follows(line) }
+
+  Edge { nodes: points_along(line, fractions), fractions }
+}
 
 // Where each column falls, on the whole, between the left and the right.
-pub fn Fractions.across(self) -> List<F64> { halfway(@bottom, @top) }
+pub fn Border.across(self) -> List<F64> { halfway(@bottom.fractions, @top.fractions) }
 
 // Where each row falls, on the whole, between the bottom and the top.
-pub fn Fractions.up(self) -> List<F64> { halfway(@left, @right) }
+pub fn Border.up(self) -> List<F64> { halfway(@left.fractions, @right.fractions) }
 
 fn halfway(ours: [F64], theirs: [F64]) -> List<F64> {
   require ours.size == theirs.size
@@ -39,60 +50,39 @@ fn fraction_from(ours: F64, theirs: F64, part: F64) -> F64 {
   high - (high - low) * down
 }
 
-// Returns a row of nodes for each of the left side's fractions, with a node for each of the
-// bottom's. The sides have to be an outline.
-pub fn blend(sides: Region, along: Fractions) -> List<List<Point>> {
-  require along.bottom.size == along.top.size >= 2, along.left.size == along.right.size >= 2
-  require goes_from_0_to_1(along.bottom), goes_from_0_to_1(along.top)
-  require goes_from_0_to_1(along.left), goes_from_0_to_1(along.right)
-  proved require has_points_in_range(sides), has_closed_corners(sides)
-  claim result.size == along.left.size
-  claim every row in result { row.size == along.bottom.size }
+// Returns a row for each of the left side's nodes, with a node for each of the bottom's.
+pub fn blend(border: Border) -> List<List<Point>> {
+  require border.bottom.nodes.size == border.top.nodes.size >= 2
+  require border.left.nodes.size == border.right.nodes.size >= 2
+  require goes_from_0_to_1(border.bottom.fractions), goes_from_0_to_1(border.top.fractions)
+  require goes_from_0_to_1(border.left.fractions), goes_from_0_to_1(border.right.fractions)
+  proved require border.can_be_blended()
   claim every row in result {
     every node in row { can_be_node(node) }
   }
 
-  claim has_border_on(result, along.bottom.size - 1, along.left.size - 1, sides)
+  claim border.surrounds(result)
 
-  bottom = points_along(sides.bottom, along.bottom)
-  top = points_along(sides.top, along.top)
-  left = points_along(sides.left, along.left)
-  right = points_along(sides.right, along.right)
-  bottom_bulge = bulge(bottom, along.bottom)
-  top_bulge = bulge(top, along.top)
-  (across, up) = (along.across(), along.up())
+  Border { bottom, right, top, left } = border
+  bottom_bulge = bulge(bottom.nodes, bottom.fractions)
+  top_bulge = bulge(top.nodes, top.fractions)
+  (across, up) = (border.across(), border.up())
 
   // The formula would give the border too, but only to within rounding.
-  nodes = List.filled_by(up.size, row => List.filled_by(across.size, column => {
-    if row == 0 { return bottom[column] }
-    if row == up.size - 1 { return top[column] }
-    if column == 0 { return left[row] }
-    if column == across.size - 1 { return right[row] }
+  List.filled_by(up.size, row => List.filled_by(across.size, column => {
+    if row == 0 { return bottom.nodes[column] }
+    if row == up.size - 1 { return top.nodes[column] }
+    if column == 0 { return left.nodes[row] }
+    if column == across.size - 1 { return right.nodes[row] }
     inner_node(
-      left[row],
-      right[row],
-      fraction_from(along.bottom[column], along.top[column], up[row]),
+      left.nodes[row],
+      right.nodes[row],
+      fraction_from(bottom.fractions[column], top.fractions[column], up[row]),
       bottom_bulge[column],
       top_bulge[column],
-      fraction_from(along.left[row], along.right[row], across[column]),
+      fraction_from(left.fractions[row], right.fractions[row], across[column]),
     )
   }))
-
-  // A corner is taken from the bottom or the top, and it's the same point on the other side.
-  spec (columns, rows) = (across.size - 1, up.size - 1)
-  prove nodes.size == rows + 1 and every row in nodes { row.size == columns + 1 }
-  prove bottom.size == columns + 1
-    and top.size == columns + 1
-    and left.size == rows + 1
-    and right.size == rows + 1
-  prove identical(left[0], bottom[0]) and identical(right[0], bottom[columns])
-  prove identical(left[rows], top[0]) and identical(right[rows], top[columns])
-  prove every k in 0..=columns { identical(nodes[0][k], bottom[k]) }
-  prove every k in 0..=columns { identical(nodes[rows][k], top[k]) }
-  prove every k in 0..=rows { identical(nodes[k][0], left[k]) }
-  prove every k in 0..=rows { identical(nodes[k][columns], right[k]) }
-
-  nodes
 }
 
 // A node that's on the straight line from its row's ends, but for its share of each bulge.
@@ -133,6 +123,37 @@ fn bulge(side: [Point], fractions: [F64]) -> List<Point> {
     proof sum_is_within(side[i], straight, 2e61, 4e61)
     side[i] - straight
   })
+}
+
+// The nodes lie on the curve, and the first and the last are its ends.
+pub spec fn Edge.follows(self, curve: [Point]) -> Bool {
+  @is_bounded()
+    and every k, node in @nodes { is_placed_on(node, curve, k == 0, k == @nodes.size - 1) }
+}
+
+spec fn Edge.is_bounded(self) -> Bool {
+  @nodes.size == @fractions.size and every node in @nodes { is_within(node, 4e60) }
+}
+
+spec fn Border.can_be_blended(self) -> Bool {
+  (@bottom.is_bounded() and @right.is_bounded() and @top.is_bounded() and @left.is_bounded())
+    and has_closed_corners(Region {
+      bottom: @bottom.nodes,
+      right: @right.nodes,
+      top: @top.nodes,
+      left: @left.nodes,
+    })
+}
+
+// The table's outer rows and columns are the border's nodes, to the bit.
+pub spec fn Border.surrounds(self, nodes: [List<Point>]) -> Bool {
+  (columns, rows) = (@bottom.nodes.size - 1, @left.nodes.size - 1)
+  (columns >= 0 and @top.nodes.size == columns + 1 and rows >= 0 and @right.nodes.size == rows + 1)
+    and (nodes.size == rows + 1 and every row in nodes { row.size == columns + 1 })
+    and (every k in 0..=columns { identical(nodes[0][k], @bottom.nodes[k]) })
+    and (every k in 0..=columns { identical(nodes[rows][k], @top.nodes[k]) })
+    and (every k in 0..=rows { identical(nodes[k][0], @left.nodes[k]) })
+    and every k in 0..=rows { identical(nodes[k][columns], @right.nodes[k]) }
 }
 
 // Each side's nodes lie on its curve, and the four corner nodes are the curves' ends.

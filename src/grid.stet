@@ -3,7 +3,7 @@
 part coarsening, fitting, misses, smoothing
 
 import ./arcs { is_best_left_blended }
-import ./blend { Fractions, blend, has_border_on }
+import ./blend { Border, Edge, blend, has_border_on }
 import ./cell { Quad }
 import ./distortion { Quarter, better_place }
 import ./errors { FillError }
@@ -141,14 +141,14 @@ fn Grid.blended(
 
   sides = outline(region, tolerance)
   walls.check(sides, columns, rows, crowding)
-  along = Fractions {
-    bottom: walls.fractions_along(:bottom, sides, columns, crowding),
-    right: walls.fractions_along(:right, sides, rows, crowding),
-    top: walls.fractions_along(:top, sides, columns, crowding),
-    left: walls.fractions_along(:left, sides, rows, crowding),
+  border = Border {
+    bottom: Edge.along(sides.bottom, walls.fractions_along(:bottom, sides, columns, crowding)),
+    right: Edge.along(sides.right, walls.fractions_along(:right, sides, rows, crowding)),
+    top: Edge.along(sides.top, walls.fractions_along(:top, sides, columns, crowding)),
+    left: Edge.along(sides.left, walls.fractions_along(:left, sides, rows, crowding)),
   }
 
-  nodes = blend(sides, along)
+  nodes = blend(border)
   column_lengths = List.filled_by(columns + 1, column => length(nodes.map(row => row[column])))
   row_lengths = nodes.map(row => length(row))
   var grid = Grid {
@@ -157,8 +157,8 @@ fn Grid.blended(
     nodes,
     is_clockwise: is_clockwise(sides),
     walls,
-    ideal_xs: along.across(),
-    ideal_ys: along.up(),
+    ideal_xs: border.across(),
+    ideal_ys: border.up(),
     column_lengths,
     row_lengths,
   }
