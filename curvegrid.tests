@@ -66,3 +66,14 @@ test "a wall that's refused says why" {
   expect wall_refusal(Walls { bottom: 0.1 }, crowding: Crowding { top: 5.0 })
     == "the bottom wall sets its own spacing, so there can't be crowding toward the top"
 }
+
+fn corner_refusal(columns: Int, corner_angle: F64) -> Text {
+  _ = Grid.fill(stretch(0), columns, 2, corner_angle: corner_angle) catch e { return "{e}" }
+  "accepted"
+}
+
+test "a corner or an angle that's refused says why" {
+  expect corner_refusal(2, 180.0) == "the corner angle isn't above 0 and under 180 degrees"
+  expect corner_refusal(1, 30.0)
+    == "the bottom side has too few nodes near its sharp corner at (1, 0.4)"
+}

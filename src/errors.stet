@@ -1,5 +1,5 @@
 // The ways that a call is refused.
-import ./geometry { max_coordinate }
+import ./geometry { Point, max_coordinate }
 import ./region { Side }
 import ./seam { BlockSide }
 
@@ -15,6 +15,8 @@ pub type FillError =
   | too_few_cells_from_wall(Side, Int)  // The wall, and the cells that lead away from it.
   | wall_too_high(Side, Side)           // The wall, and a side that meets it and is too short.
   | crowded_wall(Side, Side)            // The wall, and the side that there's crowding toward.
+  | bad_corner_angle
+  | corner_without_node(Side, Point)  // Its nearest node has to stay, or is another corner's.
 
 pub FillError is Shown {
   fn text(self) -> Text {
@@ -35,6 +37,9 @@ pub FillError is Shown {
         "the {wall.name} wall needs 3 or more cells leading away from it, but has {cells}"
       :wall_too_high(wall, side) => "the {side.name} side is shorter than its count of cells times the {wall.name} wall's height"
       :crowded_wall(wall, side) => "the {wall.name} wall sets its own spacing, so there can't be crowding toward the {side.name}"
+      :bad_corner_angle => "the corner angle isn't above 0 and under 180 degrees"
+      :corner_without_node(side, at) =>
+        "the {side.name} side has too few nodes near its sharp corner at ({at.x}, {at.y})"
     }
   }
 }

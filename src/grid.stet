@@ -9,8 +9,10 @@ import ./distortion { Quarter, better_place }
 import ./errors { FillError }
 import ./geometry { Point, can_be_node, distance, heading, length, mix }
 import ./layers { Layers }
+import ./pins { pinned_border }
 import ./region {
-  Region, Side, Tolerance, can_be_outlined, default_tolerance, is_clockwise, is_outline_of, outline,
+  Region, Side, Tolerance, aligned, can_be_outlined, default_tolerance, is_clockwise, is_outline_of,
+  outline,
 }
 import ./spacing { Crowding, is_usable }
 import ./turn { bisector }
@@ -61,7 +63,8 @@ pub type Grid {
 
 // Fills a region with `columns` by `rows` cells, and smooths them for up to `passes` passes. Ends
 // that are within `tolerance` times the region's perimeter of each other make a corner. A wall that
-// can't be met isn't refused, so look at `misses`.
+// can't be met isn't refused, so look at `misses`. Where a side turns by more than `corner_angle`
+// degrees, a node is put on the corner.
 pub fn Grid.fill(
   region: Region,
   columns: Int,
@@ -70,6 +73,7 @@ pub fn Grid.fill(
   passes: Size = default_passes,
   tolerance: Tolerance = default_tolerance,
   walls: Walls = Walls {},
+  corner_angle: F64? = none,
 ) -> Grid fails FillError {
   claim succeeds
     == (are_usable_counts(columns, rows)
@@ -92,14 +96,16 @@ pub fn Grid.fill(
   }
 
   // Smoothing keeps the blend's border, adds no folds to it, and leaves a settled one as it is.
-  claim if Grid.blended(region, columns, rows, crowding, tolerance, walls) returns blended {
+  claim if Grid.blended(
+    region, columns, rows, crowding, tolerance, walls, corner_angle,
+  ) returns blended {
     succeeds
       and has_same_border(result, blended)
       and result.folded_cells().size <= blended.folded_cells().size
       and if blended.is_settled or passes == 0 { identical(result, blended) }
   }
 
-  var grid = Grid.blended(region, columns, rows, crowding, tolerance, walls)
+  var grid = Grid.blended(region, columns, rows, crowding, tolerance, walls, corner_angle)
   grid.smooth(passes)
   grid
 }
@@ -111,6 +117,7 @@ fn Grid.blended(
   crowding: Crowding,
   tolerance: Tolerance,
   walls: Walls,
+  corner_angle: F64?,
 ) -> Grid fails FillError {
   claim succeeds
     == (are_usable_counts(columns, rows)
@@ -139,13 +146,19 @@ fn Grid.blended(
     if not 1.0 <= crowding.toward(side) <= F64.max_value() { fail :bad_crowding(side) }
   }
 
+  if corner_angle is some(angle) and not 0.0 < angle < 180.0 { fail :bad_corner_angle }
+
   sides = outline(region, tolerance)
   walls.check(sides, columns, rows, crowding)
-  border = Border {
+  var border = Border {
     bottom: Edge.along(sides.bottom, walls.fractions_along(:bottom, sides, columns, crowding)),
     right: Edge.along(sides.right, walls.fractions_along(:right, sides, rows, crowding)),
     top: Edge.along(sides.top, walls.fractions_along(:top, sides, columns, crowding)),
     left: Edge.along(sides.left, walls.fractions_along(:left, sides, rows, crowding)),
+  }
+
+  if corner_angle is some(angle) {
+    border = pinned_border(border, sides, aligned(region, tolerance), angle, walls)
   }
 
   nodes = blend(border)

@@ -32,8 +32,13 @@ pub fn outline(region: Region, tolerance: Tolerance) -> Region fails FillError {
   claim if succeeds { is_outline_of(result, region, tolerance) }
   claim succeeds == can_be_outlined(region, tolerance)
 
+  with_closed_corners(aligned(region, tolerance))
+}
+
+// Returns the region with its sides running as they do in its outline, but with no end moved.
+pub fn aligned(region: Region, tolerance: Tolerance) -> Region fails FillError {
   check_points(region)
-  with_closed_corners(turned_to_meet(region, tolerance * region.perimeter()))
+  turned_to_meet(region, tolerance * region.perimeter())
 }
 
 fn check_points(region: Region) fails FillError {

@@ -1,0 +1,115 @@
+import ./geometry { point, signed_area }
+import ./grid { Grid }
+import ./shapes { between, polyline, rectangle, step, transposed }
+import ./spacing { Crowding }
+
+fn are_at(nodes: [Point], pairs: [(F64, F64)]) -> Bool {
+  nodes.size == pairs.size and every i, at in polyline(pairs) { distance(nodes[i], at) < 1e-12 }
+}
+
+fn either_way(line: [Point]) -> List<Point> {
+  if each(false, true) { line.reversed() } else { copy line }
+}
+
+fn area(grid: Grid) -> F64 {
+  var total = 0.0
+  for row in 0..grid.rows {
+    (lower, upper) = (grid.nodes[row], grid.nodes[row + 1])
+    for i in 0..grid.columns {
+      total += signed_area([lower[i], lower[i + 1], upper[i + 1], upper[i]])
+    }
+  }
+
+  total
+}
+
+test "a step keeps its corners, however its bottom runs and even if a point is repeated" {
+  repeated = polyline([(0, 0), (1, 0), (1, 0), (1, 0.5), (3, 0.5)])
+  region = Region { ..step(), bottom: either_way(each(step().bottom, repeated)) }
+  grid = Grid.fill(region, 8, 4, corner_angle: 30.0)
+  bottom = grid.side(:bottom)
+  expect are_at(bottom[..2], [(0, 0), (0.5, 0)]) and bottom[2..4] == [point(1, 0), point(1, 0.5)]
+  expect are_at(bottom[4..], [(1.4, 0.5), (1.8, 0.5), (2.2, 0.5), (2.6, 0.5), (3, 0.5)])
+  expect are_at(grid.side(:top), List.filled_by(9, i => (0.375 * F64(i), 1.0)))
+  expect Grid.fill(region, 8, 4, corner_angle: 100.0).nodes == Grid.fill(region, 8, 4).nodes
+}
+
+test "a step that's a wall is met, and its cells cover just the step" {
+  grid = Grid.fill(step(), 60, 32, walls: Walls { bottom: 0.001 }, corner_angle: 30.0)
+  expect grid.nodes[0][17] == point(1, 0) and grid.nodes[0][26] == point(1, 0.5)
+  expect grid.folded_cells() == [] and grid.misses() == [] and (area(grid) - 2.0).abs() < 1e-12
+}
+
+test "a nozzle keeps its throat, and its inlet's corner if that's sharp enough" {
+  nozzle = between(polyline([(0, 0), (4, 0)]), polyline([(0, 1), (1, 1), (1.7, 0.3), (4, 0.9)]))
+  both = Grid.fill(nozzle, 40, 16, corner_angle: 30.0)
+  expect both.nodes[16][9] == point(1, 1) and both.nodes[16][18] == point(1.7, 0.3)
+
+  one = Grid.fill(nozzle, 40, 16, corner_angle: 50.0)
+  expect one.nodes[16][18] == point(1.7, 0.3) and not one.side(:top).has(point(1, 1))
+  expect both.folded_cells() == [] and one.folded_cells() == []
+}
+
+test "crowded cells keep their proportions as they're squeezed to a corner" {
+  ramp = between(polyline([(0, 0), (5.6, 0), (13.12, 5.64)]), polyline([(0, 10), (13.12, 10)]))
+  bottom = Grid.fill(ramp, 4, 4, Crowding { left: 8.0 }, corner_angle: 30.0).side(:bottom)
+  expect are_at(bottom, [(0, 0), (0.8, 0), (2.4, 0), (5.6, 0), (13.12, 5.64)])
+  expect bottom[3] == point(5.6, 0)
+}
+
+// The region between a left and a right side, with a straight bottom and top.
+fn beside(left: [(F64, F64)], right: [(F64, F64)]) -> Region {
+  transposed(between(polyline(left), polyline(right)))
+}
+
+test "the node that ends a wall's first cell stays, at either end of its side" {
+  region = beside([(0, 0), (0, 10), (3, 14)], [(8, 0), (8, 15)])
+  expected: List<(F64, F64)> = [(0, 0), (0, 1), (0, 4), (0, 10), (3, 14)]
+  grid = Grid.fill(region, 2, 4, walls: Walls { bottom: 1.0 }, corner_angle: 30.0)
+  expect are_at(grid.side(:left), expected) and grid.nodes[3][0] == point(0, 10)
+  expect are_at(grid.side(:right), [(8, 0), (8, 1), (8, 3), (8, 7), (8, 15)])
+
+  flipped = Region { ..region, bottom: region.top, top: region.bottom }
+  other = Grid.fill(flipped, 2, 4, walls: Walls { top: 1.0 }, corner_angle: 30.0)
+  expect are_at(other.side(:left), expected.reversed())
+}
+
+fn refusal(fill: fn() -> Grid fails FillError) -> FillError? {
+  _ = fill() catch e { return e }
+  none
+}
+
+test "a step is refused unless it has a node for each corner" {
+  expect Grid.fill(step(), 4, 4, corner_angle: 30.0).nodes[0][1..3] == step().bottom[1..3]
+
+  found = refusal(() => Grid.fill(step(), each(3, 1), 4, corner_angle: 30.0))
+  expect found is some(:corner_without_node(:bottom, at)) and step().bottom[1..3].has(at)
+}
+
+test "an angle is refused unless it's above 0 and under 180, even if no side turns" {
+  region = each(step(), rectangle(0, 0, 1, 1))
+  for angle in [0.0, -5.0, 180.0, F64.nan(), F64.infinity()] {
+    expect Grid.fill(region, 4, 4, corner_angle: angle) fails :bad_corner_angle
+  }
+
+  for angle in [F64.from_bits(1), 179.999] {
+    expect refusal(() => Grid.fill(region, 4, 4, corner_angle: angle)) is none
+  }
+}
+
+test "a corner whose nearest node ends a wall's first cell is refused" {
+  (region, walls) =
+    (beside([(0, 0), (0, 1.5), (8.1, 12.3)], [(12, 0), (12, 15)]), Walls { bottom: 1.0 })
+  expect refusal(() => Grid.fill(region, 2, 4, walls: walls, corner_angle: 30.0))
+    == :corner_without_node(:left, point(0, 1.5))
+  expect refusal(() => Grid.fill(region, 2, 4, walls: walls)) is none
+}
+
+test "closing a gap doesn't make a corner of a repeated end, or of a turn of just the angle" {
+  bottom = each([point(0, 0)] + step().bottom, step().bottom)
+  region = Region { ..step(), bottom: either_way(bottom), left: [point(0, 1e-7), point(0, 1)] }
+  expect Grid.fill(region, 8, 4, corner_angle: 30.0).nodes[0][2..4] == step().bottom[1..3]
+
+  lower = Region { ..region, left: [point(0, each(1e-7, -1e-7)), point(0, 1)] }
+  expect Grid.fill(lower, 8, 4, corner_angle: 90.0).nodes == Grid.fill(lower, 8, 4).nodes
+}
