@@ -2,9 +2,14 @@
 import ./blend { Border, Edge }
 import ./corners { sharp_corners }
 import ./errors { FillError }
-import ./geometry { Point, distance }
+import ./geometry { Point, distance, point }
 import ./region { Region, Side }
 import ./walls { Walls, neighbors }
+
+// Two nodes are as near if they differ by less than both of these shares, of the side and of the
+// cell between them. The first allows for the rounding in the length of a million segments.
+const side_rounding = 1e-10
+const cell_rounding = 1e-3
 
 // A node, and the position in its side of the corner that it's moved onto.
 data Pin { node: Int, corner: Int }
@@ -32,9 +37,14 @@ fn pinned(edge: Edge, side: Side, line: [Point], corners: [Int], walls: Walls) -
 
   along = fractions_of(line)
   var anchors = staying(edge.fractions, side, walls), pins = List<Pin>()
-  for corner in corners {
-    node = nearest_node(edge.fractions, along[corner])
-    if anchors[node] is not none { fail :corner_without_node(side, line[corner]) }
+
+  // Each corner takes the first node that it can, which leaves the most for those that follow. Two
+  // blocks that share this side have to choose alike, so both start from the same end.
+  is_backward = runs_backward(edge.nodes)
+  for corner in in_order(corners, is_backward) {
+    nearest = in_order(nearest_nodes(edge.fractions, along[corner]), is_backward)
+    node = nearest.first_where(it => anchors[it] is none)
+      else fail :corner_without_node(side, line[corner])
     anchors[node] = along[corner]
     pins.push(Pin { node, corner })
   }
@@ -64,9 +74,27 @@ fn staying(fractions: [F64], side: Side, walls: Walls) -> List<F64?> {
   List.filled_by(fractions.size, k => if first < k < last { none } else { some(fractions[k]) })
 }
 
-fn nearest_node(fractions: [F64], goal: F64) -> Int {
+// The node that's nearest some fraction of the way along, or the two that are as near.
+fn nearest_nodes(fractions: [F64], goal: F64) -> List<Int> {
   low = fractions[1..fractions.size - 1].partition_point(it => it < goal)
-  if fractions[low + 1] - goal < goal - fractions[low] { low + 1 } else { low }
+  (back, ahead) = (goal - fractions[low], fractions[low + 1] - goal)
+  if (back - ahead).abs() <= min(side_rounding, cell_rounding * (back + ahead)) {
+    return [low, low + 1]
+  }
+
+  if ahead < back { [low + 1] } else { [low] }
+}
+
+// Picks out one of the two ways that a side can run, even if it's closed. It compares the side's
+// halves in a direction that no drawing favors, so that rounding doesn't decide.
+fn runs_backward(nodes: [Point]) -> Bool {
+  var offset = point(0, 0)
+  for k in 0..nodes.size / 2 { offset += nodes[nodes.size - 1 - k] - nodes[k] }
+  offset.dot(point(1.0.cos(), 1.0.sin())) < 0.0
+}
+
+fn in_order(positions: [Int], is_backward: Bool) -> List<Int> {
+  if is_backward { positions.reversed() } else { copy positions }
 }
 
 // Puts each node that has an anchor there, and scales the cells between two of them by one factor.

@@ -1,5 +1,7 @@
 import ./geometry { point, signed_area }
 import ./grid { Grid }
+import ./mesh { Mesh }
+import ./seam { Block, Seam }
 import ./shapes { between, polyline, rectangle, step, transposed }
 import ./spacing { Crowding }
 
@@ -112,4 +114,78 @@ test "closing a gap doesn't make a corner of a repeated end, or of a turn of jus
 
   lower = Region { ..region, left: [point(0, each(1e-7, -1e-7)), point(0, 1)] }
   expect Grid.fill(lower, 8, 4, corner_angle: 90.0).nodes == Grid.fill(lower, 8, 4).nodes
+}
+
+test "of two nodes that are as near, a corner takes the one that avoids a refusal" {
+  (line, columns) = each(
+    (polyline([(0, 0), (0.5, 0), (0.5, -2.5)]), 3),
+    (polyline([(0, 0), (1.5, 0), (1.5, -1), (3, -1)]), 4),
+    (polyline([(0, 0), (1.5, 0), (1.5, -0.5), (4.5, -0.5)]), 5),
+    (polyline([(0, 0), (2, 0), (2, -0.5), (4.5, -0.5)]), 5),
+  )
+
+  scale = each(1.0, 0.1, 0.7)
+  bottom = either_way(line.map(at => at * scale))
+  grid = Grid.fill(between(bottom, [point(5, 5)]), columns, 2, passes: 0, corner_angle: 30.0)
+  expect bottom.all(at => grid.side(:bottom).has(at))
+}
+
+test "a node that's nearer by more than rounding is the one that moves, however thin the cells" {
+  (shift, node) = each((-1e-8, 1), (1e-8, 2))
+  bottom = polyline([(0, 0), (1.5 + shift, 0), (1.5 + shift, shift - 1.5)])
+  grid = Grid.fill(between(bottom, [point(5, 5)]), 3, 2, corner_angle: 30.0)
+  expect grid.nodes[0][node] == bottom[1]
+
+  region = beside([(0, 0), (0, 1.1e-12), (-1, 1)], [(1, 0), (1, 1)])
+  expect Grid.fill(
+    region,
+    2,
+    100,
+    walls: Walls { bottom: 1e-12 },
+    corner_angle: 30.0,
+  ) fails :corner_without_node(:left, _)
+}
+
+// Fills a block on each side of a line, running opposite ways along it, and joins them.
+fn expect_joined(west: Region, east: Region, rows: Int, floor: F64?, roof: F64?) {
+  ours = Grid.fill(
+    west,
+    2,
+    rows,
+    passes: 0,
+    walls: Walls { bottom: floor, top: roof },
+    corner_angle: 30.0,
+  )
+  theirs = Grid.fill(
+    east,
+    2,
+    rows,
+    passes: 0,
+    walls: Walls { bottom: roof, top: floor },
+    corner_angle: 30.0,
+  )
+  blocks = [Block { name: "a", grid: ours }, Block { name: "b", grid: theirs }]
+  mesh = Mesh.join(blocks, [Seam("a", :right, "b", :left)], tolerance: 1e-10)
+  expect mesh.blocks[0].grid.side(:right) == mesh.blocks[1].grid.side(:left).reversed()
+}
+
+test "blocks that run opposite ways along a side join, even if its corner is between two nodes" {
+  steps = each(1, 7, 50_000)
+  shared = List.filled_by(2 * steps + 1, i => {
+    y = F64(i - steps) / F64(steps)
+    point(0.1 + 0.7 * y.abs(), 0.3 + y)
+  })
+
+  (first, last) = (shared[0], shared[2 * steps])
+  west = transposed(between([point(-3, first.y), point(-3, last.y)], shared))
+  east = transposed(between(shared.reversed(), [point(3, last.y), point(3, first.y)]))
+  height = each(none, some(0.001))
+  expect_joined(west, east, each(5, 6, 11), height, height)
+}
+
+test "rings that run opposite ways join, even if their corners are between two nodes" {
+  square = polyline([(1, 0), (1, 1), (-1, 1), (-1, -1), (1, -1), (1, 0)])
+  west = transposed(between(square.map(at => at * 0.1), square.map(at => at * 0.3)))
+  east = transposed(between(west.right.reversed(), square.reversed()))
+  expect_joined(west, east, each(12, 20, 28), none, none)
 }
