@@ -1,8 +1,11 @@
+import arrays
+import math
 import ./geometry { point, signed_area }
 import ./grid { Grid }
 import ./mesh { Mesh }
+import ./region { aligned, default_tolerance }
 import ./seam { Block, Seam }
-import ./shapes { between, polyline, rectangle, step, transposed }
+import ./shapes { Scribble, between, polyline, rectangle, step, transposed }
 import ./spacing { Crowding }
 
 fn are_at(nodes: [Point], pairs: [(F64, F64)]) -> Bool {
@@ -146,24 +149,13 @@ test "a node that's nearer by more than rounding is the one that moves, however 
   ) fails :corner_without_node(:left, _)
 }
 
+fn block(region: Region, rows: Int, bottom: F64?, top: F64?) -> Grid {
+  Grid.fill(region, 2, rows, passes: 0, walls: Walls { bottom, top }, corner_angle: 30.0)
+}
+
 // Fills a block on each side of a line, running opposite ways along it, and joins them.
 fn expect_joined(west: Region, east: Region, rows: Int, floor: F64?, roof: F64?) {
-  ours = Grid.fill(
-    west,
-    2,
-    rows,
-    passes: 0,
-    walls: Walls { bottom: floor, top: roof },
-    corner_angle: 30.0,
-  )
-  theirs = Grid.fill(
-    east,
-    2,
-    rows,
-    passes: 0,
-    walls: Walls { bottom: roof, top: floor },
-    corner_angle: 30.0,
-  )
+  (ours, theirs) = (block(west, rows, floor, roof), block(east, rows, roof, floor))
   blocks = [Block { name: "a", grid: ours }, Block { name: "b", grid: theirs }]
   mesh = Mesh.join(blocks, [Seam("a", :right, "b", :left)], tolerance: 1e-10)
   expect mesh.blocks[0].grid.side(:right) == mesh.blocks[1].grid.side(:left).reversed()
@@ -188,4 +180,174 @@ test "rings that run opposite ways join, even if their corners are between two n
   west = transposed(between(square.map(at => at * 0.1), square.map(at => at * 0.3)))
   east = transposed(between(west.right.reversed(), square.reversed()))
   expect_joined(west, east, each(12, 20, 28), none, none)
+}
+
+type Cells = Int where 3 <= it <= 60
+type Pick = Int where 0 <= it < 4
+
+// These are whole numbers, so that many corners fall halfway between two nodes.
+test "any staircase is refused for both blocks that share it, or joins" (
+  moves: [(Pick, Pick); 3],
+  rows: Cells,
+  walls: (Pick, Pick),
+) {
+  var shared: List<Point> = [point(0, 0), point(0, 2)]
+  for (across, up) in moves {
+    shared.push(shared[shared.size - 1] + point(F64(across - 1), 0))
+    shared.push(shared[shared.size - 1] + point(0, F64(up + 1)))
+  }
+
+  top = shared[shared.size - 1].y
+  west = transposed(between([point(-9, 0), point(-9, top)], shared))
+  east = transposed(between(shared.reversed(), [point(9, top), point(9, 0)]))
+  heights: List<F64?> = [none, none, 0.05, 1e-9]
+  (floor, roof) = (heights[walls.0], heights[walls.1])
+  if refusal(() => block(west, rows, floor, roof)) is some(error) {
+    expect error is :corner_without_node(:right, _)
+    expect block(east, rows, roof, floor) fails :corner_without_node(:left, _)
+  } else {
+    expect_joined(west, east, rows, floor, roof)
+  }
+}
+
+// What the rules give for one side, or that rounding could decide it.
+type Plain = nodes(List<Point>, List<Int>) | refused(List<Point>) | unsure
+
+// A plain version of the rules, which works in lengths and bearings. The nodes that are `fixed`
+// have to stay. It lists the nodes and which are on corners, or the corners that have no node.
+fn plainly(given: [Point], fractions: [F64], fixed: [Int], angle: F64) -> Plain {
+  var curve = copy given
+  curve.dedup()
+
+  steps = List.filled_by(curve.size - 1, i => curve[i + 1] - curve[i])
+  lengths = List.filled_by(curve.size, i => math.sum_of(steps[..i], it => it.x.hypot(it.y)))
+  spaced = fractions.map(it => it * lengths[steps.size])
+  var claims = List<(Int, Int)>()
+  for i in 1..steps.size {
+    change =
+      (steps[i].y.atan2(steps[i].x) - steps[i - 1].y.atan2(steps[i - 1].x)).abs().to_degrees()
+    turn = min(change, 360.0 - change)
+    if (turn - angle).abs() < 1e-9 { return :unsure }
+    if turn < angle { continue }
+
+    gaps = spaced.map(it => (it - lengths[i]).abs())
+    node = gaps.find_min_by(it => it) else panic("a side has nodes")
+    if gaps.count(it => it < gaps[node] + 1e-7) > 1 { return :unsure }
+    claims.push((node, i))
+  }
+
+  lost = claims.filter(((node, _)) => fixed.has(node) or claims.count(it => it.0 == node) > 1)
+  if not lost.is_empty() { return :refused(lost.map(it => curve[it.1])) }
+
+  anchors =
+    (fixed.map(k => (k, spaced[k])) + claims.map(((k, i)) => (k, lengths[i]))).sorted_by(it => it.0)
+  nodes = List.filled_by(spaced.size, k => {
+    if claims.first_where(it => it.0 == k) is some((_, i)) { return curve[i] }
+    (a, from) = anchors.last_where(it => it.0 <= k) else panic("the start stays")
+    (b, to) = anchors.first_where(it => it.0 >= k) else panic("the end stays")
+    factor = if claims.is_empty() or a == b { 1.0 } else { (to - from) / (spaced[b] - spaced[a]) }
+    goal = from + factor * (spaced[k] - spaced[a])
+    i = lengths[..steps.size].find_last_where(it => it <= goal) else return curve[0]
+    curve[i] + steps[i] * ((goal - lengths[i]) / (lengths[i + 1] - lengths[i]))
+  })
+
+  :nodes(nodes, claims.map(it => it.0))
+}
+
+fn expect_as_plain(
+  region: Region,
+  columns: Int,
+  rows: Int,
+  crowding: Crowding,
+  walls: Walls,
+  angle: F64,
+) {
+  without = Grid.fill(region, columns, rows, crowding, 0, walls: walls) catch _ { return }
+  sides = aligned(region, default_tolerance)
+  answers = Side.all.map(side => {
+    (cells, (start, end)) = (without.cells_along(side), neighbors(side))
+    var fixed: List<Int> = [0, cells]
+    if walls.height(start) is not none { fixed.push(1) }
+    if walls.height(end) is not none { fixed.push(cells - 1) }
+    plainly(sides.side(side), walls.fractions_along(side, sides, cells, crowding), fixed, angle)
+  })
+
+  grid = Grid.fill(region, columns, rows, crowding, 1, walls: walls, corner_angle: angle) catch e {
+    :corner_without_node(side, at) = e else fail e
+    answer = answers[Int(side)]
+    expect answer is :unsure or (answer is :refused(corners) and corners.has(at))
+    return
+  }
+
+  for side in Side.all {
+    expect answers[Int(side)] is not :refused(_)
+    :nodes(nodes, on_corners) = answers[Int(side)] else continue
+    found = grid.side(side)
+    expect every k, node in nodes { distance(found[k], node) < 1e-9 }
+    expect on_corners.all(k => found[k] == nodes[k])
+    if on_corners.is_empty() { expect found == without.side(side) }
+  }
+}
+
+test "any four curves are spaced or refused as a plain version of the rules has it" (
+  scribble: Scribble,
+  counts: (Cells, Cells),
+  picks: [Pick; 4],
+  angle: Pick,
+) {
+  // With more bends than this, nearly every region would be refused.
+  region = Scribble {
+    ..scribble,
+    bends: arrays.map(scribble.bends, it => copy it.first_items(2)),
+  }.region()
+
+  ratios = picks.map(pick => [1.0, 1.0, 3.0, 50.0][pick])
+  heights = picks.map(pick => [none, none, some(1e-3), some(1e-5)][pick])
+  (crowding, walls) = each(
+    (Crowding { bottom: ratios[0], right: ratios[1], top: ratios[2], left: ratios[3] }, Walls {}),
+    (
+      Crowding {},
+      Walls { bottom: heights[0], right: heights[1], top: heights[2], left: heights[3] },
+    ),
+  )
+
+  expect_as_plain(region, counts.0, counts.1, crowding, walls, [1.0, 30.0, 100.0, 170.0][angle])
+}
+
+// The side only goes right or up, so its nodes are on it and in order if they do too.
+test "nodes stay on their side and in order, however thin the cells and short the steps" (
+  steps: [Pick; 4],
+  columns: Cells,
+  ends: (Pick, Pick),
+  scale: Pick,
+) {
+  size = [1.0, 1e59, 1e-160, 1e-300][scale]
+  var bottom: List<Point> = [point(0, 0)]
+  for i, pick in steps {
+    move = size * [1.0, 0.37, 1e-15, 1e-30][pick]
+    bottom.push(bottom[i] + if i % 2 == 0 { point(move, 0) } else { point(0, move) })
+  }
+
+  ratios = [1.0, 1e5, 1e40, F64.max_value()]
+  crowding = Crowding { left: ratios[ends.0], right: ratios[ends.1] }
+  region = between(bottom, [point(-size, size)])
+  grid = Grid.fill(region, columns, 2, crowding, 2, 0.0, corner_angle: 30.0) catch e {
+    expect e is :corner_without_node(:bottom, at) and bottom[1..4].has(at)
+    return
+  }
+
+  nodes = grid.side(:bottom)
+  expect sharp_corners(bottom, 30.0).all(corner => nodes.has(bottom[corner]))
+  expect nodes.all(node => bottom.any(at => node.x == at.x or node.y == at.y))
+  expect every k in 1..nodes.size {
+    nodes[k - 1].x <= nodes[k].x and nodes[k - 1].y <= nodes[k].y
+  }
+}
+
+test "a corner that both ends of its side are moved onto is refused" {
+  spike = polyline([(-0.001, 0), (0, 0), (0, 0.001)])
+  region = Region { bottom: spike, top: [point(0, 0)], left: [point(0, 0)], right: [point(0, 0)] }
+  expect Grid.fill(region, 4, 4, tolerance: 0.9, corner_angle: 30.0) fails :corner_without_node(
+    :bottom, _,
+  )
 }
