@@ -49,10 +49,25 @@ fn pinned(edge: Edge, side: Side, line: [Point], corners: [Int], walls: Walls) -
     pins.push(Pin { node, corner })
   }
 
-  // A fraction only finds its corner to within rounding.
-  var moved = Edge.along(line, stretched(edge.fractions, anchors))
-  for pin in pins { moved.nodes[pin.node] = line[pin.corner] }
-  moved
+  pins.sort_by(pin => pin.node)
+  on_corners(Edge.along(line, stretched(edge.fractions, anchors)), line, pins)
+}
+
+// A fraction only finds a corner to within rounding, so this puts its node exactly there. Any
+// neighbors that are within rounding of it go there too, since they could be on its wrong side.
+fn on_corners(take edge: Edge, line: [Point], pins: [Pin]) -> Edge {
+  for i, pin in pins {
+    before = if i > 0 { pins[i - 1].node } else { 0 }
+    after = if i + 1 < pins.size { pins[i + 1].node } else { edge.nodes.size - 1 }
+    goal = edge.fractions[pin.node]
+    for k in before + 1..after {
+      if k == pin.node or (edge.fractions[k] - goal).abs() <= 2.0 * F64.epsilon() * goal {
+        edge.nodes[k] = line[pin.corner]
+      }
+    }
+  }
+
+  edge
 }
 
 // How far along a line each of its own points is.

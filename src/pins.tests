@@ -351,3 +351,12 @@ test "a corner that both ends of its side are moved onto is refused" {
     :bottom, _,
   )
 }
+
+test "nodes that rounding can't tell from a corner don't pass it" {
+  bottom = polyline([(0, 0), (1, 0), (1, 2), (1.0 + F64.epsilon(), 2)])
+  (region, crowding) = (between(bottom, [point(-1, 1)]), Crowding { left: 1e20, right: 1e20 })
+  nodes = Grid.fill(region, 57, 1, crowding, 0, corner_angle: 30.0).side(:bottom)
+  expect every k in 1..nodes.size {
+    nodes[k - 1].x <= nodes[k].x and nodes[k - 1].y <= nodes[k].y
+  }
+}
