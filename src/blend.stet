@@ -69,20 +69,40 @@ pub fn blend(border: Border) -> List<List<Point>> {
   (across, up) = (border.across(), border.up())
 
   // The formula would give the border too, but only to within rounding.
-  List.filled_by(up.size, row => List.filled_by(across.size, column => {
-    if row == 0 { return bottom.nodes[column] }
-    if row == up.size - 1 { return top.nodes[column] }
-    if column == 0 { return left.nodes[row] }
-    if column == across.size - 1 { return right.nodes[row] }
-    inner_node(
-      left.nodes[row],
-      right.nodes[row],
-      fraction_from(bottom.fractions[column], top.fractions[column], up[row]),
-      bottom_bulge[column],
-      top_bulge[column],
-      fraction_from(left.fractions[row], right.fractions[row], across[column]),
-    )
-  }))
+  nodes = List.filled_by(up.size, row => {
+    if row == 0 { return copy bottom.nodes }
+    if row == up.size - 1 { return copy top.nodes }
+    List.filled_by(across.size, column => {
+      if column == 0 { return left.nodes[row] }
+      if column == across.size - 1 { return right.nodes[row] }
+      inner_node(
+        left.nodes[row],
+        right.nodes[row],
+        fraction_from(bottom.fractions[column], top.fractions[column], up[row]),
+        bottom_bulge[column],
+        top_bulge[column],
+        fraction_from(left.fractions[row], right.fractions[row], across[column]),
+      )
+    })
+  })
+
+  // A corner is taken from the bottom or the top, and it's the same point on the other side.
+  spec (columns, rows) = (across.size - 1, up.size - 1)
+  prove nodes.size == rows + 1 and every row in nodes { row.size == columns + 1 }
+  prove bottom.nodes.size == columns + 1 and left.nodes.size == rows + 1
+  prove identical(left.nodes[0], bottom.nodes[0])
+  prove identical(right.nodes[0], bottom.nodes[columns])
+  prove identical(left.nodes[rows], top.nodes[0])
+  prove identical(right.nodes[rows], top.nodes[columns])
+  prove every k in 0..=columns { identical(nodes[0][k], bottom.nodes[k]) }
+  prove every k in 0..=columns { identical(nodes[rows][k], top.nodes[k]) }
+  prove every k in 1..rows { identical(nodes[k][0], left.nodes[k]) }
+  prove every k in 1..rows { identical(nodes[k][columns], right.nodes[k]) }
+  prove identical(nodes[0][0], left.nodes[0]) and identical(nodes[rows][0], left.nodes[rows])
+  prove identical(nodes[0][columns], right.nodes[0])
+  prove identical(nodes[rows][columns], right.nodes[rows])
+
+  nodes
 }
 
 // A node that's on the straight line from its row's ends, but for its share of each bulge.
@@ -129,6 +149,11 @@ fn bulge(side: [Point], fractions: [F64]) -> List<Point> {
 pub spec fn Edge.follows(self, curve: [Point]) -> Bool {
   @is_bounded()
     and every k, node in @nodes { is_placed_on(node, curve, k == 0, k == @nodes.size - 1) }
+}
+
+pub spec fn Border.follows(self, sides: Region) -> Bool {
+  (@bottom.follows(sides.bottom) and @right.follows(sides.right))
+    and (@top.follows(sides.top) and @left.follows(sides.left))
 }
 
 spec fn Edge.is_bounded(self) -> Bool {

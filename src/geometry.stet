@@ -136,6 +136,13 @@ pub spec fn lies_on(at: Point, line: [Point]) -> Bool {
   any i in 0..line.size { lies_between(at, line[i], line[min(i + 1, line.size - 1)]) }
 }
 
+pub proof fn own_point_lies_on(line: [Point], at: Int) {
+  require 0 <= at < line.size
+  claim lies_on(line[at], line)
+
+  prove lies_on(line[at], line) by { unfold lies_on(line[at], line) }
+}
+
 // It's off the segment by no more than the rounding of this formula.
 spec fn lies_between(at: Point, from: Point, to: Point) -> Bool {
   identical(at, from) or identical(at, to) or any t: F64 {

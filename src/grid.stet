@@ -5,6 +5,7 @@ part coarsening, fitting, misses, smoothing
 import ./arcs { is_best_left_blended }
 import ./blend { Border, Edge, blend, has_border_on }
 import ./cell { Quad }
+import ./corners { corners_stay_on_border, has_corner_at, has_corners_on_border }
 import ./distortion { Quarter, better_place }
 import ./errors { FillError }
 import ./geometry { Point, can_be_node, distance, heading, length, mix }
@@ -75,12 +76,24 @@ pub fn Grid.fill(
   walls: Walls = Walls {},
   corner_angle: F64? = none,
 ) -> Grid fails FillError {
-  claim succeeds
+  claim (succeeds or fails :corner_without_node(_, _))
     == (are_usable_counts(columns, rows)
       and is_usable(crowding)
+      and (corner_angle is none or (corner_angle is some(angle) and 0.0 < angle < 180.0))
       and can_be_outlined(region, tolerance)
       and outline(region, tolerance) returns sides
       and are_usable_walls(walls, sides, columns, rows, crowding))
+  claim if fails :corner_without_node(side, at) {
+    corner_angle is some(angle)
+      and aligned(region, tolerance) returns drawn
+      and has_corner_at(drawn.side(side), at, angle)
+  }
+
+  claim if succeeds and corner_angle is some(angle) {
+    aligned(region, tolerance) returns drawn
+      and has_corners_on_border(result.nodes, columns, rows, drawn, angle)
+  }
+
   claim if succeeds { result.columns == columns and result.rows == rows }
   claim if succeeds { identical(result.walls, walls) }
 
@@ -119,12 +132,24 @@ fn Grid.blended(
   walls: Walls,
   corner_angle: F64?,
 ) -> Grid fails FillError {
-  claim succeeds
+  claim (succeeds or fails :corner_without_node(_, _))
     == (are_usable_counts(columns, rows)
       and is_usable(crowding)
+      and (corner_angle is none or (corner_angle is some(angle) and 0.0 < angle < 180.0))
       and can_be_outlined(region, tolerance)
       and outline(region, tolerance) returns sides
       and are_usable_walls(walls, sides, columns, rows, crowding))
+  claim if fails :corner_without_node(side, at) {
+    corner_angle is some(angle)
+      and aligned(region, tolerance) returns drawn
+      and has_corner_at(drawn.side(side), at, angle)
+  }
+
+  claim if succeeds and corner_angle is some(angle) {
+    aligned(region, tolerance) returns drawn
+      and has_corners_on_border(result.nodes, columns, rows, drawn, angle)
+  }
+
   claim if succeeds { result.columns == columns and result.rows == rows }
   claim if succeeds {
     identical(result.walls, walls) and result.passes_due == default_passes
@@ -162,6 +187,16 @@ fn Grid.blended(
   }
 
   nodes = blend(border)
+  prove border.follows(sides)
+  prove has_border_on(nodes, columns, rows, sides)
+  prove if corner_angle is some(angle) and aligned(region, tolerance) returns drawn {
+    has_corners_on_border(nodes, columns, rows, drawn, angle)
+  } by {
+    if corner_angle is some(angle) and aligned(region, tolerance) returns drawn {
+      corners_stay_on_border(nodes, border, drawn, angle)
+    }
+  }
+
   column_lengths = List.filled_by(columns + 1, column => length(nodes.map(row => row[column])))
   row_lengths = nodes.map(row => length(row))
   var grid = Grid {

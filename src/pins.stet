@@ -1,9 +1,9 @@
 // Moves the nearest border node onto each sharp corner, and fits the other cells in between.
 import ./blend { Border, Edge }
-import ./corners { sharp_corners }
+import ./corners { has_corner_at, is_sharp_corner, keeps_corners, sharp_corners }
 import ./errors { FillError }
-import ./geometry { Point, distance, point }
-import ./region { Region, Side }
+import ./geometry { Point, distance, is_in_range, own_point_lies_on, point }
+import ./region { Region, Side, has_corners_from, has_points_in_range, has_same_middle }
 import ./walls { Walls, neighbors }
 
 // Two nodes are as near if they differ by less than both of these shares, of the side and of the
@@ -23,16 +23,40 @@ pub fn pinned_border(
   angle: F64,
   walls: Walls,
 ) -> Border fails FillError {
+  proved require has_points_in_range(sides), has_corners_from(sides, drawn), border.follows(sides)
+  claim if succeeds { result.follows(sides) }
+  claim if succeeds {
+    is_pinned(result.bottom, border.bottom, drawn.bottom, angle)
+      and is_pinned(result.right, border.right, drawn.right, angle)
+      and is_pinned(result.top, border.top, drawn.top, angle)
+      and is_pinned(result.left, border.left, drawn.left, angle)
+  }
+
+  claim if fails {
+    fails :corner_without_node(side, at) and has_corner_at(drawn.side(side), at, angle)
+  }
+
   Border {
-    bottom: pinned(border.bottom, :bottom, sides.bottom, sharp_corners(drawn.bottom, angle), walls),
-    right: pinned(border.right, :right, sides.right, sharp_corners(drawn.right, angle), walls),
-    top: pinned(border.top, :top, sides.top, sharp_corners(drawn.top, angle), walls),
-    left: pinned(border.left, :left, sides.left, sharp_corners(drawn.left, angle), walls),
+    bottom: pinned(border.bottom, :bottom, sides.bottom, drawn.bottom, angle, walls),
+    right: pinned(border.right, :right, sides.right, drawn.right, angle, walls),
+    top: pinned(border.top, :top, sides.top, drawn.top, angle, walls),
+    left: pinned(border.left, :left, sides.left, drawn.left, angle, walls),
   }
 }
 
-fn pinned(edge: Edge, side: Side, line: [Point], corners: [Int], walls: Walls) -> Edge
+fn pinned(edge: Edge, side: Side, line: [Point], drawn: [Point], angle: F64, walls: Walls) -> Edge
     fails FillError {
+  proved require every at in line { is_in_range(at) }
+  proved require has_same_middle(line, drawn), edge.follows(line)
+  claim if succeeds {
+    result.follows(line) and is_pinned(result, edge, drawn, angle)
+  }
+
+  claim if fails {
+    fails :corner_without_node(named, at) and named == side and has_corner_at(drawn, at, angle)
+  }
+
+  corners = sharp_corners(drawn, angle)
   if corners.is_empty() { return edge }
 
   along = fractions_of(line)
@@ -41,7 +65,19 @@ fn pinned(edge: Edge, side: Side, line: [Point], corners: [Int], walls: Walls) -
   // Each corner takes the first node that it can, which leaves the most for those that follow. Two
   // blocks that share this side have to choose alike, so both start from the same end.
   is_backward = runs_backward(edge.nodes)
-  for corner in in_order(corners, is_backward) {
+  ordered = in_order(corners, is_backward)
+  for i, corner in ordered {
+    invariant anchors.size == edge.nodes.size and pins.size == i
+    invariant if anchors.size > 0 {
+      anchors[0] is not none and anchors[anchors.size - 1] is not none
+    }
+
+    invariant every j, pin in pins {
+      pin.corner == ordered[j] and 0 < pin.node < anchors.size - 1 and anchors[pin.node] is not none
+    }
+
+    invariant have_own_nodes(pins)
+
     nearest = in_order(nearest_nodes(edge.fractions, along[corner]), is_backward)
     node = nearest.first_where(it => anchors[it] is none)
       else fail :corner_without_node(side, line[corner])
@@ -49,25 +85,45 @@ fn pinned(edge: Edge, side: Side, line: [Point], corners: [Int], walls: Walls) -
     pins.push(Pin { node, corner })
   }
 
-  pins.sort_by(pin => pin.node)
-  on_corners(Edge.along(line, stretched(edge.fractions, anchors)), line, pins)
+  // A fraction only finds its corner to within rounding.
+  var moved = Edge.along(line, stretched(edge.fractions, anchors))
+  gather_neighbors(edit moved, line, pins.sorted_by(pin => pin.node))
+  for i, pin in pins {
+    invariant moved.follows(line) and moved.nodes.size == edge.nodes.size
+    invariant every j in 0..i { identical(moved.nodes[pins[j].node], line[pins[j].corner]) }
+
+    proof own_point_lies_on(line, pin.corner)
+    moved.nodes[pin.node] = line[pin.corner]
+  }
+
+  moved
 }
 
-// A fraction only finds a corner to within rounding, so this puts its node exactly there. Any
-// neighbors that are within rounding of it go there too, since they could be on its wrong side.
-fn on_corners(take edge: Edge, line: [Point], pins: [Pin]) -> Edge {
+// Puts any nodes that are within rounding of a corner on it, since they could be on its wrong side.
+fn gather_neighbors(edit edge: Edge, line: [Point], pins: [Pin]) {
+  proved require every at in line { is_in_range(at) }
+  proved require every pin in pins {
+    0 < pin.node < edge.nodes.size and 0 <= pin.corner < line.size
+  }
+
+  proved require edge.follows(line)
+  claim edge.follows(line) and edge.nodes.size == (old edge).nodes.size
+
   for i, pin in pins {
+    invariant edge.follows(line) and edge.nodes.size == (old edge).nodes.size
+
     before = if i > 0 { pins[i - 1].node } else { 0 }
     after = if i + 1 < pins.size { pins[i + 1].node } else { edge.nodes.size - 1 }
     goal = edge.fractions[pin.node]
+    proof own_point_lies_on(line, pin.corner)
     for k in before + 1..after {
-      if k == pin.node or (edge.fractions[k] - goal).abs() <= 2.0 * F64.epsilon() * goal {
+      invariant edge.follows(line) and edge.nodes.size == (old edge).nodes.size
+
+      if (edge.fractions[k] - goal).abs() <= 2.0 * F64.epsilon() * goal {
         edge.nodes[k] = line[pin.corner]
       }
     }
   }
-
-  edge
 }
 
 // How far along a line each of its own points is.
@@ -109,13 +165,21 @@ fn runs_backward(nodes: [Point]) -> Bool {
 }
 
 fn in_order(positions: [Int], is_backward: Bool) -> List<Int> {
+  claim every position: Int { result.has(position) == positions.has(position) }
+
   if is_backward { positions.reversed() } else { copy positions }
 }
 
 // Puts each node that has an anchor there, and scales the cells between two of them by one factor.
 fn stretched(fractions: [F64], anchors: [F64?]) -> List<F64> {
+  require anchors.size == fractions.size >= 1, anchors[anchors.size - 1] is not none
+  claim result.size == fractions.size
+
   var moved: List<F64> = [0.0]
   for next in 1..fractions.size {
+    invariant 1 <= moved.size <= next
+    invariant if anchors[next - 1] is not none { moved.size == next }
+
     to = anchors[next] else continue
     last = moved.size - 1
     (from, span) = (moved[last], fractions[next] - fractions[last])
@@ -129,4 +193,17 @@ fn stretched(fractions: [F64], anchors: [F64?]) -> List<F64> {
   }
 
   moved
+}
+
+// The edge has a node on each of a line's sharp corners. If there are none, it's as it was spaced.
+pub spec fn is_pinned(edge: Edge, spaced: Edge, line: [Point], angle: F64) -> Bool {
+  edge.nodes.size == spaced.nodes.size
+    and keeps_corners(edge.nodes, line, angle)
+    and (identical(edge, spaced) or any at in 0..line.size { is_sharp_corner(line, at, angle) })
+}
+
+spec fn have_own_nodes(pins: [Pin]) -> Bool {
+  every i in 0..pins.size {
+    every j in 0..i { pins[i].node != pins[j].node }
+  }
 }

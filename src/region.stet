@@ -31,12 +31,24 @@ pub fn outline(region: Region, tolerance: Tolerance) -> Region fails FillError {
   claim if succeeds { has_points_in_range(region) and has_points_in_range(result) }
   claim if succeeds { is_outline_of(result, region, tolerance) }
   claim succeeds == can_be_outlined(region, tolerance)
+  claim never fails :corner_without_node(_, _)
+  claim if succeeds {
+    aligned(region, tolerance) returns drawn and has_corners_from(result, drawn)
+  }
 
   with_closed_corners(aligned(region, tolerance))
 }
 
 // Returns the region with its sides running as they do in its outline, but with no end moved.
 pub fn aligned(region: Region, tolerance: Tolerance) -> Region fails FillError {
+  claim succeeds == can_be_outlined(region, tolerance)
+  claim never fails :corner_without_node(_, _)
+  claim if succeeds {
+    has_points_in_range(result) and is_turned_from(result, region)
+  }
+
+  claim if succeeds { has_corners_within(result, tolerance * region.perimeter()) }
+
   check_points(region)
   turned_to_meet(region, tolerance * region.perimeter())
 }
@@ -246,7 +258,7 @@ spec fn is_same_curve(line: [Point], given: [Point]) -> Bool {
 }
 
 // The two regions differ only at the corners, where `closed` has the end of one side or the other.
-spec fn has_corners_from(closed: Region, sides: Region) -> Bool {
+pub spec fn has_corners_from(closed: Region, sides: Region) -> Bool {
   has_same_middle(closed.bottom, sides.bottom)
     and has_same_middle(closed.right, sides.right)
     and has_same_middle(closed.top, sides.top)
@@ -258,7 +270,7 @@ spec fn has_corners_from(closed: Region, sides: Region) -> Bool {
 }
 
 // A side that's a single point gets two ends.
-spec fn has_same_middle(line: [Point], given: [Point]) -> Bool {
+pub spec fn has_same_middle(line: [Point], given: [Point]) -> Bool {
   line.size == max(given.size, 2) and every i in 1..given.size - 1 { identical(line[i], given[i]) }
 }
 

@@ -47,6 +47,7 @@ pub table neighbors(side: Side) -> (Side, Side) {
 internal fn Walls.check(self, sides: Region, columns: Int, rows: Int, crowding: Crowding)
     fails FillError {
   claim succeeds == are_usable_walls(self, sides, columns, rows, crowding)
+  claim never fails :corner_without_node(_, _)
 
   check_wall(:bottom, @bottom, sides, rows, crowding)
   check_wall(:right, @right, sides, columns, crowding)
