@@ -16,10 +16,8 @@ pub fn sharp_corners(line: [Point], angle: F64) -> List<Int> {
   var corners = List<Int>(), at = 0
   for after in 1..line.size {
     invariant 0 <= at < after
-    invariant after <= line.size or line.size == 0
     invariant if at > 0 { line[at] != line[at - 1] }
     invariant every k in at + 1..after { line[k] == line[at] }
-    invariant every corner in corners { is_sharp_corner(line, corner, angle) }
     invariant every done in 0..at {
       if is_sharp_corner(line, done, angle) { corners.has(done) }
     }

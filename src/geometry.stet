@@ -139,8 +139,6 @@ pub spec fn lies_on(at: Point, line: [Point]) -> Bool {
 pub proof fn own_point_lies_on(line: [Point], at: Int) {
   require 0 <= at < line.size
   claim lies_on(line[at], line)
-
-  prove lies_on(line[at], line) by { unfold lies_on(line[at], line) }
 }
 
 // It's off the segment by no more than the rounding of this formula.

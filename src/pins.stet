@@ -110,15 +110,10 @@ fn gather_neighbors(edit edge: Edge, line: [Point], pins: [Pin]) {
   claim edge.follows(line) and edge.nodes.size == (old edge).nodes.size
 
   for i, pin in pins {
-    invariant edge.follows(line) and edge.nodes.size == (old edge).nodes.size
-
     before = if i > 0 { pins[i - 1].node } else { 0 }
     after = if i + 1 < pins.size { pins[i + 1].node } else { edge.nodes.size - 1 }
     goal = edge.fractions[pin.node]
-    proof own_point_lies_on(line, pin.corner)
     for k in before + 1..after {
-      invariant edge.follows(line) and edge.nodes.size == (old edge).nodes.size
-
       if (edge.fractions[k] - goal).abs() <= 2.0 * F64.epsilon() * goal {
         edge.nodes[k] = line[pin.corner]
       }

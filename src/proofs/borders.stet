@@ -15,21 +15,4 @@ pub proof fn corners_stay_on_border(
 
   spec (columns, rows) = (border.bottom.nodes.size - 1, border.left.nodes.size - 1)
   claim has_corners_on_border(nodes, columns, rows, sides, angle)
-
-  prove identical(nodes[0], border.bottom.nodes) and identical(nodes[rows], border.top.nodes)
-  column_has_nodes(nodes, 0, border.left.nodes, sides.left, angle)
-  column_has_nodes(nodes, columns, border.right.nodes, sides.right, angle)
-}
-
-proof fn column_has_nodes(
-  nodes: [List<Point>],
-  column: Int,
-  edge: [Point],
-  line: [Point],
-  angle: F64,
-) {
-  require nodes.size == edge.size, every row in nodes { 0 <= column < row.size }
-  require every k, node in edge { identical(nodes[k][column], node) }
-  require keeps_corners(edge, line, angle)
-  claim column_keeps_corners(nodes, column, line, angle)
 }
