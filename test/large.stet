@@ -21,8 +21,20 @@ fn meets_walls() -> Bool {
   folds == 0 and misses == 0
 }
 
+// Whether a floor with 100,000 teeth keeps them all, in a million cells.
+fn keeps_corners() -> Bool {
+  start = Clock.monotonic()
+  bottom = List.filled_by(200_001, i => point(F64(i), F64(i % 2) / 2.0))
+  top = [point(0, 2), point(200_000, 2)]
+  region = Region { bottom, top, left: [bottom[0], top[0]], right: [bottom[200_000], top[1]] }
+  grid = Grid.fill(region, 500_009, 2, passes: 3, corner_angle: 30.0)
+  kept = grid.side(:bottom).filter(node => node.x == node.x.round())
+  Console.print("filled with corners in {Clock.monotonic() - start}, {kept.size} points kept")
+  kept == bottom
+}
+
 fn main() -> u8 {
-  if not meets_walls() { return 1 }
+  if not (meets_walls() and keeps_corners()) { return 1 }
 
   start = Clock.monotonic()
   blocks = List.filled_by(4, i => {
