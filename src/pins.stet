@@ -59,7 +59,7 @@ fn pinned(edge: Edge, side: Side, line: [Point], drawn: [Point], angle: F64, wal
   corners = sharp_corners(drawn, angle)
   if corners.is_empty() { return edge }
 
-  along = fractions_of(line)
+  (along, along_drawn) = (fractions_of(line), fractions_of(drawn))
   var anchors = staying(edge.fractions, side, walls), pins = List<Pin>()
 
   // Each corner takes the first node that it can, which leaves the most for those that follow. Two
@@ -78,8 +78,10 @@ fn pinned(edge: Edge, side: Side, line: [Point], drawn: [Point], angle: F64, wal
 
     invariant have_own_nodes(pins)
 
-    nearest = in_order(nearest_nodes(edge.fractions, along[corner]), is_backward)
-    node = nearest.first_where(it => anchors[it] is none)
+    nearest = nearest_nodes(edge.fractions, along[corner], along_drawn[corner])
+    ahead =
+      in_order(nearest, is_backward).filter(it => i == 0 or (it < pins[i - 1].node) == is_backward)
+    node = ahead.first_where(it => anchors[it] is none)
       else fail :corner_without_node(side, line[corner])
     anchors[node] = along[corner]
     pins.push(Pin { node, corner })
@@ -140,15 +142,18 @@ fn staying(fractions: [F64], side: Side, walls: Walls) -> List<F64?> {
   List.filled_by(fractions.size, k => if first < k < last { none } else { some(fractions[k]) })
 }
 
-// The node that's nearest some fraction of the way along, or the two that are as near.
-fn nearest_nodes(fractions: [F64], goal: F64) -> List<Int> {
+// The node that's nearest some fraction of the way along, or the two that are as near. A tie on the
+// side as it was drawn counts too, since only one of the blocks that share it may have closed a
+// gap.
+fn nearest_nodes(fractions: [F64], goal: F64, drawn_goal: F64) -> List<Int> {
   low = fractions[1..fractions.size - 1].partition_point(it => it < goal)
-  (back, ahead) = (goal - fractions[low], fractions[low + 1] - goal)
-  if (back - ahead).abs() <= min(side_rounding, cell_rounding * (back + ahead)) {
-    return [low, low + 1]
-  }
+  (from, to) = (fractions[low], fractions[low + 1])
+  if is_halfway(goal, from, to) or is_halfway(drawn_goal, from, to) { return [low, low + 1] }
+  if to - goal < goal - from { [low + 1] } else { [low] }
+}
 
-  if ahead < back { [low + 1] } else { [low] }
+fn is_halfway(goal: F64, from: F64, to: F64) -> Bool {
+  ((goal - from) - (to - goal)).abs() <= min(side_rounding, cell_rounding * (to - from))
 }
 
 // Picks out one of the two ways that a side can run, even if it's closed. It compares the side's

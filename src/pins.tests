@@ -182,6 +182,33 @@ test "rings that run opposite ways join, even if their corners are between two n
   expect_joined(west, east, each(12, 20, 28), none, none)
 }
 
+test "closing a gap in one block doesn't break a tie, so the side still joins" {
+  shared = polyline([(0, 0), (1, 2), (0, 4)])
+  west = transposed(between(polyline([(-1, 0), (-1, 4)]), shared))
+  gapped = Region { ..west, bottom: [point(-1, 0), point(0, each(1e-7, -1e-7))] }
+  east = transposed(between(shared, polyline([(3, 0), (3, 4)])))
+  blocks = [
+    Block { name: "a", grid: block(gapped, 5, none, none) },
+    Block { name: "b", grid: block(east, 5, none, none) },
+  ]
+
+  expect Mesh.join(blocks, [Seam("a", :right, "b", :left)]).nodes.has(shared[1])
+}
+
+// As it's drawn, the second corner is halfway between nodes 1 and 2. Once the side has been
+// lengthened, both corners are nearest node 2.
+test "closing a wide gap doesn't put two corners' nodes out of order" {
+  bottom = polyline([(0, 0), (1.45, 0), (1.45, 0.05), (3.95, 0.05)])
+  region = Region {
+    ..between(bottom, polyline([(0, 1), (4, 1)])),
+    left: polyline([(-0.2, 0), (0, 1)]),
+  }
+
+  expect Grid.fill(region, 4, 2, tolerance: 0.05, corner_angle: 30.0) fails :corner_without_node(
+    :bottom, _,
+  )
+}
+
 type Cells = Int where 3 <= it <= 60
 type Pick = Int where 0 <= it < 4
 
