@@ -1,5 +1,5 @@
 # curvegrid
-Fills a curved four-sided region with rows and columns that follow its border, for a flow solver or a gradient mesh. It spaces nodes along the sides, blends the inside from all four, smooths out the kinks and reports any cells that fold over. A side can be a wall, whose first cells have the height that you ask for. Blocks can then be joined into one mesh.
+Fills a curved four-sided region with rows and columns that follow its border, for a flow solver or a gradient mesh. It spaces nodes along the sides, blends the inside from all four, smooths out the kinks and reports any cells that fold over. A side can be a wall, whose first cells have the height that you ask for, and its sharp corners can be kept exactly. Blocks can then be joined into one mesh.
 
 Add it to a Stet program with `stet add DIR local/curvegrid`, where DIR is this folder.
 
@@ -37,7 +37,7 @@ demo/main.stet meshes the flow past a cylinder with five blocks, and prints a pi
 ## One block
 | Call | What it does |
 |-|-|
-| `Grid.fill(region, columns, rows, crowding, passes, tolerance, walls)` | Makes a smoothed grid with that many cells, or fails with a `FillError`. The last four are optional. |
+| `Grid.fill(region, columns, rows, crowding, passes, tolerance, walls, corner_angle)` | Makes a smoothed grid with that many cells, or fails with a `FillError`. The last five are optional. |
 | `grid.nodes[row][column]` | A node. Row 0 is the bottom side, and column 0 is the left. |
 | `grid.side(:top)`, `grid.cells_along(:top)` | A side's nodes, and its count of cells. |
 | `grid.skew(cell)`, `grid.skews()` | How far the worst corner is from a right angle: 0 for a rectangle, 0.5 at 45 degrees, and 1 if it's flat or folded. A cell on a side that's one point is a triangle, and has 1 too. |
@@ -45,13 +45,27 @@ demo/main.stet meshes the flow past a cylinder with five blocks, and prints a pi
 | `grid.smooth(passes)` | Smooths it further. |
 
 - **Sides** may run either way, and the region may wind either way. A side may be one point, to make a triangle, or a closed curve, to go around a body. Two opposite closed curves make a ring. Ends have to meet to within `tolerance` (a millionth) of the perimeter. Coordinates have to be within 1e60 of 0.
-- **Border nodes** are spaced by length, so they cut across a corner in the middle of a side. To keep such a corner, end a block there.
+- **Border nodes** are spaced by length, so they cut across a corner in the middle of a side. To keep such corners, give a `corner_angle`.
 - **Crowding** is how many times thinner the cells at a side are than the widest ones, and cells grow by a constant factor in between. It's exact along the border, unless opposite sides are both crowded, when the widest cell can fall short by up to half a step.
 - **Smoothing** is Winslow's, and takes 50 passes unless you say otherwise. `passes: 0` gives the plain blend. It aims at smooth lines with the crowding that you asked for, so the worst skew can rise, and a side's cells get thinner where it bulges most and thicker elsewhere: from a quarter to three times their height around an airfoil, and 16 times at the foot of a step. To set their height, make the side a wall. A ring's cut is part of the border and can't follow them, so rows bend there: by 28 degrees at the tip of a 2:1 ellipse, where the blend has 11.
 - **Between concentric arcs,** closed or not, smoothing leaves the blend exactly as it is, however coarse the grid. The other two sides have to be straight, the blend unfolded, and the arcs drawn in two or more steps of 2 degrees or less. Points may be rounded, by up to a ten-thousandth of the inner radius or of the shortest side, whichever is less. An arc that's rougher than that is a polygon, whose kinks are smoothed. Its grid stays close to the blend, unless the ends slant or the cells are very uneven or span more than about 15 degrees.
 - **If folds remain,** try more passes. Thin layers around a sharp bend can take a few hundred. Sides that cross, or a corner that points into the region, fold whatever you do.
 
 A million cells take 9 to 12 seconds to fill at 50 passes, and about 50 ms to join.
+
+## Sharp corners
+Give a `corner_angle`, in degrees, and there's a node exactly on each point between a side's ends where it turns, either way, by more than that. This keeps the peak of the bump, where the floor turns by 44 degrees:
+
+```stet
+grid = Grid.fill(stretch(0), columns: 21, rows: 8, corner_angle: 30.0)
+Console.print("{grid.side(:bottom).has(point(1, 0.4))}")  // true, and false with no angle
+```
+
+- **Spacing.** Each side is spaced as usual, and then the node that's nearest each corner, along the side, moves onto it. The side's ends stay, and so does the node that ends a wall's first cell. The cells between any two of those nodes are stretched or squeezed by one factor, so their size can jump at a corner, and a crowding or a wall's growth only holds from one to the next. A side with no sharp corner is spaced as it is with no angle.
+- **The angle** has to be above 0 and under 180. Choose one that's more than the steps that your curves are drawn in, or each of their points is a corner.
+- **A corner is refused,** with its side and its point, if its nearest node has to stay or is another corner's nearest too. Try more cells along that side, a lower wall or a larger angle.
+- **A repeated point** counts once, but only if it's exactly the same. Where you string two curves together, leave out one of the two ends, or the tiny step between them can make two corners.
+- **Blocks that share a side** need the same angle. If a corner is halfway between two nodes, both take the same one, whichever way they run. But if their copies of the side differ by more than rounding, they may not, and the join is refused. Another count mends that.
 
 ## Walls
 A wall is a side whose first cells have a given height, in the region's units, and stand square on it. Any sides may be walls, each with its own height. With `Walls` imported too:
@@ -100,13 +114,14 @@ Walls add about as much time as one to ten passes. That's a few percent of most 
 | `mesh.cells()` | Each cell's four positions in `nodes`, counterclockwise with y upward. |
 | `mesh.blocks[i]` | A block's `name`, its joined `grid`, and `node_ids[row][column]`. |
 
-A seam joins two whole sides, which may belong to one block. Their nodes have to be within `tolerance` (a millionth) of the side's length of each other, so give both blocks the same count along it, and the same crowding or the same wall heights at its ends. A wall may be in a seam. The earlier block's nodes are kept. A join is also refused if the two blocks lie on the same side of their seam, or if closing the gap would fold a cell. Blocks are only compared at their seams, so sides with no seam stay separate, even if they touch or cross.
+A seam joins two whole sides, which may belong to one block. Their nodes have to be within `tolerance` (a millionth) of the side's length of each other, so give both blocks the same count along it, the same corner angle, and the same crowding or the same wall heights at its ends. A wall may be in a seam. The earlier block's nodes are kept. A join is also refused if the two blocks lie on the same side of their seam, or if closing the gap would fold a cell. Blocks are only compared at their seams, so sides with no seam stay separate, even if they touch or cross.
 
 ## What's proved
 These hold for every call that returns. They assume that the functions which they mention, such as `is_folded`, return too.
 
 **Filling**
-- A region is filled if its counts, crowding and points are in range and its sides can be turned to meet within the tolerance, and no wall has one of the faults above. Otherwise it's refused.
+- A region is filled if its counts, crowding, corner angle and points are in range and its sides can be turned to meet within the tolerance, and no wall has one of the faults above. Otherwise it's refused. With an angle, it may also be refused for a corner, and then the point that's named is a sharp corner of the side that's named. That such a corner really has no node to take is only tested.
+- In a grid that's filled with an angle, every sharp corner of each side is one of that side's nodes, to the bit. That's by the code's own measure of a turn, which is only tested.
 - A grid has exactly the rows, columns and walls that were asked for.
 - No node of a grid or a mesh is NaN or infinite. Two parts of this are checked on every call: that the spacing's fractions run from 0 to 1, which would panic otherwise, and that a smoothing move stays within 1e63 of 0, or it isn't made.
 - Each border node lies on a segment of its side's curve, to within the rounding of `from + (to - from) * t`, and the corner nodes are the curves' ends. Only those ends can differ from what you gave: each corner is an end of one of the two curves that meet there. The two ends are within the tolerance of each other. The order and spacing of the nodes along a side are only tested.
@@ -135,6 +150,7 @@ Where these speak of a tolerance, they use the code's own measures of distance a
 ## What's only tested
 - That `is_folded` is exact, against whole-number arithmetic. The cases include thin cells, corners that are a few bits from flat, cells far from the origin, and cells whose area is too small for an F64.
 - Spacing, blending and skew, against known answers and plain versions.
+- Which node moves onto each corner, where the others go and which corners are refused, against a plain version. That a side's nodes stay in order, even with extreme crowding, and that blocks which share a side with corners join.
 - Which way a side is turned when both ways meet, as they do for a closed one, and which side keeps its end at a corner.
 - That smoothing removes kinks and folds and keeps the crowding, on sample shapes and generated ovals.
 - That the passes themselves keep a grid between concentric arcs close to its blend, on the cylinder, the elbows and generated bends with radial ends.

@@ -34,6 +34,12 @@ test "the README's walls are met" {
   expect node.angle is some(degrees) and degrees < 1e-9
 }
 
+test "the README's peak is kept with an angle, and cut off without one" {
+  grid = Grid.fill(stretch(0), columns: 21, rows: 8, corner_angle: 30.0)
+  expect grid.side(:bottom).has(point(1, 0.4)) and grid.folded_cells() == []
+  expect not Grid.fill(stretch(0), columns: 21, rows: 8).side(:bottom).has(point(1, 0.4))
+}
+
 fn refusal(sides: Region, columns: Int = 2, crowding: Crowding = Crowding {}) -> Text {
   _ = Grid.fill(sides, columns, 2, crowding) catch e { return "{e}" }
   "accepted"
