@@ -1,4 +1,3 @@
-import arrays
 import math
 import ./geometry { point, signed_area }
 import ./grid { Grid }
@@ -323,10 +322,8 @@ test "any four curves are spaced or refused as a plain version of the rules has 
   angle: Pick,
 ) {
   // With more bends than this, nearly every region would be refused.
-  region = Scribble {
-    ..scribble,
-    bends: arrays.map(scribble.bends, it => copy it.first_items(2)),
-  }.region()
+  var simpler = copy scribble
+  for edit bends in simpler.bends { bends.truncate(2) }
 
   ratios = picks.map(pick => [1.0, 1.0, 3.0, 50.0][pick])
   heights = picks.map(pick => [none, none, some(1e-3), some(1e-5)][pick])
@@ -338,7 +335,14 @@ test "any four curves are spaced or refused as a plain version of the rules has 
     ),
   )
 
-  expect_as_plain(region, counts.0, counts.1, crowding, walls, [1.0, 30.0, 100.0, 170.0][angle])
+  expect_as_plain(
+    simpler.region(),
+    counts.0,
+    counts.1,
+    crowding,
+    walls,
+    [1.0, 30.0, 100.0, 170.0][angle],
+  )
 }
 
 // The side only goes right or up, so its nodes are on it and in order if they do too.
