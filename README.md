@@ -120,32 +120,34 @@ A seam joins two whole sides, which may belong to one block. Their nodes have to
 These hold for every call that returns. They assume that the functions which they mention, such as `is_folded`, return too.
 
 **Filling**
-- A region is filled if its counts, crowding, corner angle and points are in range and its sides can be turned to meet within the tolerance, and no wall has one of the faults above. Otherwise it's refused. With an angle, it may also be refused for a corner, and then the point that's named is a sharp corner of the side that's named. That such a corner really has no node to take is only tested.
-- In a grid that's filled with an angle, every sharp corner of each side is one of that side's nodes, to the bit. That's by the code's own measure of a turn, which is only tested.
-- A grid has exactly the rows, columns and walls that were asked for.
-- No node of a grid or a mesh is NaN or infinite. Two parts of this are checked on every call: that the spacing's fractions run from 0 to 1, which would panic otherwise, and that a smoothing move stays within 1e63 of 0, or it isn't made.
-- Each border node lies on a segment of its side's curve, to within the rounding of `from + (to - from) * t`, and the corner nodes are the curves' ends. Only those ends can differ from what you gave: each corner is an end of one of the two curves that meet there. The two ends are within the tolerance of each other. The order and spacing of the nodes along a side are only tested.
+- A region is refused if a count, a crowding, the angle or a point is out of range, if its sides don't meet within the tolerance, or if a wall has one of the faults above. Any other region is filled, unless it's refused for a corner.
+- A refusal for a corner names a side and one of its sharp corners. That the corner really has no node to take is only tested.
+- In a grid that's filled with an angle, every sharp corner of each side is one of that side's nodes, to the bit. A join may then move it, like any node on a seam.
+- A grid has exactly the rows and columns that were asked for, and `grid.walls` holds the heights that were asked for. That its cells get those heights is only tested, so look at `misses`.
+- No node of a grid or a mesh is NaN or infinite. This is partly checked on every call: spacing that left its side would panic, and a smoothing move that would end more than 1e63 from 0 isn't made.
+- Each border node lies on its side's curve, to within rounding, and the grid's four corners are the curves' ends. Where two curves don't quite meet, the end of one is first moved onto the other's, by no more than the tolerance.
+- The order and spacing of a side's nodes are only tested, and so is which way a closed side runs. A closed side can be run the wrong way around a sharp-nosed body (REVIEWS.md).
 
 **Smoothing,** whether by `smooth` or as part of `fill`, and with walls or without
 - It ends, and leaves every border node the same to the bit.
 - It never increases the number of folded cells. This is checked on every call: the folds are counted after each pass, and after the walls are met, and a result that has more isn't kept. Those that remain may be other cells than before.
 - A blend that's recognized as lying between concentric arcs, and has no folds, is left the same to the bit at any number of passes. No grid with a fold is ever left alone for that reason. Recognizing the arcs is only tested.
-- Once a grid with walls has had 50 passes, further smoothing only adds to the number of misses if it removes folds. This is checked on every call.
+- Once a grid with walls has had 50 passes, further smoothing only adds to the number of misses if it removes folds. This is checked on every call. It isn't proved of a grid that has been joined, and can fail for one between concentric arcs (REVIEWS.md).
 
 **Reports**
-- `misses` lists the wall nodes whose `height` or `angle` is outside the limits above, and no others, each with what `wall_nodes` gives for it. That `height` is the length of the node's first edge, by the code's own measure of distance. The `angle` is only tested, and so is that no node is listed twice.
+- `misses` lists the wall nodes whose `height` or `angle` is outside the limits above, and no others, each with what `wall_nodes` gives for it. That `height` is the length of the node's first edge. The `angle` is only tested, and so is that no node is listed twice.
 - `folded_cells` lists exactly the cells for which `is_folded` is true. That `is_folded` judges a cell rightly is only tested.
 - `skews()[row][column]` is that cell's `skew`, which is 1 if it's folded. Its value for a sound cell is only tested.
-- `mesh.cells()` lists every cell of every block once, by block, row and column. Its four ids are in `mesh.nodes`. Taken in that order as counterclockwise, they make a folded cell only if the block reports it as one.
+- `mesh.cells()` lists every cell of every block once, by block, row and column. Its four ids are in `mesh.nodes`. They go counterclockwise around a sound cell, unless the block reports that cell as folded.
 
 **Joining**
 - A join is accepted only if the names are distinct and known, no side is in two seams, there are at most 2^32 nodes, and each seam's sides have one count and nodes that face each other within the tolerance. If all that holds, it can only be refused as `would_fold`. If the facing nodes also coincide, it's accepted and moves no node.
-- After a join, the two sides of every seam have the same node ids, in the same or the opposite order, and each block's nodes are exactly the ones that its ids refer to. Blocks keep their names, counts, winding and walls.
+- After a join, the two sides of every seam have the same node ids, in the same or the opposite order, and each block's nodes are exactly the ones that its ids refer to. Blocks keep their names, counts, winding and `walls`, though a join can add misses.
 - Two nodes share an id only if a chain of seams, and of sides that are a single point, leads from one to the other. That node is exactly where the earliest of those blocks had it. A node on no such side has its own id and doesn't move, and `mesh.nodes` has none that's unused.
 - A join that moves a block's nodes folds none of its cells. This is checked on every call.
 - If block names are distinct and the seams use only those, a conflict of counts is refused as one. The error has the two sides of such a seam, and their true counts.
 
-Where these speak of a tolerance, they use the code's own measures of distance and length. Those, and which way a region winds, are only tested.
+These rules use the code's own measures of distance, of how far a side turns and of which way a region winds. Those measures are only tested.
 
 ## What's only tested
 - That `is_folded` is exact, against whole-number arithmetic. The cases include thin cells, corners that are a few bits from flat, cells far from the origin, and cells whose area is too small for an F64.
