@@ -34,7 +34,7 @@ Three bugs, all seen through a caller that was built against the package. Sides 
 
 ### For the owner to decide
 README.md or NOTES.md allows each of these, but they could hurt a user.
-- **Should a narrow gap that's slightly off center have its walls met?** Take a journal bearing: circles of radius 50 and 50.05 in steps of half a degree, the inner one 0.01 off center, 180 by 20 cells, and both walls 0.0002. It counts as concentric, so no number of passes moves it. 318 of its 362 wall nodes are misses, with first cells up to 1.5 times too high. At 0.018 off center they're up to 2.1 times, and at 0.02 there are no misses. README.md's table of misses has no row for this.
+- **Should a narrow gap that's slightly off center have its walls met?** Take a journal bearing: circles of radius 50 and 50.05 in steps of half a degree, the inner one 0.01 off center, 180 by 20 cells, and both walls 0.0002. It counts as concentric, so no number of passes moves it. 318 of its 362 wall nodes are misses, with first cells of up to 1.5 times the height. At 0.018 off center they're up to 2.1 times, and at 0.02 there are no misses. README.md's table of misses has no row for this.
 - **Should a point that's nearly repeated count once?** The straight bottom (0, 0), (0.1 + 0.2, 0), (0.3, 0), (2, 0) is refused for a "sharp corner at (0.3, 0)", and the message suggests too few nodes. This is NOTES.md's first open question.
 - **Should a corner that's exactly at the end of a wall's first cell be refused?** It is, though the node is already there. This is NOTES.md's second.
 - **Are 50 passes enough with a corner angle?** On fine grids, the angle can leave folds where there are none without it. The README's remedy of more passes worked where it was tried. The ticket's step at 1000 by 1000 has 5 folds. At 600 by 200 with a bottom wall of 1e-5 it has 26, and needs more than 100 passes. A square cavity at 200 by 80 with a wall of 0.001 has 28, and none at 100 passes.
