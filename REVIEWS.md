@@ -48,3 +48,35 @@ README.md or NOTES.md allows each of these, but they could hurt a user.
 - 20,000 regions with coordinates from 5e-324 to 1e60, and extreme crowding, walls, angles and tolerances. None panicked.
 - Steps, cavities, fins, ribs, an L, triangles, discs and round-nosed airfoils. The step at scales from 1e-60 to 1e55, 5e6 from the origin, and smoothed again and again.
 - A million cells fill in 9 to 13 seconds, with corners and walls or without, and in 39 if the region has no area. 10,000 blocks join in 26 ms.
+
+## 2027-01-09, a second look (8aba6b3)
+Two new bugs, and two more ways into bug 1 above. The code hasn't changed since that review, and the bugs are numbered on from it. As there, sides that aren't given are straight, and other arguments have their defaults.
+
+### Bugs
+**4. A long, gently narrowing channel doesn't get its walls met, at any number of passes.** This venturi has the bottom (0, 0), (100, 0.4), (200, 0), the top (0, 1), (100, 0.6), (200, 1), 100 columns, 32 rows, and bottom and top walls of 0.001.
+- **Right answer:** no misses, as when it's 100 long in place of 200. README.md says that smoothing gives each line a first edge of the wall's height, and nothing here is near a fold. Rule 8's allowances in NOTES.md can be read to cover it, but these walls bend opposite ways and the gap shrinks to a fifth, so no owner would call them concentric arcs.
+- **What it did:** it returned the plain blend, and `smooth(1000)` moved no node. 194 of the 202 wall nodes are misses, and the first cells at the throat are 0.0002 high.
+- It's the same for a smooth venturi, and for a flat wall from (0, 0) to (100, 0) under the roof (0, 1), (50, 0.5), (100, 1), which misses 95 of 101. With that roof dipping further, to 0.4, there are none. So the journal bearing above isn't the only shape that's hurt.
+
+**5. Further smoothing can't clear folds that a longer fill does.** This cavity has the bottom (0, 0), (1, 0), (1, -1.7), (1.5, -1.7), (1.5, 0), (3, 0), the top (0, 1), (3, 1), 40 columns, 20 rows and a crowding of 100 toward the bottom. Fill it, which leaves 6 folds, and then call `smooth(20000)`.
+- **Right answer:** no folds, by rule 9 and README.md's "If folds remain, try more passes". Filling it with `passes: 100` leaves none.
+- **What it did:** it still has 6 folds. So it has after 100 calls of `smooth(50)`, and a caller who smooths until the folds are gone would wait in vain.
+- A longer fill doesn't always help either. The step (0, 0), (0.7, 0), (0.7, 0.7), (3, 0.7) under the same top, with 40 by 10 cells and bottom and top walls of 1e-5, has 2 folds at `passes: 20000`. With its left and right sides swapped, it has none at 50.
+- More passes can also leave folds where the default has none. A cavity like the first, but 1.4 deep and from x = 1 to 2.2, with 80 by 30 cells, no crowding and the step's walls, has none at 50 passes and 4 at 100.
+- Of 500 steps, cavities, ribs and bends, 15 had folds after 50 passes. 7 of those still had some after 39 calls of `smooth(50)`, and 5 when filled with 2,000 passes.
+
+**More of bug 1: the body needn't have a sharp nose.** In both rings below, the left and right sides join the two curves' first points. The right answer is the grid that the bottom gives when it's listed backward, since sides may run either way.
+- **A square in a square.** The bottom is (0.1, 0), (0, -0.1), (-0.1, 0), (0, 0.1), (0.1, 0), and the top is (0.3, 0), (0, 0.3), (-0.3, 0), (0, -0.3), (0.3, 0), with 40 columns and 10 rows. The cells' areas add up to 0.2 with 3 folds, and should add up to 0.16 with none. At ten times the size it's right. A square that's cut at a corner, inside a circle, failed at 39 of 360 rotations.
+- **A cylinder with a splitter plate.** The bottom goes clockwise around a circle of radius 0.5 about (0, 0), from (-0.5, 0), and makes a trip from (0.5, 0) to (2.5, 0) and back on the way. The top goes counterclockwise around a circle of radius 5, from (-5, 0). Both are drawn in steps of 1 degree, with 120 columns, 40 rows and a corner angle of 30. The areas add up to 79.29 with 3 folds, and should add up to 77.72. Listed backward it has 1 fold, so the count is a poor warning. With a plate half as long, it's right.
+
+### For the owner to decide
+- **Should a region whose sides cross be reported?** A band between arcs of radius 1 and 2 that run for 400 degrees, at 80 by 10, covers some ground twice and has no folds. Nor has a ribbon that loops over itself. That may suit a gradient mesh, but README.md says that sides that cross "fold whatever you do", so a user could take no folds to mean no overlap.
+- **Should rounding decide whether a flat corner is a fold?** NOTES.md says that it does. Take a triangle with one edge split in two: the left side (0, 0), (2, 0), the top (2, 0), c, the bottom (0, 0), c / 2, and the right c / 2, c. At 10 by 10, it has a fold for 138 of 400 choices of c, such as (0.1, 0.3).
+- **Should a wall be met at the cost of nearly flat cells?** The parallelogram (0, 0), (1, 0), (2.73, 1), (1.73, 1), at 100 by 60 with a bottom wall of 0.0001, has no folds and no misses. But its worst skew is 0.99, where its own corners have 0.67.
+- **Should rule 12's "twice as long" leave out arcs?** An elbow with a slanted end, at 400 by 400, takes 0.01 seconds with no wall and 2.9 with one, since only then is it smoothed.
+
+### Tried, with nothing found
+- Rules 12 and 15, against builds from before walls and before corner angles. All of 2,000 random grids were the same to the bit.
+- 1,200 sheets of 2 to 6 curved blocks, with sides renamed and reversed, seams shuffled, walls down to 1e-7 in the seams, and some blocks rounded to F32. Every mesh had the right count of nodes and no crack, and smoothing mended the misses that a join made, but for walls' ends. 89 were refused for a corner, and one as `would_fold`, where F32 rounding met a wall of 1e-7.
+- The kink at the cut of a 2:1 ellipse, over 30 choices of outer radius, rows and crowding. It was never over 30 degrees.
+- Walls on airfoils, ramps, nozzles, spirals, uneven U-bends, off-center rings, triangles and discs, four at a time, and down to 1e-9. Crowding up to 1e8, and arcs drawn in steps of up to 10 degrees.
