@@ -1,5 +1,5 @@
 // A grid's lines, as several modules' tests look at them.
-import ./geometry { Point }
+import ./geometry { Point, signed_area }
 import ./grid { Grid }
 import ./region { Side }
 
@@ -14,4 +14,17 @@ pub fn lines_from(grid: Grid, side: Side) -> List<List<Point>> {
 pub fn turn(before: Point, node: Point, after: Point) -> F64 {
   (a, b) = (node - before, after - node)
   a.cross(b).abs().atan2(a.dot(b)).to_degrees()
+}
+
+// What the cells' signed areas add up to.
+pub fn area(grid: Grid) -> F64 {
+  var total = 0.0
+  for row in 0..grid.rows {
+    (lower, upper) = (grid.nodes[row], grid.nodes[row + 1])
+    for i in 0..grid.columns {
+      total += signed_area([lower[i], lower[i + 1], upper[i + 1], upper[i]])
+    }
+  }
+
+  total
 }

@@ -1,6 +1,7 @@
 import math
-import ./geometry { point, signed_area }
+import ./geometry { point }
 import ./grid { Grid }
+import ./lines { area }
 import ./mesh { Mesh }
 import ./region { aligned, default_tolerance }
 import ./seam { Block, Seam }
@@ -13,18 +14,6 @@ fn are_at(nodes: [Point], pairs: [(F64, F64)]) -> Bool {
 
 fn either_way(line: [Point]) -> List<Point> {
   if each(false, true) { line.reversed() } else { copy line }
-}
-
-fn area(grid: Grid) -> F64 {
-  var total = 0.0
-  for row in 0..grid.rows {
-    (lower, upper) = (grid.nodes[row], grid.nodes[row + 1])
-    for i in 0..grid.columns {
-      total += signed_area([lower[i], lower[i + 1], upper[i + 1], upper[i]])
-    }
-  }
-
-  total
 }
 
 test "a step keeps its corners, however its bottom runs and even if a point is repeated" {
