@@ -20,6 +20,7 @@
 13. In a grid that's filled with a corner angle, every sharp corner is a border node, to the bit.
 14. A side's nodes stay on its curve, and in order.
 15. With no corner angle, a grid is the same to the bit as it was before there were angles, and as fast.
+16. If a closed side can run so that no ground is covered twice, it does, whichever way I list it.
 
 ## Other rules
 - Only two sides that are to be joined can have conflicting counts, since a grid takes one count each way.
@@ -30,6 +31,7 @@
 - Sides that stray from concentric arcs or straight lines by about a degree count as those, so a kink of up to about 3 degrees in one isn't smoothed. An arc that spans less than about a tenth of a degree counts as straight.
 - Where two sides nearly meet, the corner is the end of the shorter one.
 - A side whose ends are close together meets its neighbors either way around. It's turned so that the region covers no ground twice, and then to fit them best. Ends that are within a millionth of the side's length count as one point for that fit.
+- An overlap is taken for rounding if it's only a few bits thick, or if it's between a ring's cuts and under about a millionth of the perimeter thick. If every way overlaps, a side is turned so as not to cover its body twice.
 - If both ways are as good, a side runs as it was given. If one of two rings has to follow the other, it's the top or the right one.
 - Smoothing leaves a node where it is if its cells are too small to measure in an F64, as they are below about 1e-70.
 - When seams have several faults, wrong names and conflicting counts are reported first.

@@ -44,7 +44,7 @@ demo/main.stet meshes the flow past a cylinder with five blocks, and prints a pi
 | `grid.is_folded(cell)`, `grid.folded_cells()` | The cells that are inside out, crossed or concave, or have no area. There's no rounding in that judgment. |
 | `grid.smooth(passes)` | Smooths it further. |
 
-- **Sides** may run either way, and the region may wind either way. A side may be one point, to make a triangle, or a closed curve, to go around a body. Two opposite closed curves make a ring. Ends have to meet to within `tolerance` (a millionth) of the perimeter. Coordinates have to be within 1e60 of 0.
+- **Sides** may run either way, and the region may wind either way. A side may be one point, to make a triangle, or a closed curve, to go around a body. Two opposite closed curves make a ring. If one way of running a closed side covers no ground twice, you get that way. Ends have to meet to within `tolerance` (a millionth) of the perimeter. Coordinates have to be within 1e60 of 0.
 - **Border nodes** are spaced by length, so they cut across a corner in the middle of a side. To keep such corners, give a `corner_angle`.
 - **Crowding** is how many times thinner the cells at a side are than the widest ones, and cells grow by a constant factor in between. It's exact along the border, unless opposite sides are both crowded, when the widest cell can fall short by up to half a step.
 - **Smoothing** is Winslow's, and takes 50 passes unless you say otherwise. `passes: 0` gives the plain blend. It aims at smooth lines with the crowding that you asked for, so the worst skew can rise, and a side's cells get thinner where it bulges most and thicker elsewhere: from a quarter to three times their height around an airfoil, and 16 times at the foot of a step. To set their height, make the side a wall. A ring's cut is part of the border and can't follow them, so rows bend there: by 28 degrees at the tip of a 2:1 ellipse, where the blend has 11.
@@ -126,7 +126,7 @@ These hold for every call that returns. They assume that the functions which the
 - A grid has exactly the rows and columns that were asked for, and `grid.walls` holds the heights that were asked for. That its cells get those heights is only tested, so look at `misses`.
 - No node of a grid or a mesh is NaN or infinite. This is partly checked on every call: spacing that left its side would panic, and a smoothing move that would end more than 1e63 from 0 isn't made.
 - Each border node lies on its side's curve, to within rounding, and the grid's four corners are the curves' ends. Where two curves don't quite meet, the end of one is first moved onto the other's, by no more than the tolerance.
-- The order and spacing of a side's nodes are only tested, and so is which way a closed side runs. A closed side can be run the wrong way around a sharp-nosed body (REVIEWS.md).
+- The order and spacing of a side's nodes are only tested, and so is which way a closed side runs.
 
 **Smoothing,** whether by `smooth` or as part of `fill`, and with walls or without
 - It ends, and leaves every border node the same to the bit.
@@ -153,7 +153,7 @@ These rules use the code's own measures of distance, of how far a side turns and
 - That `is_folded` is exact, against whole-number arithmetic. The cases include thin cells, corners that are a few bits from flat, cells far from the origin, and cells whose area is too small for an F64.
 - Spacing, blending and skew, against known answers and plain versions.
 - Which node moves onto each corner, where the others go and which corners are refused, against a plain version. That a side's nodes stay in order, even with extreme crowding, and that blocks which share a side with corners join.
-- Which way a side is turned when both ways meet, as they do for a closed one, and which side keeps its end at a corner.
+- Which way a side is turned when both ways meet, as they do for a closed one, on generated bodies with wakes and plates, at any size and rotation. Which side keeps its end at a corner.
 - That smoothing removes kinks and folds and keeps the crowding, on sample shapes and generated ovals.
 - That the passes themselves keep a grid between concentric arcs close to its blend, on the cylinder, the elbows and generated bends with radial ends.
 - That a wall's sides get their heights and one factor, and join if both blocks give them the same.

@@ -1,9 +1,22 @@
 // Finds where an outline covers the same ground twice, as it does if a closed side runs backward.
-import ./geometry { Point, distance, points_along }
+import ./geometry { Point, distance, point, points_along }
+import ./inside { point_inside }
 import ./turn { turn_at }
 
 // A curve's direction is measured over this fraction of its length.
 const span = 1e-6
+
+// Rounding can leave a sliver along a plate that's this wide, as a fraction of its coordinates.
+const rounding = 1e-15
+
+// Returns a point inside a polygon, unless that's within `reach` of its edge, or within rounding.
+pub fn probe_inside(polygon: [Point], reach: F64 = 0.0) -> Point? {
+  probe = try point_inside(polygon)
+  var margin = reach
+  for at in polygon { margin = max(margin, rounding * at.max_abs_component()) }
+  steps = [point(margin, 0), point(-margin, 0), point(0, margin), point(0, -margin)]
+  if steps.all(step => times_around(polygon, probe + step) != 0) { probe } else { none }
+}
 
 // Returns points that are `reach` away from a curve, on both sides of it and at a few places.
 pub fn probes_beside(line: [Point], reach: F64) -> List<Point> {

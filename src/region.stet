@@ -2,7 +2,7 @@
 import math
 import ./errors { FillError }
 import ./geometry { Point, distance, is_in_range, length, point, winding }
-import ./overlap { overlaps, probes_beside }
+import ./overlap { overlaps, probe_inside, probes_beside }
 
 // These are places in the grid. On the page, a bottom side may be anywhere.
 pub type Side = bottom | right | top | left
@@ -15,6 +15,9 @@ pub type Tolerance = F64 where 0.0 <= it < 1.0
 
 // This allows for points that were once rounded to an F32.
 pub const default_tolerance: Tolerance = 1e-6
+
+// A ring's cuts may cross by this fraction of its perimeter, if they were once rounded to F32s.
+const cut_rounding = 1e-7
 
 pub fn Region.side(self, side: Side) -> [Point] {
   match side {
@@ -89,10 +92,10 @@ fn turned_to_meet(region: Region, allowed: F64) -> Region fails FillError {
   ends = region.map(ends_of)
   ways = List.filled_by(16, way => way)
   meeting = ways.filter(way => meets(ends.turned(way), allowed))
-  probes = region.probes()
+  probes = region.probes(meeting)
   telling = region.map(telling_ends_of)
   best = meeting.min_by(way => {
-    (overlaps(region.turned(way).polygon(), probes), total_gap(telling.turned(way)))
+    (probes.overlap_of(region.turned(way).polygon()), total_gap(telling.turned(way)))
   })
 
   if best is some(way) {
@@ -105,10 +108,44 @@ fn turned_to_meet(region: Region, allowed: F64) -> Region fails FillError {
   fail :open_corner(least.across, least.upright, least.size)
 }
 
-// Points that are beside each side, and so inside any overlap that's thicker than rounding. Beside
-// a ring's cut, that's the rounding of the whole ring. But a side that loops back may go around a
-// body that's far smaller than the region.
-fn Region.probes(self) -> List<Point> {
+// The places where an outline is tried for an overlap. Turning a closed side only changes how often
+// the ground inside it is covered. If that makes an overlap, the side lies inside or around another
+// closed side or the ground between the open ones, so a probe in each of those finds it.
+data Probes {
+  in_closed_sides: List<Point> = [],
+  between_open_sides: List<Point> = [],
+  // These choose between ways that all overlap, as they do if a ring's cuts cross.
+  beside_sides: List<Point> = [],
+}
+
+// A side counts as closed if it runs both ways among those that meet.
+fn Region.probes(self, meeting: [Int]) -> Probes {
+  if meeting.size < 2 { return Probes {} }
+
+  closed = Side.all.filter(side => meeting.any(way => ((way ^ meeting[0]) & bit_for(side)) != 0))
+  sides = @turned(meeting[0])
+  [bottom, right, top, left] = Side.all.map(side => {
+    if closed.has(side) { ends_of(sides.side(side)) } else { copy sides.side(side) }
+  }) else panic("there are four sides")
+
+  between = probe_inside(Region { bottom, right, top, left }.polygon(), cut_rounding * @perimeter())
+  Probes {
+    in_closed_sides: closed.filter_map(side => probe_inside(@side(side))),
+    between_open_sides: if between is some(probe) { [probe] } else { [] },
+    beside_sides: @probes_beside_sides(),
+  }
+}
+
+// Less is better. A body that's covered twice is worst, and then any overlap is worse than none.
+fn Probes.overlap_of(self, polygon: [Point]) -> (Int, Bool, Int) {
+  beside = overlaps(polygon, @beside_sides)
+  has_overlap = beside > 0 or overlaps(polygon, @between_open_sides) > 0
+  (overlaps(polygon, @in_closed_sides), has_overlap, beside)
+}
+
+// Points that are just beyond rounding from each side. Beside a ring's cut, that's the rounding of
+// the whole ring. But a side that loops back may go around a body that's far smaller than that.
+fn Region.probes_beside_sides(self) -> List<Point> {
   Side.all.flat_map(side => {
     line = @side(side)
     loops_back = distance(start(line), end(line)) < length(line) / 2.0
