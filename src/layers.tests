@@ -97,6 +97,31 @@ test "the walls of any gently waving channel are met gradually, however it's tur
   expect_walls_met(Grid.fill(region, 30, 48, passes: 10, walls: walls))
 }
 
+test "a long channel that narrows gently has its walls met" {
+  venturi =
+    between(polyline([(0, 0), (100, 0.4), (200, 0)]), polyline([(0, 1), (100, 0.6), (200, 1)]))
+  dip = between(polyline([(0, 0), (100, 0)]), polyline([(0, 1), (50, 0.5), (100, 1)]))
+  (region, walls) =
+    each((venturi, Walls { bottom: 0.001, top: 0.001 }), (dip, Walls { bottom: 0.001 }))
+  grid = Grid.fill(region, 100, 32, walls: walls)
+  expect grid.folded_cells() == [] and grid.misses().size == 0
+}
+
+fn bearing_gap(offset: F64, passes: Size = 50) -> Grid {
+  shaft = arc(50.0, 0.0, 360.0, 720).map(at => at + point(offset, 0))
+  walls = Walls { bottom: 0.0002, top: 0.0002 }
+  Grid.fill(between(shaft, arc(50.05, 0.0, 360.0, 720)), 180, 20, passes: passes, walls: walls)
+}
+
+test "a bearing that's slightly off center has its walls met" {
+  grid = bearing_gap(each(0.01, 0.001))
+  expect grid.folded_cells() == [] and grid.misses().size == 0
+}
+
+test "a bearing that's centered is left as blended" {
+  expect bearing_gap(0.0).nodes == bearing_gap(0.0, passes: 0).nodes
+}
+
 test "a wall's kink doesn't reach the rows that are far from it" {
   roof = polyline([(0, 0), (1, 0.5), (2, 0)])
   region = between(roof, roof.map(at => at + point(0, 2)))
