@@ -59,6 +59,8 @@ pub type Grid {
   }
   // So leaving a settled grid alone never leaves a fold in it.
   claim if @is_settled { has_no_folds(@nodes, @columns, @rows, @is_clockwise) }
+  // Nor does it leave a wall without its height.
+  claim if @is_settled { has_wall_heights(@nodes, @columns, @rows, @walls) }
   claim @ideal_xs.size == @columns + 1 and @ideal_ys.size == @rows + 1
   claim @column_lengths.size == @columns + 1 and @row_lengths.size == @rows + 1
 

@@ -124,6 +124,21 @@ pub spec fn Grid.has_misses_on(self, side: Side, misses: [WallNode]) -> Bool {
   }
 }
 
+// Every wall's first edges are within 2% of its height.
+spec fn has_wall_heights(nodes: [List<Point>], columns: Size, rows: Size, walls: Walls) -> Bool {
+  (every k in 0..=columns { is_as_high(nodes[0][k], nodes[1][k], walls.bottom) })
+    and (every k in 0..=rows {
+      is_as_high(nodes[k][columns], nodes[k][columns - 1], walls.right)
+    })
+    and (every k in 0..=columns { is_as_high(nodes[rows][k], nodes[rows - 1][k], walls.top) })
+    and every k in 0..=rows { is_as_high(nodes[k][0], nodes[k][1], walls.left) }
+}
+
+spec fn is_as_high(node: Point, next: Point, height: F64?) -> Bool {
+  asked = height else return true
+  (distance(node, next) - asked).abs() <= 0.02 * asked
+}
+
 spec fn Grid.first_edge_length(self, side: Side, position: Int) -> F64 {
   (row, column) = (@row_at(side, position), @column_at(side, position))
   next = match side {
