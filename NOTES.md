@@ -12,11 +12,11 @@
 5. Joined blocks share their border nodes exactly, so there's no crack between them.
 6. Sides with conflicting counts are refused, and I'm told which they are.
 7. No node is ever NaN or infinite: input that can't make a grid is refused.
-8. Smoothing doesn't spoil a grid between concentric arcs, at any number of passes. The worst skew rises by at most 0.03, no row's sharpest turn grows by more than 2 degrees, and each cell on either arc keeps its height to within 10%. In a grid with walls, this holds where only the arcs are walls and the other two sides are radial.
+8. Smoothing doesn't spoil a grid between concentric arcs, at any number of passes. The worst skew rises by at most 0.03, no row's sharpest turn grows by more than 2 degrees, and each cell on either arc keeps its height to within 10%. In a grid with walls, this holds where only the arcs are walls, the other two sides are radial, and every wall's first edges are within 2% of its height.
 9. Smoothing takes out the kinks and folds that blending leaves.
 10. Every wall node has the height and the angle that I asked for, or is reported as a miss, and no other is reported.
 11. A shared side that meets a wall joins with no crack, if both blocks give it the same count, end heights and corner angle.
-12. A grid without walls is the same to the bit as it was before there were walls, and as fast. One with walls takes up to about twice as long, or two to three times if its sides are straight, since that needs just one pass.
+12. A grid without walls is the same to the bit as it was before there were walls, and as fast. One with walls takes up to about twice as long, or two to three times if its sides are straight, since that needs just one pass. That doesn't cover a blend that's only smoothed because it has walls.
 13. In a grid that's filled with a corner angle, every sharp corner is a border node, to the bit.
 14. A side's nodes stay on its curve, and in order.
 15. With no corner angle, a grid is the same to the bit as it was before there were angles, and as fast.
@@ -56,7 +56,7 @@
 - A side that's too short for a wall by under a trillionth of its length is long enough, so that 0.3 has room for three cells of 0.1.
 - Near a place where a wall can't be met, some nodes that could have been met may be missed too, and lines may kink.
 - Where two walls meet, the lower one is met first. Of two with one height, that's the earlier of bottom, right, top and left.
-- With walls, rule 8 takes sides that are within about a degree of radial, and arcs that keep their radius to within 0.075%. It outranks the walls, so such a grid keeps any misses that its blend has. But it's smoothed again once a join has added to them.
+- With walls, rule 8 takes sides that are within about a degree of radial, and arcs that keep their radius to within 0.075%. Such a grid keeps its blend's misses if they're all of angle. It's smoothed like any other if a first edge is more than 2% from its height, even at a wall's end or after a join, or once a join has added to its misses.
 - The angle at a wall's end is measured from square to the wall's one edge there.
 
 ### Sharp corners

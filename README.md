@@ -89,7 +89,7 @@ for miss in grid.misses() {
 - **The inside.** Smoothing gives each line that leaves a wall a first edge of that height, at right angles, and from there the line grows and turns gradually. Further smoothing keeps that, also after a join. `passes: 0` gives the plain blend, which may well miss. For a growth of 1.2, it takes about 30 cells to cross 1,000 heights, and 13 more for each further factor of 10.
 - **A miss** is a node whose first edge is more than 2% from the height, or more than 5 degrees from the direction that halves the region's angle there. `angle` is that number of degrees. It's none, and the node is a miss, if the first edge or a wall edge has no length, or the wall turns straight back. A wall's two ends are judged by height alone. A joined block answers by its joined nodes.
 - **A wall is refused** by name if its height isn't a finite number above 0, it has no length, fewer than three cells lead away from it, a side that meets it is shorter than its cells times the height, or there's crowding toward the wall or the side opposite it.
-- **Between concentric arcs,** the blend is left as it is only if just the arcs are walls and the other two sides are radial.
+- **Between concentric arcs,** the blend is left as it is only if just the arcs are walls, the other two sides are radial, and every first edge is within 2% of its height. It may then miss angles.
 
 **If there are misses,** look at where they are:
 
@@ -101,10 +101,10 @@ for miss in grid.misses() {
 | Along a stretch where lines lean very far | They'd fold as they turned. | More cells leading away from the wall, or split the region so that opposite sides face each other. |
 | At a wall's end | The side that meets it bends within its first cell. | A lower height. |
 | At the tip of a plate with no thickness | The wall turns straight back. | End a block there. |
-| On a ring with few, very uneven cells | The blend is left as it is. | More cells along the wall, or less crowding. |
+| On a ring with few, very uneven cells | The blend has its heights, so it's left as it is. | More cells along the wall, or less crowding. |
 | On a wall in a seam, after a join | Closing the gap moved the wall. | List its block first, or smooth the joined grid, which mends all but the ends. |
 
-Walls add about as much time as one to ten passes. That's a few percent of most fills, but a grid with straight sides, which needs only one pass, takes two to three times as long.
+Walls add about as much time as one to ten passes. That's a few percent of most fills, but a grid with straight sides, which needs only one pass, takes two to three times as long. That doesn't cover a blend that's only smoothed because it has walls, such as an elbow with a slanted end. With none, it takes no passes at all.
 
 ## Several blocks
 | Call | What it does |
@@ -131,7 +131,7 @@ These hold for every call that returns. They assume that the functions which the
 **Smoothing,** whether by `smooth` or as part of `fill`, and with walls or without
 - It ends, and leaves every border node the same to the bit.
 - It never increases the number of folded cells. This is checked on every call: the folds are counted after each pass, and after the walls are met, and a result that has more isn't kept. Those that remain may be other cells than before.
-- A blend that's recognized as lying between concentric arcs, and has no folds, is left the same to the bit at any number of passes. No grid with a fold is ever left alone for that reason. Recognizing the arcs is only tested.
+- A blend that's recognized as lying between concentric arcs, has no folds and has its walls' heights is left the same to the bit at any number of passes. No grid with a fold, or with a first edge that's more than 2% from its wall's height, is ever left alone for that reason. Recognizing the arcs is only tested.
 - Once a grid with walls has had 50 passes, further smoothing only adds to the number of misses if it removes folds. This is checked on every call. It isn't proved of a grid that has been joined, and can fail for one between concentric arcs (REVIEWS.md).
 
 **Reports**

@@ -22,7 +22,7 @@ pub fn is_between_arcs(sides: Region) -> Bool {
     or (are_concentric(left, right) and is_straight(bottom) and is_straight(top))
 }
 
-// Whether an outline lies between concentric arcs, and its blend also suits any walls. It does if
+// Whether an outline lies between concentric arcs, and its blend can suit any walls. It can if
 // only the arcs are walls, and the other two sides are radial.
 pub fn is_best_left_blended(sides: Region, walls: Walls) -> Bool {
   claim if walls.is_empty() { result == is_between_arcs(sides) }

@@ -42,8 +42,10 @@ pub type Grid {
   ideal_ys: List<F64>,
   column_lengths: List<F64>,
   row_lengths: List<F64>,
-  // Whether the nodes are an unfolded blend between concentric arcs. Smoothing leaves that alone:
-  // it has no kinks, and squaring up any slanted cells would change their heights.
+  // Whether the nodes are an unfolded blend between concentric arcs, whose walls have their
+  // heights.
+  // Smoothing leaves that alone: it has no kinks, and squaring up any slanted cells would change
+  // their heights.
   is_settled: Bool = false,
   // The nodes as smoothing left them, before they were fitted to the walls. It goes on from these,
   // since fitting a grid that's already fitted would bend its lines further each time.
@@ -164,7 +166,10 @@ fn Grid.blended(
   }
 
   claim if succeeds and outline(region, tolerance) returns sides {
-    result.is_settled == (is_best_left_blended(sides, walls) and result.folded_cells().is_empty())
+    result.is_settled
+      == (is_best_left_blended(sides, walls)
+        and result.folded_cells().is_empty()
+        and has_wall_heights(result.nodes, columns, rows, walls))
   }
 
   if columns < 1 or rows < 1 { fail :no_cells(columns, rows) }
@@ -275,12 +280,13 @@ fn Grid.has_nearly(self, nodes: [List<Point>]) -> Bool {
   }
 }
 
-// Marks the grid as one that smoothing leaves alone, unless it has a fold.
+// Marks the grid as one that smoothing leaves alone, unless it has a fold or misses a height.
 fn Grid.settle(edit self) {
-  claim @is_settled == (old self).folded_cells().is_empty()
+  claim @is_settled
+    == ((old self).folded_cells().is_empty() and has_wall_heights(@nodes, @columns, @rows, @walls))
   claim identical(self, Grid { ..old self, is_settled: @is_settled })
 
-  @is_settled = @folded_cells().is_empty()
+  @is_settled = @folded_cells().is_empty() and Side.all.all(side => @has_height_on(side))
 }
 
 // The items along one side of a table that's laid out as a grid's nodes are.

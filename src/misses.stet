@@ -43,6 +43,14 @@ fn Grid.misses_on(self, side: Side) -> List<WallNode> {
   })
 }
 
+// A side that isn't a wall has no height to miss.
+fn Grid.has_height_on(self, side: Side) -> Bool {
+  claim result == has_height_along(@nodes, @columns, @rows, side, @walls.height(side))
+
+  height = @walls.height(side) else return true
+  @wall_nodes(side).all(node => node.has_height(height))
+}
+
 fn WallNode.has_height(self, height: F64) -> Bool {
   (@height - height).abs() <= height_slack * height
 }
@@ -52,7 +60,7 @@ fn WallNode.is_square(self) -> Bool { @angle is some(angle) and angle <= angle_s
 fn Grid.wall_node(self, side: Side, position: Size) -> WallNode {
   require position <= @cells_along(side)
   claim result.side == side and result.position == position
-  claim identical(result.height, @first_edge_length(side, position))
+  claim identical(result.height, first_edge_length(@nodes, @columns, @rows, side, position))
 
   (node, next) = (@node_off(side, position, 0), @node_off(side, position, 1))
   angle = if @inward(side, position) is some(inward) and heading(node, next) is some(edge) {
@@ -126,29 +134,37 @@ pub spec fn Grid.has_misses_on(self, side: Side, misses: [WallNode]) -> Bool {
 
 // Every wall's first edges are within 2% of its height.
 spec fn has_wall_heights(nodes: [List<Point>], columns: Size, rows: Size, walls: Walls) -> Bool {
-  (every k in 0..=columns { is_as_high(nodes[0][k], nodes[1][k], walls.bottom) })
-    and (every k in 0..=rows {
-      is_as_high(nodes[k][columns], nodes[k][columns - 1], walls.right)
-    })
-    and (every k in 0..=columns { is_as_high(nodes[rows][k], nodes[rows - 1][k], walls.top) })
-    and every k in 0..=rows { is_as_high(nodes[k][0], nodes[k][1], walls.left) }
-}
-
-spec fn is_as_high(node: Point, next: Point, height: F64?) -> Bool {
-  asked = height else return true
-  (distance(node, next) - asked).abs() <= 0.02 * asked
-}
-
-spec fn Grid.first_edge_length(self, side: Side, position: Int) -> F64 {
-  (row, column) = (@row_at(side, position), @column_at(side, position))
-  next = match side {
-    :bottom => @nodes[row + 1][column]
-    :right => @nodes[row][column - 1]
-    :top => @nodes[row - 1][column]
-    :left => @nodes[row][column + 1]
+  every side: Side {
+    has_height_along(nodes, columns, rows, side, walls.height(side))
   }
+}
 
-  distance(@nodes[row][column], next)
+spec fn has_height_along(
+  nodes: [List<Point>],
+  columns: Size,
+  rows: Size,
+  side: Side,
+  height: F64?,
+) -> Bool {
+  asked = height else return true
+  every position in 0..=if side is :bottom | :top { columns } else { rows } {
+    (first_edge_length(nodes, columns, rows, side, position) - asked).abs() <= 0.02 * asked
+  }
+}
+
+spec fn first_edge_length(
+  nodes: [List<Point>],
+  columns: Size,
+  rows: Size,
+  side: Side,
+  position: Int,
+) -> F64 {
+  match side {
+    :bottom => distance(nodes[0][position], nodes[1][position])
+    :right => distance(nodes[position][columns], nodes[position][columns - 1])
+    :top => distance(nodes[rows][position], nodes[rows - 1][position])
+    :left => distance(nodes[position][0], nodes[position][1])
+  }
 }
 
 // What a solver can't bear is a first cell with no height, or one whose line runs along the wall or
