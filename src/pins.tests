@@ -5,7 +5,7 @@ import ./lines { area }
 import ./mesh { Mesh }
 import ./region { aligned, default_tolerance }
 import ./seam { Block, Seam }
-import ./shapes { Scribble, between, polyline, rectangle, step, transposed }
+import ./shapes { Scribble, between, moved, polyline, rectangle, step, transposed }
 import ./spacing { Crowding }
 
 fn are_at(nodes: [Point], pairs: [(F64, F64)]) -> Bool {
@@ -181,6 +181,31 @@ test "closing a gap in one block doesn't break a tie, so the side still joins" {
   ]
 
   expect Mesh.join(blocks, [Seam("a", :right, "b", :left)]).nodes.has(shared[1])
+}
+
+// Fills two blocks, and joins the first one's right side to a side of the second.
+fn joined(regions: [Region; 2], side: Side, columns: Int, rows: Int, wall: F64?) -> Mesh {
+  walls = Walls { bottom: wall, top: wall }
+  grids = regions.map(region => Grid.fill(region, columns, rows, walls: walls, corner_angle: 30.0))
+  blocks = [Block { name: "a", grid: grids[0] }, Block { name: "b", grid: grids[1] }]
+  Mesh.join(blocks, [Seam("a", :right, "b", side)])
+}
+
+test "blocks with the very same side join, if just one of them closes a gap at its end" {
+  shared: List<(F64, F64)> = [(0, 0), (1, 2), (0, 3.9999999)]
+  west = Region { ..rectangle(-1, 0, 1, 4), right: polyline(shared) }
+  east = Region { ..rectangle(0, 0, 6, 4), left: polyline(shared) }
+  expect joined([west, east], :left, 4, 5, each(some(0.01), none)).nodes.size == 54
+}
+
+test "blocks that run opposite ways along the very same side join, if they're turned by a radian" {
+  shared = polyline([(2, 0), (2.3, 0.5), (2, 1)])
+  west = Region { ..rectangle(0, 0, 2, 1), right: shared }
+  east = Region { ..rectangle(4, 1, -2, -1), right: shared.reversed() }
+  heading = point(1.0.cos(), 1.0.sin())
+  (rows, wall) = (2 * each(2..=20) + 1, each(some(0.01), none))
+  regions = [moved(west, at => at.rotate(heading)), moved(east, at => at.rotate(heading))]
+  expect joined(regions, :right, 6, rows, wall).nodes.size == 13 * (rows + 1)
 }
 
 // As it's drawn, the second corner is halfway between nodes 1 and 2. Once the side has been

@@ -33,7 +33,7 @@ test "sides whose nodes are apart are refused by name" {
 
   crowded = square("east", 1, 2, Crowding { bottom: 3.0 })
   expect refusal([square("west", 0, 2), crowded], [middle])
-    == "the right side of west and the left side of east have nodes 0.25 apart, so their curves or their crowding differ"
+    == "the right side of west and the left side of east have nodes 0.25 apart, so their curves, crowding, wall heights or corner angles differ"
 }
 
 test "a block that lies over its neighbor is refused" {
