@@ -250,6 +250,67 @@ test "any staircase is refused for both blocks that share it, or joins" (
   }
 }
 
+// A block beside a line, with a bottom and a top that miss its ends by some gaps. They're shorter
+// than the line, so it's the line's ends that move.
+data Neighbor { gaps: (Pick, Pick), is_listed_backward: Bool, is_transposed: Bool }
+
+// The nodes along the line, unless it's refused for a corner. `ends` are a wall's height if they're
+// under 1, and otherwise a crowding.
+fn Neighbor.nodes_along(self, line: [Point], cells: Int, ends: (F64, F64)) -> List<Point>? {
+  gaps = polyline([(0, 0), (1e-7, 2e-7), (0, -1e-7), (0.003, 0.01)])
+  (start, end) = (line[0] + gaps[@gaps.0], line[line.size - 1] + gaps[@gaps.1])
+  region = Region {
+    ..between([start, start + point(1, 0)], [end, end + point(1, 0)]),
+    left: if @is_listed_backward { line.reversed() } else { copy line },
+  }
+
+  (first, last) =
+    (if ends.0 < 1.0 { some(ends.0) } else { none }, if ends.1 < 1.0 { some(ends.1) } else { none })
+  (at_start, at_end) = if min(ends.0, ends.1) < 1.0 { (1.0, 1.0) } else { ends }
+  grid = (if @is_transposed {
+    (crowding, walls) =
+      (Crowding { left: at_start, right: at_end }, Walls { left: first, right: last })
+    Grid.fill(transposed(region), cells, 2, crowding, 0, 0.01, walls, 30.0)
+  } else {
+    (crowding, walls) =
+      (Crowding { bottom: at_start, top: at_end }, Walls { bottom: first, top: last })
+    Grid.fill(region, 2, cells, crowding, 0, 0.01, walls, 30.0)
+  }) catch :corner_without_node(_, _) {
+    return none
+  }
+
+  grid.side(if @is_transposed { :bottom } else { :left })
+}
+
+// The line's second half mirrors its first, if it's symmetric, so it has many ties.
+test "blocks that give a side the same points and spacing put its corners on the same nodes" (
+  moves: [(Pick, Pick); 2],
+  is_symmetric: Bool,
+  turn: Pick,
+  cells: Cells,
+  spacing: (Pick, Pick),
+  neighbors: (Neighbor, Neighbor),
+) {
+  var steps = moves.map(((across, up)) => point(F64(across - 1), F64(up + 2)))
+  if is_symmetric { steps += steps.reversed().map(it => it * point(-1, 1)) }
+  var drawn: List<Point> = [point(0, 0)]
+  for it in steps { drawn.push(drawn[drawn.size - 1] + it) }
+
+  radians = [0.0, 1.0, 1.0 + math.pi, 0.3][turn]
+  line = drawn.map(at => at.rotate(point(radians.cos(), radians.sin())))
+  sizes = [1.0, 7.0, 0.05, 1e-9]
+  ends = (sizes[spacing.0], sizes[each(spacing.0, spacing.1)])
+  ours = neighbors.0.nodes_along(line, cells, ends)
+  theirs = each(
+    neighbors.1.nodes_along(line, cells, ends),
+    neighbors.1.nodes_along(line.reversed(), cells, (ends.1, ends.0)).map(it => it.reversed()),
+  )
+
+  for corner in sharp_corners(line, 30.0) {
+    expect ours?.find(line[corner]) == theirs?.find(line[corner])
+  }
+}
+
 // What the rules give for one side, or that rounding could decide it.
 type Plain = nodes(List<Point>, List<Int>) | refused(List<Point>) | unsure
 
