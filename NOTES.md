@@ -21,6 +21,7 @@
 14. A side's nodes stay on its curve, and in order.
 15. With no corner angle, a grid is the same to the bit as it was before there were angles, and as fast.
 16. If a closed side can run so that no ground is covered twice, it does, whichever way I list it.
+17. Blocks that give a shared side the same points, spacing and angle put its corners on the same nodes.
 
 ## Other rules
 - Only two sides that are to be joined can have conflicting counts, since a grid takes one count each way.
@@ -63,5 +64,6 @@
 - A sharp corner is a point between a side's ends where it turns, either way, by more than the corner angle. A point that's repeated in a row counts once, but one that the side comes back to is judged each time.
 - Turns are measured on the side as I gave it, so closing a gap at its end neither makes a corner nor hides one.
 - A side is spaced as it is with no angle, and then the node that's nearest each sharp corner, along the side, moves onto it. The side's ends stay, and so does the node that ends a wall's first cell. Between any two nodes that moved onto a corner or have to stay, the cells are stretched or squeezed by one factor.
-- Of two nodes that are as near to within rounding, a corner takes one that avoids a refusal. The choice doesn't depend on which way the side runs, so blocks that share the side still join. Two nodes also count as being as near if they are before a gap at the side's end is closed.
+- Of two nodes that are as near to within rounding, a corner takes one that avoids a refusal. The choice doesn't depend on which way the side runs, so blocks that share the side still join.
+- Which node is nearest is judged on the side as I gave it, before any gap at its end is closed. If closing one brings the corner inside a wall's first cell, it's refused, since the nodes have to stay in order.
 - A region is refused, with the side and the corner's point, if a corner's nearest node has to stay or is another corner's nearest. An angle is refused unless it's above 0 and under 180.

@@ -65,7 +65,7 @@ Console.print("{grid.side(:bottom).has(point(1, 0.4))}")  // true, and false wit
 - **The angle** has to be above 0 and under 180. Choose one that's more than the steps that your curves are drawn in, or each of their points is a corner.
 - **A corner is refused,** with its side and its point, if its nearest node has to stay or is another corner's nearest too. Try more cells along that side, a lower wall or a larger angle.
 - **A repeated point** counts once, but only if it's exactly the same. Where you string two curves together, leave out one of the two ends, or the tiny step between them can make two corners.
-- **Blocks that share a side** need the same angle. If a corner is halfway between two nodes, both take the same one, whichever way they run. But if their copies of the side differ by more than rounding, they may not, and the join is refused. Another count mends that.
+- **Blocks that share a side** need the same angle. If they also give it the very same points, in either order, and the same count and crowding or end heights, they put each corner on the same node, however they're turned and whatever gaps are closed at its ends. If their copies of the side differ at all, a corner that's halfway between two nodes may take a different one in each, and the join is refused. Another count mends that.
 
 ## Walls
 A wall is a side whose first cells have a given height, in the region's units, and stand square on it. Any sides may be walls, each with its own height. With `Walls` imported too:
@@ -152,7 +152,7 @@ These rules use the code's own measures of distance, of how far a side turns and
 ## What's only tested
 - That `is_folded` is exact, against whole-number arithmetic. The cases include thin cells, corners that are a few bits from flat, cells far from the origin, and cells whose area is too small for an F64.
 - Spacing, blending and skew, against known answers and plain versions.
-- Which node moves onto each corner, where the others go and which corners are refused, against a plain version. That a side's nodes stay in order, even with extreme crowding, and that blocks which share a side with corners join.
+- Which node moves onto each corner, where the others go and which corners are refused, against a plain version. That a side's nodes stay in order, even with extreme crowding, and that blocks which share a side put its corners on the same nodes and join.
 - Which way a side is turned when both ways meet, as they do for a closed one, on generated bodies with wakes and plates, at any size and rotation. Which side keeps its end at a corner.
 - That smoothing removes kinks and folds and keeps the crowding, on sample shapes and generated ovals.
 - That the passes themselves keep a grid between concentric arcs close to its blend, on the cylinder, the elbows and generated bends with radial ends.

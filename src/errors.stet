@@ -62,8 +62,7 @@ pub JoinError is Shown {
       :conflicting_counts(a, a_cells, b, b_cells) =>
         "{a} has {a_cells.with_noun("cell", "cells")}, but {b} has {b_cells}"
       :joined_twice(side) => "{side} is joined twice"
-      :apart(a, b, gap) =>
-        "{a} and {b} have nodes {gap} apart, so their curves or their crowding differ"
+      :apart(a, b, gap) => "{a} and {b} have nodes {gap} apart, so their curves, crowding, wall heights or corner angles differ"
       :overlap(a, b) => "{a} and {b} match, but their blocks lie over each other"
       :would_fold(name) => "closing the gaps at its seams would fold a cell of {name}"
       :too_many_nodes(count) => "the blocks have {count} nodes, and a mesh can number at most 2^32"

@@ -53,6 +53,17 @@ pub fn length(line: [Point]) -> F64 {
   total
 }
 
+// How far along a line each of its own points is.
+pub fn fractions_of(line: [Point]) -> List<F64> {
+  var sums: List<F64> = [0.0], total = 0.0
+  for i in 1..line.size {
+    total += distance(line[i - 1], line[i])
+    sums.push(total)
+  }
+
+  sums.map(sum => sum / total)
+}
+
 // Returns the points that lie these fractions of the way along a polyline, by length. The fractions
 // have to rise from 0 to 1.
 pub fn points_along(line: [Point], fractions: [F64]) -> List<Point> {

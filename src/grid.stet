@@ -190,7 +190,7 @@ fn Grid.blended(
   }
 
   if corner_angle is some(angle) {
-    border = pinned_border(border, sides, aligned(region, tolerance), angle, walls)
+    border = pinned_border(border, sides, aligned(region, tolerance), angle, walls, crowding)
   }
 
   nodes = blend(border)

@@ -2,26 +2,25 @@
 import ./blend { Border, Edge }
 import ./corners { has_corner_at, is_sharp_corner, keeps_corners, sharp_corners }
 import ./errors { FillError }
-import ./geometry { Point, distance, is_in_range, own_point_lies_on, point }
+import ./geometry { Point, fractions_of, is_in_range, own_point_lies_on }
 import ./region { Region, Side, has_corners_from, has_points_in_range, has_same_middle }
+import ./ruler { Ruler }
+import ./spacing { Crowding }
 import ./walls { Walls, neighbors }
-
-// Two nodes are as near if they differ by less than both of these shares, of the side and of the
-// cell between them. The first allows for the rounding in the length of a million segments.
-const side_rounding = 1e-10
-const cell_rounding = 1e-3
 
 // A node, and the position in its side of the corner that it's moved onto.
 data Pin { node: Int, corner: Int }
 
-// The border is spaced along `sides`, an outline. Turns are measured on the sides as they were
-// `drawn`, since closing a gap moves an end, and that could make a corner of a repeated point.
+// The border is spaced along `sides`, an outline. Corners are found and given their nodes on the
+// sides as they were `drawn`. Closing a gap moves an end, which could make a corner of a repeated
+// point, or give one another node than it has in a block that shares the side.
 pub fn pinned_border(
   border: Border,
   sides: Region,
   drawn: Region,
   angle: F64,
   walls: Walls,
+  crowding: Crowding,
 ) -> Border fails FillError {
   proved require has_points_in_range(sides), has_corners_from(sides, drawn), border.follows(sides)
   claim if succeeds { result.follows(sides) }
@@ -37,15 +36,22 @@ pub fn pinned_border(
   }
 
   Border {
-    bottom: pinned(border.bottom, :bottom, sides.bottom, drawn.bottom, angle, walls),
-    right: pinned(border.right, :right, sides.right, drawn.right, angle, walls),
-    top: pinned(border.top, :top, sides.top, drawn.top, angle, walls),
-    left: pinned(border.left, :left, sides.left, drawn.left, angle, walls),
+    bottom: pinned(border.bottom, :bottom, sides.bottom, drawn.bottom, angle, walls, crowding),
+    right: pinned(border.right, :right, sides.right, drawn.right, angle, walls, crowding),
+    top: pinned(border.top, :top, sides.top, drawn.top, angle, walls, crowding),
+    left: pinned(border.left, :left, sides.left, drawn.left, angle, walls, crowding),
   }
 }
 
-fn pinned(edge: Edge, side: Side, line: [Point], drawn: [Point], angle: F64, walls: Walls) -> Edge
-    fails FillError {
+fn pinned(
+  edge: Edge,
+  side: Side,
+  line: [Point],
+  drawn: [Point],
+  angle: F64,
+  walls: Walls,
+  crowding: Crowding,
+) -> Edge fails FillError {
   proved require every at in line { is_in_range(at) }
   proved require has_same_middle(line, drawn), edge.follows(line)
   claim if succeeds {
@@ -59,12 +65,18 @@ fn pinned(edge: Edge, side: Side, line: [Point], drawn: [Point], angle: F64, wal
   corners = sharp_corners(drawn, angle)
   if corners.is_empty() { return edge }
 
-  (along, along_drawn) = (fractions_of(line), fractions_of(drawn))
-  var anchors = staying(edge.fractions, side, walls), pins = List<Pin>()
+  ruler = Ruler(drawn, side, edge.fractions.size - 1, walls, crowding)
+  along = fractions_of(line)
+  (first, last) = innermost_staying(edge.fractions.size - 1, side, walls)
+  var anchors = List.filled_by(edge.fractions.size, k => {
+    if first < k < last { none } else { some(edge.fractions[k]) }
+  })
+
+  var pins = List<Pin>()
 
   // Each corner takes the first node that it can, which leaves the most for those that follow. Two
   // blocks that share this side have to choose alike, so both start from the same end.
-  is_backward = runs_backward(edge.nodes)
+  is_backward = ruler.is_backward
   ordered = in_order(corners, is_backward)
   for i, corner in ordered {
     invariant anchors.size == edge.nodes.size and pins.size == i
@@ -78,11 +90,17 @@ fn pinned(edge: Edge, side: Side, line: [Point], drawn: [Point], angle: F64, wal
 
     invariant have_own_nodes(pins)
 
-    nearest = nearest_nodes(edge.fractions, along[corner], along_drawn[corner])
+    nearest = ruler.nearest_nodes(corner)
     ahead =
       in_order(nearest, is_backward).filter(it => i == 0 or (it < pins[i - 1].node) == is_backward)
     node = ahead.first_where(it => anchors[it] is none)
       else fail :corner_without_node(side, line[corner])
+
+    // Closing a wide gap can bring a corner inside a wall's first cell, whose node has to stay.
+    if not edge.fractions[first] <= along[corner] <= edge.fractions[last] {
+      fail :corner_without_node(side, line[corner])
+    }
+
     anchors[node] = along[corner]
     pins.push(Pin { node, corner })
   }
@@ -123,45 +141,12 @@ fn gather_neighbors(edit edge: Edge, line: [Point], pins: [Pin]) {
   }
 }
 
-// How far along a line each of its own points is.
-fn fractions_of(line: [Point]) -> List<F64> {
-  var sums: List<F64> = [0.0], total = 0.0
-  for i in 1..line.size {
-    total += distance(line[i - 1], line[i])
-    sums.push(total)
-  }
-
-  sums.map(sum => sum / total)
-}
-
-// The fractions of the nodes that have to stay, and none for the others.
-fn staying(fractions: [F64], side: Side, walls: Walls) -> List<F64?> {
+// The two nodes that have to stay, with only those between them free to move.
+fn innermost_staying(cells: Int, side: Side, walls: Walls) -> (Int, Int) {
   (start, end) = neighbors(side)
   first = if walls.height(start) is none { 0 } else { 1 }
-  last = fractions.size - if walls.height(end) is none { 1 } else { 2 }
-  List.filled_by(fractions.size, k => if first < k < last { none } else { some(fractions[k]) })
-}
-
-// The node that's nearest some fraction of the way along, or the two that are as near. A tie on the
-// side as it was drawn counts too, since only one of the blocks that share it may have closed a
-// gap.
-fn nearest_nodes(fractions: [F64], goal: F64, drawn_goal: F64) -> List<Int> {
-  low = fractions[1..fractions.size - 1].partition_point(it => it < goal)
-  (from, to) = (fractions[low], fractions[low + 1])
-  if is_halfway(goal, from, to) or is_halfway(drawn_goal, from, to) { return [low, low + 1] }
-  if to - goal < goal - from { [low + 1] } else { [low] }
-}
-
-fn is_halfway(goal: F64, from: F64, to: F64) -> Bool {
-  ((goal - from) - (to - goal)).abs() <= min(side_rounding, cell_rounding * (to - from))
-}
-
-// Picks out one of the two ways that a side can run, even if it's closed. It compares the side's
-// halves in a direction that no drawing favors, so that rounding doesn't decide.
-fn runs_backward(nodes: [Point]) -> Bool {
-  var offset = point(0, 0)
-  for k in 0..nodes.size / 2 { offset += nodes[nodes.size - 1 - k] - nodes[k] }
-  offset.dot(point(1.0.cos(), 1.0.sin())) < 0.0
+  last = if walls.height(end) is none { cells } else { cells - 1 }
+  (first, last)
 }
 
 fn in_order(positions: [Int], is_backward: Bool) -> List<Int> {

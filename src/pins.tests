@@ -1,12 +1,11 @@
 import math
-import ./geometry { point }
+import ./geometry { distance, length, point }
 import ./grid { Grid }
 import ./lines { area }
 import ./mesh { Mesh }
 import ./region { aligned, default_tolerance }
 import ./seam { Block, Seam }
 import ./shapes { Scribble, between, moved, polyline, rectangle, step, transposed }
-import ./spacing { Crowding }
 
 fn are_at(nodes: [Point], pairs: [(F64, F64)]) -> Bool {
   nodes.size == pairs.size and every i, at in polyline(pairs) { distance(nodes[i], at) < 1e-12 }
@@ -217,9 +216,25 @@ test "closing a wide gap doesn't put two corners' nodes out of order" {
     left: polyline([(-0.2, 0), (0, 1)]),
   }
 
-  expect Grid.fill(region, 4, 2, tolerance: 0.05, corner_angle: 30.0) fails :corner_without_node(
-    :bottom, _,
-  )
+  expect Grid.fill(region, 4, 2, tolerance: 0.05, corner_angle: 30.0).nodes[0][1..3] == bottom[1..3]
+}
+
+// The left side is drawn from y = -1, so its corner is nearest node 2, until its start is moved.
+test "a corner is refused if closing a wide gap brings it inside a wall's first cell" {
+  region = beside([(0, -1), (0, 0.1), (-3, 4.1)], [(2, 0), (2, 4.1)])
+  gapped = Region { ..region, bottom: polyline([(0, 0), (2, 0)]) }
+  walls = Walls { bottom: 0.5 }
+  expect Grid.fill(region, 2, 8, walls: walls, corner_angle: 30.0).nodes[2][0] == point(0, 0.1)
+  expect refusal(() => Grid.fill(gapped, 2, 8, tolerance: 0.1, walls: walls, corner_angle: 30.0))
+    == :corner_without_node(:left, point(0, 0.1))
+}
+
+test "a side that only has room for a wall once a gap is closed keeps its corner" {
+  left = polyline([(0, 2), (0.3, 2.4), (0, 2.8)])
+  region = Region { ..rectangle(0, 0, 0.5, 5), left }
+  walls = Walls { bottom: each(0.3, length(left), 1.2) }
+  grid = Grid.fill(region, 2, 4, tolerance: 0.5, walls: walls, corner_angle: 30.0)
+  expect grid.side(:left).has(left[1])
 }
 
 type Cells = Int where 3 <= it <= 60

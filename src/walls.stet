@@ -1,6 +1,6 @@
 // The sides whose first cells are to have a given height, and what a region needs to have them.
 import ./errors { FillError }
-import ./geometry { length }
+import ./geometry { Point, length }
 import ./region { Region, Side }
 import ./spacing { Crowding, fractions, fractions_from_walls }
 
@@ -89,12 +89,25 @@ internal fn Walls.fractions_along(
 ) -> List<F64> {
   claim result.size == cells + 1
 
-  (start, end) = neighbors(side)
+  @fractions_between(neighbors(side), sides.side(side), cells, crowding)
+}
+
+// The same for a line that runs from one of the sides in `ends` to the other.
+internal fn Walls.fractions_between(
+  self,
+  ends: (Side, Side),
+  line: [Point],
+  cells: Size,
+  crowding: Crowding,
+) -> List<F64> {
+  claim result.size == cells + 1
+
+  (start, end) = ends
   if @height(start) is none and @height(end) is none {
     return fractions(cells, crowding.toward(start), crowding.toward(end))
   }
 
-  fractions_from_walls(cells, length(sides.side(side)), @height(start), @height(end))
+  fractions_from_walls(cells, length(line), @height(start), @height(end))
 }
 
 pub spec fn are_usable_walls(
