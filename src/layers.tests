@@ -175,6 +175,21 @@ test "smoothing mends the misses that a join has made, even between concentric a
   expect joined.misses().map(miss => miss.position) == [0, 12]
 }
 
+test "smoothing after a join adds no miss to a grid that was left as blended" {
+  strip = between(polyline([(1, -1), (20, -1)]), polyline([(1, 0.002), (20, 0.002)]))
+  bend = between(arc(1.0, 0.0, 270.0, 270), arc(20.0, 0.0, 270.0, 270))
+  (crowding, walls) = (Crowding { right: 50.0 }, Walls { bottom: 1.5, top: 1.5 })
+  grid = Grid.fill(bend, 5, 11, crowding, walls: walls)
+  expect grid.nodes == Grid.fill(bend, 5, 11, crowding, passes: 0, walls: walls).nodes
+  expect grid.misses().size == 4 and grid.misses().all(miss => (miss.height - 1.5).abs() <= 0.03)
+
+  first = Block { name: "a", grid: Grid.fill(strip, 11, 3, walls: Walls { left: 1.5, right: 1.5 }) }
+  mesh = Mesh.join([first, Block { name: "b", grid }], [Seam("a", :top, "b", :left)], 0.001)
+  var joined = copy mesh.blocks[1].grid
+  joined.smooth(50)
+  expect joined.folded_cells() == [] and joined.misses().size <= 4
+}
+
 test "walls that meet squarely are all met gradually, even if their heights differ widely" {
   elbow = between(arc(1.0, 0.0, 90.0), arc(3.0, 0.0, 90.0))
   (columns, rows, walls) = each(
