@@ -101,7 +101,7 @@ pub fn Grid.fill(
   claim if succeeds { result.columns == columns and result.rows == rows }
   claim if succeeds { identical(result.walls, walls) }
 
-  claim if succeeds and not (walls.is_empty() or result.is_settled) {
+  claim if succeeds and not walls.is_empty() {
     result.passes_due == max(default_passes - passes, 0)
   }
 
@@ -264,6 +264,8 @@ internal fn Grid.with_nodes(self, take nodes: List<List<Point>>) -> Grid {
     every node in row { can_be_node(node) }
   }
 
+  claim has_had_same_passes(result, self)
+
   stays_settled = @is_settled and @has_nearly(nodes)
   var grid = Grid { ..self, is_settled: false, nodes }
   if stays_settled and grid.misses().size <= @misses().size { grid.settle() }
@@ -383,6 +385,8 @@ spec fn has_no_folds(nodes: [List<Point>], columns: Size, rows: Size, is_clockwi
     }
   }
 }
+
+pub spec fn has_had_same_passes(a: Grid, b: Grid) -> Bool { a.passes_due == b.passes_due }
 
 pub spec fn are_usable_counts(columns: Int, rows: Int) -> Bool {
   columns >= 1 and rows >= 1 and (columns + 1) * (rows + 1) <= 1 << 48

@@ -6,7 +6,7 @@ import graph { UnionFind }
 import ./cell { Quad }
 import ./errors { JoinError }
 import ./geometry { Point, can_be_node }
-import ./grid { Cell, Grid, edge_of }
+import ./grid { Cell, Grid, edge_of, has_had_same_passes }
 import ./region { Side, Tolerance, default_tolerance }
 import ./seam {
   Block, Link, Seam, can_be_linked, has_cells, has_conflict, has_distinct_names, link, names_only,
@@ -365,13 +365,14 @@ spec fn has_shape_of(table: [List<Size>], grid: Grid) -> Bool {
   table.size == grid.rows + 1 and every row in table { row.size == grid.columns + 1 }
 }
 
-// A block keeps its name, its counts, its winding and its walls.
+// A block keeps its name, its counts, its winding, its walls and the passes that it's had.
 pub spec fn is_made_from(joined: JoinedBlock, block: Block, nodes: [Point]) -> Bool {
   joined.name == block.name
     and joined.grid.columns == block.grid.columns
     and joined.grid.rows == block.grid.rows
     and joined.grid.is_clockwise == block.grid.is_clockwise
     and identical(joined.grid.walls, block.grid.walls)
+    and has_had_same_passes(joined.grid, block.grid)
     and refers_to(joined, nodes)
 }
 

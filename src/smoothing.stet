@@ -7,7 +7,7 @@ pub fn Grid.smooth(edit self, passes: Size = default_passes) {
   claim @folded_cells().size <= (old self).folded_cells().size
   claim if (old self).is_settled or passes == 0 { identical(self, old self) }
   claim @is_settled == (old self).is_settled
-  claim if not (@walls.is_empty() or @is_settled) { keeps_walls_met(old self, self, passes) }
+  claim if not @walls.is_empty() { keeps_walls_met(old self, self, passes) }
   claim terminates
 
   if @is_settled or passes == 0 { return }
