@@ -51,7 +51,7 @@
 - After smoothing, each line leaves a wall at right angles, with a first edge of the wall's height, and then grows and turns gradually. Further smoothing keeps that, also after a join. With no passes, the grid is a plain blend of its border.
 - A wall's node is a miss if its first edge is more than 2% from the height, or more than 5 degrees from the direction that halves the region's angle there, or if there's no such direction. End nodes are judged by height alone, and a joined block by its joined nodes.
 - The tip of a plate with no thickness is a miss, since its angle could be 0 or 360 degrees and no direction halves it.
-- Further smoothing can add misses until a grid has had 50 passes, since rule 9 comes first. After that, a result with more misses isn't kept unless it has fewer folds.
+- Further smoothing can add misses until a grid has had 50 passes, since rule 9 comes first. After that, a result with more misses isn't kept unless it has fewer folds. Passes count even while a grid is left as blended, and a join keeps the count.
 - A miss is never a refusal. Where a wall can't be met without a fold, it's missed.
 - A wall is refused by name if its height isn't a finite number above 0, it has no length, fewer than three cells lead away from it, a side that meets it is shorter than its cells times the height, or there's crowding toward it or toward the opposite side.
 - A side that's too short for a wall by under a trillionth of its length is long enough, so that 0.3 has room for three cells of 0.1.

@@ -132,7 +132,7 @@ These hold for every call that returns. They assume that the functions which the
 - It ends, and leaves every border node the same to the bit.
 - It never increases the number of folded cells. This is checked on every call: the folds are counted after each pass, and after the walls are met, and a result that has more isn't kept. Those that remain may be other cells than before.
 - A blend that's recognized as lying between concentric arcs, has no folds and has its walls' heights is left the same to the bit at any number of passes. No grid with a fold, or with a first edge that's more than 2% from its wall's height, is ever left alone for that reason. Recognizing the arcs is only tested.
-- Once a grid with walls has had 50 passes, further smoothing only adds to the number of misses if it removes folds. This is checked on every call. It isn't proved of a grid that has been joined, and can fail for one between concentric arcs (REVIEWS.md).
+- Once a grid with walls has had 50 passes, further smoothing only adds to the number of misses if it removes folds. That goes for a joined grid too, and for one that was left as blended. This is checked on every call.
 
 **Reports**
 - `misses` lists the wall nodes whose `height` or `angle` is outside the limits above, and no others, each with what `wall_nodes` gives for it. That `height` is the length of the node's first edge. The `angle` is only tested, and so is that no node is listed twice.

@@ -50,7 +50,7 @@ pub type Grid {
   // The nodes as smoothing left them, before they were fitted to the walls. It goes on from these,
   // since fitting a grid that's already fitted would bend its lines further each time.
   relaxed: List<List<Point>>? = none,
-  // How many of the default number of passes a grid with walls has yet to have.
+  // How many of the default number of passes a grid with walls has yet to have, even a settled one.
   passes_due: Size = default_passes,
 }
   claim @columns >= 1 and @rows >= 1 and @nodes.size == @rows + 1
@@ -119,7 +119,9 @@ pub fn Grid.fill(
     succeeds
       and has_same_border(result, blended)
       and result.folded_cells().size <= blended.folded_cells().size
-      and if blended.is_settled or passes == 0 { identical(result, blended) }
+      and if blended.is_settled or passes == 0 {
+        identical(result, Grid { ..blended, passes_due: result.passes_due })
+      }
   }
 
   var grid = Grid.blended(region, columns, rows, crowding, tolerance, walls, corner_angle)

@@ -5,12 +5,20 @@ part of grid
 pub fn Grid.smooth(edit self, passes: Size = default_passes) {
   claim has_same_border(self, old self)
   claim @folded_cells().size <= (old self).folded_cells().size
-  claim if (old self).is_settled or passes == 0 { identical(self, old self) }
+  claim if (old self).is_settled or passes == 0 {
+    identical(self, Grid { ..old self, passes_due: @passes_due })
+  }
+
   claim @is_settled == (old self).is_settled
   claim if not @walls.is_empty() { keeps_walls_met(old self, self, passes) }
   claim terminates
 
-  if @is_settled or passes == 0 { return }
+  if @is_settled or passes == 0 {
+    @passes_due = max(@passes_due - passes, 0)
+    proof misses_alike(old self, self)
+    return
+  }
+
   if @walls.is_empty() { @relax_for(passes) } else { @smooth_to_walls(passes) }
 }
 
