@@ -3,8 +3,8 @@ import ./exact { is_exactly_folded }
 import ./geometry { point }
 import ./lines { turn }
 import ./shapes {
-  Scribble, arc, between, hairpin, mirrored, moved, polyline, quadrilateral, rectangle, step,
-  transposed,
+  Scribble, arc, between, cavity, hairpin, mirrored, moved, polyline, quadrilateral, rectangle,
+  step, transposed,
 }
 import ./spacing { fractions }
 
@@ -269,6 +269,26 @@ test "no fold lingers at the inner corner of a hairpin, wherever that is" {
   (columns, rows, ratio) = each((30, 11, 1.0), (26, 13, 100.0), (36, 14, 1000.0))
   inner = [point(start, corner.y), corner, point(corner.x, 2), point(0, 2)]
   grid = Grid.fill(between(hairpin().bottom, inner), columns, rows, Crowding { bottom: ratio }, 200)
+  expect grid.folded_cells() == []
+}
+
+test "further smoothing clears the folds in a cavity's thin layers, in one call or several" {
+  var grid = Grid.fill(cavity(1.0, 1.5, 1.7), 40, 20, Crowding { bottom: 100.0 })
+  calls = each(1, 4)
+  for _ in 0..calls { grid.smooth(200 / calls) }
+  expect grid.folded_cells() == []
+}
+
+const thin_walls = Walls { bottom: 1e-5, top: 1e-5 }
+
+test "a step between thin walls has no folds, whichever side is its left" {
+  region = between(polyline([(0, 0), (0.7, 0), (0.7, 0.7), (3, 0.7)]), step().top)
+  grid = Grid.fill(each(region, mirrored(region)), 40, 10, passes: 200, walls: thin_walls)
+  expect grid.folded_cells() == []
+}
+
+test "a cavity between thin walls has no folds at 50 passes or at 100" {
+  grid = Grid.fill(cavity(1.0, 2.2, 1.4), 80, 30, passes: each(50, 100), walls: thin_walls)
   expect grid.folded_cells() == []
 }
 

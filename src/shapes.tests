@@ -42,6 +42,12 @@ pub fn step() -> Region {
   between(polyline([(0, 0), (1, 0), (1, 0.5), (3, 0.5)]), polyline([(0, 1), (3, 1)]))
 }
 
+// A channel like that, with a cavity in its floor. A negative depth makes a rib.
+pub fn cavity(from: F64, to: F64, depth: F64) -> Region {
+  floor = polyline([(0, 0), (from, 0), (from, -depth), (to, -depth), (to, 0), (3, 0)])
+  between(floor, step().top)
+}
+
 // A region whose ends lean by 45 degrees.
 pub fn parallelogram() -> Region {
   quadrilateral(point(0, 0), point(4, 0), point(5, 1), point(1, 1))
