@@ -129,6 +129,25 @@ pub fn Grid.fill(
   grid
 }
 
+// Asking for more than 50 passes never gives more folds than 50 do.
+pub proof fn more_passes_add_no_folds(
+  region: Region,
+  columns: Int,
+  rows: Int,
+  crowding: Crowding,
+  passes: Size,
+  tolerance: Tolerance,
+  walls: Walls,
+  angle: F64?,
+) {
+  require passes > 50
+  claim if Grid.fill(region, columns, rows, crowding, 50, tolerance, walls, angle) returns usual {
+    if Grid.fill(region, columns, rows, crowding, passes, tolerance, walls, angle) returns longer {
+      longer.folded_cells().size <= usual.folded_cells().size
+    }
+  }
+}
+
 fn Grid.blended(
   region: Region,
   columns: Int,

@@ -292,6 +292,28 @@ test "a cavity between thin walls has no folds at 50 passes or at 100" {
   expect grid.folded_cells() == []
 }
 
+test "further smoothing clears any cavity or rib, however thin its layers and whichever way it runs" (
+  from: Pick,
+  width: Pick,
+  depth: Pick,
+  layers: Pick,
+  is_mirrored: Bool,
+  is_transposed: Bool,
+) {
+  left = 0.5 + 0.3 * F64(from)
+  shape = cavity(left, left + 0.3 * F64(width + 1), [-0.7, 0.5, 1.2, 1.9][depth])
+  region = if is_mirrored { mirrored(shape) } else { shape }
+  (ratio, height) = [(100.0, none), (1000.0, none), (1.0, some(1e-3)), (1.0, some(1e-5))][layers]
+  var grid = if is_transposed {
+    Grid.fill(transposed(region), 12, 36, Crowding { left: ratio }, walls: Walls { left: height })
+  } else {
+    Grid.fill(region, 36, 12, Crowding { bottom: ratio }, walls: Walls { bottom: height })
+  }
+
+  if grid.folded_cells() != [] { grid.smooth(200) }
+  expect grid.folded_cells() == []
+}
+
 test "a fold that no move can mend is still reported" {
   // The corner at (2, 2) points into the region, so the cell there is concave in any grid.
   dart = quadrilateral(point(0, 0), point(4.5, 0), point(2, 2), point(0, 4.5))
