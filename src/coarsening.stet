@@ -7,9 +7,12 @@ part of grid
 const coarsest = 8
 
 // The grid that every second line makes, along with the last.
-fn Grid.coarsened(self) -> Grid {
-  columns = kept_lines(@columns)
-  rows = kept_lines(@rows)
+fn Grid.coarsened(self) -> Grid { @with_lines(kept_lines(@columns), kept_lines(@rows)) }
+
+// The grid that just some of this one's lines make.
+fn Grid.with_lines(self, columns: [Int], rows: [Int]) -> Grid {
+  proved require columns.size >= 2, rows.size >= 2
+
   Grid {
     columns: columns.size - 1,
     rows: rows.size - 1,

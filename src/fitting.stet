@@ -1,17 +1,18 @@
 // Smooths a grid that has walls. It's relaxed as if it had none, and then fitted to each in turn.
 part of grid
 
-fn Grid.smooth_to_walls(edit self, passes: Size) {
+// Returns the number of folds that are left.
+fn Grid.smooth_to_walls(edit self, passes: Size) -> Size {
   proved require not @is_settled
   claim has_same_border(self, old self) and not @is_settled
-  claim @folded_cells().size <= (old self).folded_cells().size
+  claim result == @folded_cells().size <= (old self).folded_cells().size
   claim keeps_walls_met(old self, self, passes)
   claim terminates
 
   passes_due = max(@passes_due - passes, 0)
   var trial = Grid { ..self, relaxed: none }
   if @relaxed is some(nodes) { trial.set_inner_nodes(nodes) }
-  trial.relax_for(passes)
+  _ = trial.relax_for(passes)
 
   relaxed = copy trial.nodes
 
@@ -30,6 +31,7 @@ fn Grid.smooth_to_walls(edit self, passes: Size) {
   if folds < old_folds or (folds == old_folds and not adds_misses) { self = trial }
   @relaxed = relaxed
   @passes_due = passes_due
+  min(folds, old_folds)
 }
 
 // Once a grid has had the default number of passes, it only gains misses if it loses folds.

@@ -1,6 +1,6 @@
 // One block of rows and columns.
 
-part coarsening, fitting, misses, smoothing
+part coarsening, fitting, misses, regrowing, smoothing
 
 import ./arcs { is_best_left_blended }
 import ./blend { Border, Edge, blend, has_border_on }

@@ -1,7 +1,8 @@
 // Relaxes a grid's inner nodes, to take out the kinks and folds that blending leaves.
 part of grid
 
-// Goes over the inner nodes up to `passes` times, and then has the lines meet any walls.
+// Goes over the inner nodes up to `passes` times, and then has the lines meet any walls. If that
+// leaves folds in a grid with thin layers, it tries again from a fresh start.
 pub fn Grid.smooth(edit self, passes: Size = default_passes) {
   claim has_same_border(self, old self)
   claim @folded_cells().size <= (old self).folded_cells().size
@@ -19,14 +20,26 @@ pub fn Grid.smooth(edit self, passes: Size = default_passes) {
     return
   }
 
+  folds = @make_passes(passes)
+  if folds == 0 or not @has_thin_layers() { return }
+
+  var trial = @regrown(passes)
+  if trial.make_passes(passes) < folds { self = Grid { ..trial, passes_due: @passes_due } }
+}
+
+// Returns the number of folds that are left.
+fn Grid.make_passes(edit self, passes: Size) -> Size {
+  proved require not @is_settled
+
   if @walls.is_empty() { @relax_for(passes) } else { @smooth_to_walls(passes) }
 }
 
-// Stops early once no node moves. A folded grid is first untangled at a coarser size.
-fn Grid.relax_for(edit self, passes: Size) {
+// Returns the number of folds that are left. It stops early once no node moves. A folded grid is
+// first untangled at a coarser size.
+fn Grid.relax_for(edit self, passes: Size) -> Size {
   proved require not @is_settled
   claim has_same_border(self, old self) and not @is_settled
-  claim @folded_cells().size <= (old self).folded_cells().size
+  claim result == @folded_cells().size <= (old self).folded_cells().size
   claim terminates
   decreases @columns + @rows
 
@@ -35,7 +48,7 @@ fn Grid.relax_for(edit self, passes: Size) {
     var coarse = @coarsened()
 
     // allow(deep-input): each level halves the counts, so there are fewer than 48.
-    coarse.relax_for(passes)
+    _ = coarse.relax_for(passes)
     guided = @following(coarse)
     folds = guided.folded_cells().size
     if folds < fewest {
@@ -57,6 +70,8 @@ fn Grid.relax_for(edit self, passes: Size) {
       fewest = folds
     }
   }
+
+  fewest
 }
 
 // Whether two grids have the same counts, winding and walls, and every border node is the same to
