@@ -16,12 +16,13 @@
 9. Smoothing takes out the kinks and folds that blending leaves.
 10. Every wall node has the height and the angle that I asked for, or is reported as a miss, and no other is reported.
 11. A shared side that meets a wall joins with no crack, if both blocks give it the same count, end heights and corner angle.
-12. A grid without walls is the same to the bit as it was before there were walls, and as fast. One with walls takes up to about twice as long, or two to three times if its sides are straight, since that needs just one pass. That doesn't cover a blend that's only smoothed because it has walls.
+12. A grid without walls is the same to the bit as it was before there were walls, and as fast, unless it had folds then or rule 16 or 17 changes it. One with walls takes up to about twice as long, or two to three times if its sides are straight, since that needs just one pass. That doesn't cover a blend that's only smoothed because it has walls.
 13. In a grid that's filled with a corner angle, every sharp corner is a border node, to the bit.
 14. A side's nodes stay on its curve, and in order.
-15. With no corner angle, a grid is the same to the bit as it was before there were angles, and as fast.
+15. With no corner angle, a grid is the same to the bit as it was before there were angles, and as fast, unless it had folds then, rule 16 changes it, or it was left as a blend that missed a wall's height.
 16. If a closed side can run so that no ground is covered twice, it does, whichever way I list it.
 17. Blocks that give a shared side the same points, spacing and angle put its corners on the same nodes.
+18. Asking for more than 50 passes never gives me more folds than 50 do.
 
 ## Other rules
 - Only two sides that are to be joined can have conflicting counts, since a grid takes one count each way.
@@ -34,6 +35,7 @@
 - A side whose ends are close together meets its neighbors either way around. It's turned so that the region covers no ground twice, and then to fit them best. Ends that are within a millionth of the side's length count as one point for that fit.
 - An overlap is taken for rounding if it's only a few bits thick, or if it's between a ring's cuts and under about a millionth of the perimeter thick. If every way overlaps, a side is turned so as not to cover its body twice.
 - If both ways are as good, a side runs as it was given. If one of two rings has to follow the other, it's the top or the right one.
+- Smoothing that leaves folds in a grid with thin layers tries again from a fresh start, and keeps that if it has fewer. Then every inner node may move, even far from the folds. A layer is thin if it's under half of an even spacing.
 - Smoothing leaves a node where it is if its cells are too small to measure in an F64, as they are below about 1e-70.
 - When seams have several faults, wrong names and conflicting counts are reported first.
 - Only blocks that share a seam are checked for overlap, and only at that seam.

@@ -49,9 +49,11 @@ demo/main.stet meshes the flow past a cylinder with five blocks, and prints a pi
 - **Crowding** is how many times thinner the cells at a side are than the widest ones, and cells grow by a constant factor in between. It's exact along the border, unless opposite sides are both crowded, when the widest cell can fall short by up to half a step.
 - **Smoothing** is Winslow's, and takes 50 passes unless you say otherwise. `passes: 0` gives the plain blend. It aims at smooth lines with the crowding that you asked for, so the worst skew can rise, and a side's cells get thinner where it bulges most and thicker elsewhere: from a quarter to three times their height around an airfoil, and 16 times at the foot of a step. To set their height, make the side a wall. A ring's cut is part of the border and can't follow them, so rows bend there: by 28 degrees at the tip of a 2:1 ellipse, where the blend has 11.
 - **Between concentric arcs,** closed or not, smoothing leaves the blend exactly as it is, however coarse the grid. The other two sides have to be straight, the blend unfolded, and the arcs drawn in two or more steps of 2 degrees or less. Points may be rounded, by up to a ten-thousandth of the inner radius or of the shortest side, whichever is less. An arc that's rougher than that is a polygon, whose kinks are smoothed. Its grid stays close to the blend, unless the ends slant or the cells are very uneven or span more than about 15 degrees.
-- **If folds remain,** try more passes. Thin layers around a sharp bend can take a few hundred. Sides that cross, or a corner that points into the region, fold whatever you do.
+- **If folds remain,** try more passes, in the fill or with `smooth`. A few hundred clear most steps, cavities and bends, even with very thin layers. A fill with more than 50 passes never has more folds than one with 50, and `smooth` never adds any.
+- **More passes can't untangle every region,** so put a limit on any loop that waits for the folds to go. They don't move the border, so a corner that points into the region always folds, and so may sides that cross, or too few cells around a tight bend. A fill of 200 may have more folds than one of 100, and one long call of `smooth` may clear what several short ones don't. If the count stops falling, change the counts or split the region.
+- **A region can overlap itself with no folds,** as a band that winds for more than a full turn does. Each cell is judged alone, so no folds doesn't mean that no ground is covered twice.
 
-A million cells take 9 to 12 seconds to fill at 50 passes, and about 50 ms to join.
+A million cells take 9 to 12 seconds to fill at 50 passes, and about 50 ms to join. If the passes leave folds among thin layers, they're tried again, and the fill takes up to about four times as long, or eight with more than 50 passes.
 
 ## Sharp corners
 Give a `corner_angle`, in degrees, and there's a node exactly on each point between a side's ends where it turns, either way, by more than that. This keeps the peak of the bump, where the floor turns by 44 degrees:
@@ -130,6 +132,7 @@ These hold for every call that returns. They assume that the functions which the
 
 **Smoothing,** whether by `smooth` or as part of `fill`, and with walls or without
 - It ends, and leaves every border node the same to the bit.
+- A fill with more than 50 passes never has more folds than the same fill with 50. If the longer one ends in folds, the two are compared on that call.
 - It never increases the number of folded cells. This is checked on every call: the folds are counted after each pass, and after the walls are met, and a result that has more isn't kept. Those that remain may be other cells than before.
 - A blend that's recognized as lying between concentric arcs, has no folds and has its walls' heights is left the same to the bit at any number of passes. No grid with a fold, or with a first edge that's more than 2% from its wall's height, is ever left alone for that reason. Recognizing the arcs is only tested.
 - Once a grid with walls has had 50 passes, further smoothing only adds to the number of misses if it removes folds. That goes for a joined grid too, and for one that was left as blended. This is checked on every call.
@@ -154,7 +157,7 @@ These rules use the code's own measures of distance, of how far a side turns and
 - Spacing, blending and skew, against known answers and plain versions.
 - Which node moves onto each corner, where the others go and which corners are refused, against a plain version. That a side's nodes stay in order, even with extreme crowding, and that blocks which share a side put its corners on the same nodes and join.
 - Which way a side is turned when both ways meet, as they do for a closed one, on generated bodies with wakes and plates, at any size and rotation. Which side keeps its end at a corner.
-- That smoothing removes kinks and folds and keeps the crowding, on sample shapes and generated ovals.
+- That smoothing removes kinks and folds and keeps the crowding, on sample shapes, generated ovals, and generated cavities and ribs with thin layers.
 - That the passes themselves keep a grid between concentric arcs close to its blend, on the cylinder, the elbows and generated bends with radial ends.
 - That a wall's sides get their heights and one factor, and join if both blocks give them the same.
 - That smoothing meets walls, and that the lines are gradual: on an airfoil, a step, a U-bend, elbows and generated channels. Nothing proves that a miss couldn't have been avoided, and near a fold some could.

@@ -124,9 +124,12 @@ pub fn Grid.fill(
       }
   }
 
-  var grid = Grid.blended(region, columns, rows, crowding, tolerance, walls, corner_angle)
-  grid.smooth(passes)
-  grid
+  grid = Grid.blended(region, columns, rows, crowding, tolerance, walls, corner_angle)
+  if passes <= default_passes or grid.is_settled {
+    grid.smoothed(passes)
+  } else {
+    grid.smoothed_beyond_default(passes)
+  }
 }
 
 // Asking for more than 50 passes never gives more folds than 50 do.

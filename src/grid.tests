@@ -292,6 +292,13 @@ test "a cavity between thin walls has no folds at 50 passes or at 100" {
   expect grid.folded_cells() == []
 }
 
+// Taken in one go, 51 passes tangle this one, though 50 don't.
+test "a hairpin has no more folds for being given more than 50 passes" {
+  region = mirrored(between(hairpin().bottom, polyline([(2.4, 1), (3.6, 1), (3.6, 1.6), (0, 1.6)])))
+  grid = Grid.fill(region, 40, 10, passes: each(50, 51, 100, 200), walls: thin_walls)
+  expect grid.folded_cells() == []
+}
+
 test "further smoothing clears any cavity or rib, however thin its layers and whichever way it runs" (
   from: Pick,
   width: Pick,

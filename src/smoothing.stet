@@ -27,6 +27,30 @@ pub fn Grid.smooth(edit self, passes: Size = default_passes) {
   if trial.make_passes(passes) < folds { self = Grid { ..trial, passes_due: @passes_due } }
 }
 
+fn Grid.smoothed(take self, passes: Size) -> Grid {
+  var grid = self
+  grid.smooth(passes)
+  grid
+}
+
+// A longer run takes another course from its start, since the coarser grids get more passes too. If
+// that ends in folds, going on from the default number of passes may leave fewer.
+fn Grid.smoothed_beyond_default(self, passes: Size) -> Grid {
+  proved require passes > default_passes
+  claim has_same_border(result, self) and result.folded_cells().size <= @folded_cells().size
+  claim if not @walls.is_empty() { result.passes_due == max(@passes_due - passes, 0) }
+  claim if @smoothed(default_passes) returns usual {
+    result.folded_cells().size <= usual.folded_cells().size
+  }
+
+  at_once = @smoothed(passes)
+  folds = at_once.folded_cells().size
+  if folds == 0 { return at_once }
+
+  resumed = @smoothed(default_passes).smoothed(passes - default_passes)
+  if resumed.folded_cells().size < folds { resumed } else { at_once }
+}
+
 // Returns the number of folds that are left.
 fn Grid.make_passes(edit self, passes: Size) -> Size {
   proved require not @is_settled
