@@ -38,11 +38,14 @@ pub fn overlaps(polygon: [Point], probes: [Point]) -> Int {
 
 // Counts the edges that pass to the right of a point going up, less those that pass going down.
 fn times_around(polygon: [Point], at: Point) -> Int {
-  var times = 0
+  last = polygon.last() else return 0
+  var times = 0, was_above = at.y < last.y
   for i, to in polygon {
-    from = polygon[if i == 0 { polygon.size - 1 } else { i - 1 }]
-    if from.y <= at.y < to.y and turn_at(from, to, at) is :left { times += 1 }
-    if to.y <= at.y < from.y and turn_at(from, to, at) is :right { times -= 1 }
+    if (at.y < to.y) == was_above { continue }
+    was_above = not was_above
+    turn = turn_at(if i == 0 { last } else { polygon[i - 1] }, to, at)
+    if was_above and turn is :left { times += 1 }
+    if not was_above and turn is :right { times -= 1 }
   }
 
   times

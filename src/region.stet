@@ -118,11 +118,14 @@ data Probes {
   beside_sides: List<Point> = [],
 }
 
-// A side counts as closed if it runs both ways among those that meet.
+// A side counts as closed if it runs both ways among those that meet, and isn't just a point.
 fn Region.probes(self, meeting: [Int]) -> Probes {
-  if meeting.size < 2 { return Probes {} }
+  closed = Side.all.filter(side => {
+    meeting.any(way => ((way ^ meeting[0]) & bit_for(side)) != 0) and length(@side(side)) > 0.0
+  })
 
-  closed = Side.all.filter(side => meeting.any(way => ((way ^ meeting[0]) & bit_for(side)) != 0))
+  if closed.is_empty() { return Probes {} }
+
   sides = @turned(meeting[0])
   [bottom, right, top, left] = Side.all.map(side => {
     if closed.has(side) { ends_of(sides.side(side)) } else { copy sides.side(side) }
