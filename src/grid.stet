@@ -124,12 +124,21 @@ pub fn Grid.fill(
       }
   }
 
-  grid = Grid.blended(region, columns, rows, crowding, tolerance, walls, corner_angle)
+  var grid = Grid.blended(region, columns, rows, crowding, tolerance, walls, corner_angle)
+  spec blended = grid
   if passes <= default_passes or grid.is_settled {
-    grid.smoothed(passes)
-  } else {
-    grid.smoothed_beyond_default(passes)
+    grid = grid.smoothed(passes)
+  } else if grid.smooth_and_count_folds(passes) > 0 {
+    // A longer run takes another course from its start, since the coarser grids get more passes
+    // too. So going on from the default number may leave fewer folds.
+    again = Grid.blended(region, columns, rows, crowding, tolerance, walls, corner_angle)
+    prove identical(again, blended)
+    resumed = again.smoothed(default_passes).smoothed(passes - default_passes)
+    if resumed.folded_cells().size < grid.folded_cells().size { grid = resumed }
   }
+
+  prove has_same_border(grid, blended)
+  grid
 }
 
 // Asking for more than 50 passes never gives more folds than 50 do.

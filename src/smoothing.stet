@@ -1,8 +1,7 @@
 // Relaxes a grid's inner nodes, to take out the kinks and folds that blending leaves.
 part of grid
 
-// Goes over the inner nodes up to `passes` times, and then has the lines meet any walls. If that
-// leaves folds in a grid with thin layers, it tries again from a fresh start.
+// Goes over the inner nodes up to `passes` times, and then has the lines meet any walls.
 pub fn Grid.smooth(edit self, passes: Size = default_passes) {
   claim has_same_border(self, old self)
   claim @folded_cells().size <= (old self).folded_cells().size
@@ -20,11 +19,7 @@ pub fn Grid.smooth(edit self, passes: Size = default_passes) {
     return
   }
 
-  folds = @make_passes(passes)
-  if folds == 0 or not @has_thin_layers() { return }
-
-  var trial = @regrown(passes)
-  if trial.make_passes(passes) < folds { self = Grid { ..trial, passes_due: @passes_due } }
+  _ = @smooth_and_count_folds(passes)
 }
 
 fn Grid.smoothed(take self, passes: Size) -> Grid {
@@ -33,22 +28,21 @@ fn Grid.smoothed(take self, passes: Size) -> Grid {
   grid
 }
 
-// A longer run takes another course from its start, since the coarser grids get more passes too. If
-// that ends in folds, going on from the default number of passes may leave fewer.
-fn Grid.smoothed_beyond_default(self, passes: Size) -> Grid {
-  proved require passes > default_passes
-  claim has_same_border(result, self) and result.folded_cells().size <= @folded_cells().size
-  claim if not @walls.is_empty() { result.passes_due == max(@passes_due - passes, 0) }
-  claim if @smoothed(default_passes) returns usual {
-    result.folded_cells().size <= usual.folded_cells().size
-  }
+// If the passes leave folds in a grid with thin layers, this tries again from a fresh start.
+fn Grid.smooth_and_count_folds(edit self, passes: Size) -> Size {
+  proved require not @is_settled
+  claim has_same_border(self, old self) and not @is_settled
+  claim result == @folded_cells().size <= (old self).folded_cells().size
+  claim if not @walls.is_empty() { keeps_walls_met(old self, self, passes) }
+  claim terminates
 
-  at_once = @smoothed(passes)
-  folds = at_once.folded_cells().size
-  if folds == 0 { return at_once }
+  folds = @make_passes(passes)
+  if folds == 0 or not @has_thin_layers() { return folds }
 
-  resumed = @smoothed(default_passes).smoothed(passes - default_passes)
-  if resumed.folded_cells().size < folds { resumed } else { at_once }
+  var trial = @regrown(passes)
+  trial_folds = trial.make_passes(passes)
+  if trial_folds < folds { self = Grid { ..trial, passes_due: @passes_due } }
+  min(folds, trial_folds)
 }
 
 // Returns the number of folds that are left.
