@@ -33,8 +33,33 @@ fn keeps_corners() -> Bool {
   kept == bottom
 }
 
+// Whether a diamond airfoil that's listed the wrong way, with a wake of 200,000 points, is turned.
+fn goes_around_body() -> Bool {
+  start = Clock.monotonic()
+  wake = List.filled_by(100_000, i => point(1.0 + F64(i) / 1000.0, 0))
+  bottom = wake.reversed() + [point(0.5, 0.1), point(0, 0), point(0.5, -0.1)] + wake
+  top = [point(bottom[0].x, -2), point(-2, -2), point(-2, 2), point(bottom[0].x, 2)]
+  region = Region { bottom, top, left: [bottom[0], top[0]], right: [bottom[0], top[3]] }
+  nodes = Grid.fill(region, 2000, 4, passes: 0).side(:bottom)
+  Console.print("turned a closed side in {Clock.monotonic() - start}")
+  nodes[995].y < 0.0 < nodes[1005].y
+}
+
+// Whether a fine grid over a step is untangled, though its first 50 passes leave folds.
+fn untangles_thin_layers() -> Bool {
+  start = Clock.monotonic()
+  bottom = [point(0, 0), point(1, 0), point(1, 0.5), point(3, 0.5)]
+  top = [point(0, 1), point(3, 1)]
+  region = Region { bottom, top, left: [bottom[0], top[0]], right: [bottom[3], top[1]] }
+  grid = Grid.fill(region, 600, 200, walls: Walls { bottom: 1e-5 }, corner_angle: 30.0)
+  folds = grid.folded_cells().size
+  Console.print("untangled a step in {Clock.monotonic() - start}, {folds} folded")
+  folds == 0
+}
+
 fn main() -> u8 {
   if not (meets_walls() and keeps_corners()) { return 1 }
+  if not (goes_around_body() and untangles_thin_layers()) { return 1 }
 
   start = Clock.monotonic()
   blocks = List.filled_by(4, i => {
