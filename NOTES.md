@@ -1,8 +1,7 @@
 # Notes
 
 ## Open questions about the spec
-- **Should a point that's nearly repeated count once too?** We take only equal points in a row to be repeats. Where two pieces of a curve are strung together with ends that differ by rounding, the tiny step between them can make two sharp corners, and the region is refused. The alternative is to merge them, which would leave a corner off the grid.
-- **Should a corner that's exactly at the end of a wall's first cell be refused?** It is, since its nearest node has to stay. The alternative is to accept it, as that node is already there.
+None.
 
 ## Rules that must always hold
 1. I get exactly the rows and columns that I asked for.
@@ -64,8 +63,9 @@
 
 ### Sharp corners
 - A sharp corner is a point between a side's ends where it turns, either way, by more than the corner angle. A point that's repeated in a row counts once, but one that the side comes back to is judged each time.
+- Only equal points in a row are repeats. Where two pieces of a curve are strung together with ends that differ by rounding, the tiny step between them can make two sharp corners, and the region is refused.
 - Turns are measured on the side as I gave it, so closing a gap at its end neither makes a corner nor hides one.
 - A side is spaced as it is with no angle, and then the node that's nearest each sharp corner, along the side, moves onto it. The side's ends stay, and so does the node that ends a wall's first cell. Between any two nodes that moved onto a corner or have to stay, the cells are stretched or squeezed by one factor.
 - Of two nodes that are as near to within rounding, a corner takes one that avoids a refusal. The choice doesn't depend on which way the side runs, so blocks that share the side still join.
 - Which node is nearest is judged on the side as I gave it, before any gap at its end is closed. If closing one brings the corner inside a wall's first cell, it's refused, since the nodes have to stay in order.
-- A region is refused, with the side and the corner's point, if a corner's nearest node has to stay or is another corner's nearest. An angle is refused unless it's above 0 and under 180.
+- A region is refused, with the side and the corner's point, if a corner's nearest node has to stay or is another corner's nearest. That goes for a corner that's exactly at the end of a wall's first cell too. An angle is refused unless it's above 0 and under 180.

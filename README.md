@@ -44,7 +44,7 @@ demo/main.stet meshes the flow past a cylinder with five blocks, and prints a pi
 | `grid.is_folded(cell)`, `grid.folded_cells()` | The cells that are inside out, crossed or concave, or have no area. There's no rounding in that judgment. |
 | `grid.smooth(passes)` | Smooths it further. |
 
-- **Sides** may run either way, and the region may wind either way. A side may be one point, to make a triangle, or a closed curve, to go around a body. Two opposite closed curves make a ring. If one way of running a closed side covers no ground twice, you get that way. Ends have to meet to within `tolerance` (a millionth) of the perimeter. Coordinates have to be within 1e60 of 0.
+- **Sides** may run either way, and the region may wind either way. A side may be one point, to make a triangle, or a closed curve, to go around a body. Two opposite closed curves make a ring. If one way of running a closed side covers no ground twice, you get that way. An overlap between a ring's two cuts is taken for rounding if it's thinner than about a millionth of the perimeter. Ends have to meet to within `tolerance` (a millionth) of the perimeter. Coordinates have to be within 1e60 of 0.
 - **Border nodes** are spaced by length, so they cut across a corner in the middle of a side. To keep such corners, give a `corner_angle`.
 - **Crowding** is how many times thinner the cells at a side are than the widest ones, and cells grow by a constant factor in between. It's exact along the border, unless opposite sides are both crowded, when the widest cell can fall short by up to half a step.
 - **Smoothing** is Winslow's, and takes 50 passes unless you say otherwise. `passes: 0` gives the plain blend. It aims at smooth lines with the crowding that you asked for, so the worst skew can rise, and a side's cells get thinner where it bulges most and thicker elsewhere: from a quarter to three times their height around an airfoil, and 16 times at the foot of a step. To set their height, make the side a wall. A ring's cut is part of the border and can't follow them, so rows bend there: by 28 degrees at the tip of a 2:1 ellipse, where the blend has 11.
@@ -65,7 +65,7 @@ Console.print("{grid.side(:bottom).has(point(1, 0.4))}")  // true, and false wit
 
 - **Spacing.** Each side is spaced as usual, and then the node that's nearest each corner, along the side, moves onto it. The side's ends stay, and so does the node that ends a wall's first cell. The cells between any two of those nodes are stretched or squeezed by one factor, so their size can jump at a corner, and a crowding or a wall's growth only holds from one to the next. A side with no sharp corner is spaced as it is with no angle.
 - **The angle** has to be above 0 and under 180. Choose one that's more than the steps that your curves are drawn in, or each of their points is a corner.
-- **A corner is refused,** with its side and its point, if its nearest node has to stay or is another corner's nearest too. Try more cells along that side, a lower wall or a larger angle.
+- **A corner is refused,** with its side and its point, if its nearest node has to stay or is another corner's nearest too, or if closing a gap brings it inside a wall's first cell. Try more cells along that side, a lower wall or a larger angle.
 - **A repeated point** counts once, but only if it's exactly the same. Where you string two curves together, leave out one of the two ends, or the tiny step between them can make two corners.
 - **Blocks that share a side** need the same angle. If they also give it the very same points, in either order, and the same count and crowding or end heights, they put each corner on the same node, however they're turned and whatever gaps are closed at its ends. If their copies of the side differ at all, a corner that's halfway between two nodes may take a different one in each, and the join is refused. Another count mends that.
 
@@ -101,10 +101,13 @@ for miss in grid.misses() {
 | In a sharp inside corner, or beside a side that leans over the wall | Square edges would cross. | A lower height, or fewer cells along the wall, so that they're wider than they're high. Or round the corner. |
 | Next to a corner between two walls that isn't square | One node ends a first edge of both. The lower wall gets it, and the lines nearby may kink. | Square the corner, or make only one side a wall. |
 | Along a stretch where lines lean very far | They'd fold as they turned. | More cells leading away from the wall, or split the region so that opposite sides face each other. |
+| Almost everywhere on a finely toothed wall | Square edges would cross in every valley, and the lines around each give way. | Fewer cells along each tooth, or a lower height. Or round the valleys. |
 | At a wall's end | The side that meets it bends within its first cell. | A lower height. |
 | At the tip of a plate with no thickness | The wall turns straight back. | End a block there. |
 | On a ring with few, very uneven cells | The blend has its heights, so it's left as it is. | More cells along the wall, or less crowding. |
 | On a wall in a seam, after a join | Closing the gap moved the wall. | List its block first, or smooth the joined grid, which mends all but the ends. |
+
+**Meeting a wall on a slanted region can leave nearly flat cells,** with no fold and no miss. A parallelogram that leans by 60 degrees can get a skew of 0.99, so look at `skews` too.
 
 Walls add about as much time as one to ten passes. That's a few percent of most fills, but a grid with straight sides, which needs only one pass, takes two to three times as long. That doesn't cover a blend that's only smoothed because it has walls, such as an elbow with a slanted end. With none, it takes no passes at all.
 

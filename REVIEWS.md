@@ -1,4 +1,5 @@
 # Reviews
+The five bugs below have been fixed, and the owner has settled the questions. README.md and NOTES.md say what holds today.
 
 ## 2027-01-09, after sharp corners (d35ed58)
 Three bugs, all seen through a caller that was built against the package. Sides that aren't given are straight, and other arguments have their defaults.
