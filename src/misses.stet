@@ -182,30 +182,3 @@ pub proof fn reports_useless_cells(grid: Grid, side: Side, position: Size) {
     }
   }
 }
-
-// Misses don't depend on what smoothing keeps for itself.
-proof fn misses_alike(a: Grid, b: Grid) {
-  require identical(b, Grid { ..a, relaxed: b.relaxed, passes_due: b.passes_due })
-  claim if a.misses() returns ours and b.misses() returns theirs { ours.size == theirs.size }
-
-  misses_alike_on(a, b, :bottom)
-  misses_alike_on(a, b, :right)
-  misses_alike_on(a, b, :top)
-  misses_alike_on(a, b, :left)
-}
-
-proof fn misses_alike_on(a: Grid, b: Grid, side: Side) {
-  require identical(b, Grid { ..a, relaxed: b.relaxed, passes_due: b.passes_due })
-  claim if a.misses_on(side) returns ours and b.misses_on(side) returns theirs {
-    ours.size == theirs.size
-  }
-
-  nodes_alike(a, b, side)
-}
-
-proof fn nodes_alike(a: Grid, b: Grid, side: Side) {
-  require identical(b, Grid { ..a, relaxed: b.relaxed, passes_due: b.passes_due })
-  claim if a.wall_nodes(side) returns ours and b.wall_nodes(side) returns theirs {
-    identical(ours, theirs)
-  }
-}

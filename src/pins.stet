@@ -112,6 +112,7 @@ fn pinned(
     invariant moved.follows(line) and moved.nodes.size == edge.nodes.size
     invariant every j in 0..i { identical(moved.nodes[pins[j].node], line[pins[j].corner]) }
 
+    // A corner is one of the side's own points, so the node stays on its curve.
     proof own_point_lies_on(line, pin.corner)
     moved.nodes[pin.node] = line[pin.corner]
   }

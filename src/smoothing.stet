@@ -15,7 +15,6 @@ pub fn Grid.smooth(edit self, passes: Size = default_passes) {
 
   if @is_settled or passes == 0 {
     @passes_due = max(@passes_due - passes, 0)
-    proof misses_alike(old self, self)
     return
   }
 
