@@ -299,7 +299,7 @@ test "a hairpin has no more folds for being given more than 50 passes" {
   expect grid.folded_cells() == []
 }
 
-test "further smoothing clears any cavity or rib, however thin its layers and whichever way it runs" (
+test "further smoothing clears any cavity or rib, however thin its layers and however it lies" (
   from: Pick,
   width: Pick,
   depth: Pick,
