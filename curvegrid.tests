@@ -1,4 +1,5 @@
 // These use only the names that a caller has.
+import ./src/refusals { message }
 
 fn stretch(x: F64) -> Region {
   Region {
@@ -21,8 +22,8 @@ test "the README's channel is joined, unless its rows conflict" {
   expect mesh.nodes.size == 51 * 9 and mesh.cells().size == 50 * 8
   expect mesh.blocks.all(block => block.grid.folded_cells() == [])
 
-  message = ("{channel(9).nodes.size}") catch e { "{e}" }
-  expect message == "the right side of inlet has 8 cells, but the left side of outlet has 9"
+  expect message(() => channel(9))
+    == "the right side of inlet has 8 cells, but the left side of outlet has 9"
 }
 
 test "the README's walls are met" {
@@ -40,46 +41,36 @@ test "the README's peak is kept with an angle, and cut off without one" {
   expect not Grid.fill(stretch(0), columns: 21, rows: 8).side(:bottom).has(point(1, 0.4))
 }
 
-fn refusal(sides: Region, columns: Int = 2, crowding: Crowding = Crowding {}) -> Text {
-  _ = Grid.fill(sides, columns, 2, crowding) catch e { return "{e}" }
-  "accepted"
-}
-
 test "a region that's refused says why" {
-  expect refusal(stretch(0), 0) == "a grid of 0 columns by 2 rows has no cells"
-  expect refusal(stretch(0), 1 << 50).ends_with("columns by 2 rows can't fit in memory")
-  expect refusal(stretch(0), crowding: Crowding { left: 0.5 })
+  region = stretch(0)
+  expect message(() => Grid.fill(region, 0, 2)) == "a grid of 0 columns by 2 rows has no cells"
+  expect message(() => Grid.fill(region, 1 << 50, 2))
+    .ends_with("columns by 2 rows can't fit in memory")
+  expect message(() => Grid.fill(region, 2, 2, Crowding { left: 0.5 }))
     == "the crowding toward the left side isn't a finite number of 1 or more"
-  expect refusal(Region { ..stretch(0), top: [] }) == "the top side has no points"
-  expect refusal(Region { ..stretch(0), top: [point(F64.nan(), 1)] })
+  expect message(() => Grid.fill(Region { ..region, top: [] }, 2, 2))
+    == "the top side has no points"
+  expect message(() => Grid.fill(Region { ..region, top: [point(F64.nan(), 1)] }, 2, 2))
     == "point 0 of the top side isn't a number within 1e+60 of 0"
 }
 
-fn wall_refusal(walls: Walls, rows: Int = 4, crowding: Crowding = Crowding {}) -> Text {
-  fan = Region { ..stretch(0), top: [point(0, 1)], right: [point(2, 0), point(0, 1)] }
-  _ = Grid.fill(fan, 2, rows, crowding, walls: walls) catch e { return "{e}" }
-  "accepted"
-}
-
 test "a wall that's refused says why" {
-  expect wall_refusal(Walls { bottom: 0.0 })
+  fan = Region { ..stretch(0), top: [point(0, 1)], right: [point(2, 0), point(0, 1)] }
+  expect message(() => Grid.fill(fan, 2, 4, walls: Walls { bottom: 0.0 }))
     == "the height of the bottom wall isn't a finite number above 0"
-  expect wall_refusal(Walls { top: 0.1 }) == "the top wall has no length"
-  expect wall_refusal(Walls { bottom: 0.1 }, rows: 2)
+  expect message(() => Grid.fill(fan, 2, 4, walls: Walls { top: 0.1 }))
+    == "the top wall has no length"
+  expect message(() => Grid.fill(fan, 2, 2, walls: Walls { bottom: 0.1 }))
     == "the bottom wall needs 3 or more cells leading away from it, but has 2"
-  expect wall_refusal(Walls { bottom: 0.3 })
+  expect message(() => Grid.fill(fan, 2, 4, walls: Walls { bottom: 0.3 }))
     == "the left side is shorter than its count of cells times the bottom wall's height"
-  expect wall_refusal(Walls { bottom: 0.1 }, crowding: Crowding { top: 5.0 })
+  expect message(() => Grid.fill(fan, 2, 4, Crowding { top: 5.0 }, walls: Walls { bottom: 0.1 }))
     == "the bottom wall sets its own spacing, so there can't be crowding toward the top"
 }
 
-fn corner_refusal(columns: Int, corner_angle: F64) -> Text {
-  _ = Grid.fill(stretch(0), columns, 2, corner_angle: corner_angle) catch e { return "{e}" }
-  "accepted"
-}
-
 test "a corner or an angle that's refused says why" {
-  expect corner_refusal(2, 180.0) == "the corner angle isn't above 0 and under 180 degrees"
-  expect corner_refusal(1, 30.0)
+  expect message(() => Grid.fill(stretch(0), 2, 2, corner_angle: 180.0))
+    == "the corner angle isn't above 0 and under 180 degrees"
+  expect message(() => Grid.fill(stretch(0), 1, 2, corner_angle: 30.0))
     == "the bottom side has too few nodes near its sharp corner at (1, 0.4)"
 }

@@ -1,7 +1,10 @@
 import random
+import ./choices { Pick }
 import ./geometry { mix }
 import ./region { Side }
-import ./shapes { arc, between, mirrored, moved, polyline, rectangle, step, transposed }
+import ./shapes {
+  arc, between, mirrored, moved, polyline, rectangle, rotated, step, transposed, unit_at,
+}
 
 fn is_recognized(region: Region) -> Bool {
   is_between_arcs(each(region, mirrored(region), transposed(region)))
@@ -32,8 +35,6 @@ test "a region with a kink, or with arcs that have no common center, isn't recog
 
   expect not is_recognized(region)
 }
-
-type Pick = Int where 0 <= it < 4
 
 // How a region between a unit arc and a larger one was drawn and saved.
 data Drawing { start: u8, sweep: Pick, radius: Pick, slant: Pick, steps: [Pick; 4], seed: u8 }
@@ -68,10 +69,7 @@ fn divided(line: [Point], steps: Pick) -> List<Point> {
 fn Drawing.rounded(self, region: Region) -> Region {
   var size = 1.0, rng = random.new(@seed)
   for side in Side.all { size = min(size, length(region.side(side))) }
-  moved(region, at => {
-    angle = (360.0 * rng.float()).to_radians()
-    at + point(angle.cos(), angle.sin()) * 1e-4 * size
-  })
+  moved(region, at => at + unit_at((360.0 * rng.float()).to_radians()) * 1e-4 * size)
 }
 
 test "concentric arcs are recognized, however finely they're drawn and rounded" (drawing: Drawing) {
@@ -101,17 +99,15 @@ test "a step isn't taken for an arc, opposite a side that's straight but for rou
   steps: Pick,
   degrees: u8,
 ) {
-  turn = point(F64(degrees).to_radians().cos(), F64(degrees).to_radians().sin())
   floor = divided(step().bottom, steps)
   region = between(floor, divided(polyline([(-1, 1), (4, 1)]), 2))
-  expect not is_recognized(moved(region, at => at.rotate(turn)))
+  expect not is_recognized(rotated(region, F64(degrees).to_radians()))
 }
 
 test "straight sides aren't taken for arcs, however they're turned" (steps: Pick, degrees: u8) {
-  turn = point(F64(degrees).to_radians().cos(), F64(degrees).to_radians().sin())
   (floor, roof) = (polyline([(0, 0), (4, 0)]), polyline([(1, 1), (3, 1)]))
   region = between(divided(floor, steps), divided(roof, steps))
-  expect not is_recognized(moved(region, at => at.rotate(turn)))
+  expect not is_recognized(rotated(region, F64(degrees).to_radians()))
 }
 
 test "arcs that are walls are left as blended if their ends are radial, however they're drawn" (

@@ -1,10 +1,11 @@
 import math
+import ./choices { Extreme, FewCells, Pick }
 import ./exact { is_exactly_folded }
 import ./geometry { point }
-import ./lines { turn }
+import ./lines { heights, lines_from, turn }
 import ./shapes {
-  Scribble, arc, between, cavity, hairpin, mirrored, moved, polyline, quadrilateral, rectangle,
-  step, transposed,
+  Scribble, arc, between, cavity, extreme_region, hairpin, mirrored, moved, polyline, quadrilateral,
+  rectangle, step, transposed,
 }
 import ./spacing { fractions }
 
@@ -98,19 +99,6 @@ fn worst_skew(grid: Grid) -> F64 {
   grid.skews().flat_map(row => row).max() else panic("a grid has cells")
 }
 
-fn column_lines(grid: Grid) -> List<List<Point>> {
-  List.filled_by(grid.columns + 1, column => grid.nodes.map(row => row[column]))
-}
-
-// How far each node on a side is from the next one in.
-fn heights(grid: Grid, side: Side) -> List<F64> {
-  lines = if side is :left | :right { copy grid.nodes } else { column_lines(grid) }
-  lines.map(line => {
-    first = if side is :left | :bottom { 0 } else { line.size - 2 }
-    distance(line[first], line[first + 1])
-  })
-}
-
 test "smoothing takes out the kink that a border leaves in every row" {
   roof = polyline([(0, 0), (1, 0.5), (2, 0)])
   var grid = Grid.fill(between(roof, roof.map(at => at + point(0, 2))), 20, 10, passes: 0)
@@ -150,9 +138,7 @@ test "the nodes beside a side that's a single point are smoothed too" {
   expect smoothed.folded_cells() == []
 }
 
-type FewCells = Int where 1 <= it <= 19
 type FewPasses = Int where 0 <= it <= 6
-type Pick = Int where 0 <= it < 4
 
 test "any four curves give a whole grid, which smoothing does no harm" (
   scribble: Scribble,
@@ -210,18 +196,13 @@ test "each side's nodes are in order along the curve that was given, at its crow
   }
 }
 
-type Extreme = Int where 0 <= it < 9
-
 test "curves that mix the largest and the smallest coordinates give finite nodes" (
   picks: [(Extreme, Extreme); 8],
   columns: FewCells,
   rows: FewCells,
   ratio: Pick,
 ) {
-  sizes = [0.0, 1.0, -1.0, 1e60, -1e60, 1e-160, -1e-300, F64.from_bits(1), 1e16]
-  at = picks.map(((x, y)) => point(sizes[x], sizes[y]))
-  region = Region { bottom: at[0..3], right: at[2..5], top: at[4..7], left: [at[6], at[7], at[0]] }
-
+  region = extreme_region(picks)
   hard = [1.0, 1e5, 1e200, F64.max_value()][ratio]
   grid = Grid.fill(region, columns, rows, Crowding { left: hard, top: hard }, 3, tolerance: 0.0)
   expect grid.nodes.all(row => row.all(node => node.is_finite()))
@@ -395,8 +376,8 @@ test "smoothing unfolds thin layers over a step" {
 fn expect_as_blended(smoothed: Grid, blended: Grid, walls: [Side]) {
   expect worst_skew(smoothed) <= worst_skew(blended) + 0.03
 
-  lines = blended.nodes + column_lines(blended)
-  for i, line in smoothed.nodes + column_lines(smoothed) {
+  lines = blended.nodes + lines_from(blended, :bottom)
+  for i, line in smoothed.nodes + lines_from(smoothed, :bottom) {
     expect sharpest_turn(line) <= sharpest_turn(lines[i]) + 2.0
   }
 
@@ -536,8 +517,8 @@ test "a grid between concentric arcs is still smoothed if it's folded, or an end
   expect Grid.fill(twisted, 30, 10).folded_cells().size < folds
 
   kinked = Region { ..sector(1.0, 3.0, 90.0), left: polyline([(1, 0), (2, -0.5), (3, 0)]) }
-  expect sharpest_turn(column_lines(Grid.fill(kinked, 20, 10, passes: 0))[10]) > 15.0
-  expect sharpest_turn(column_lines(Grid.fill(kinked, 20, 10))[10]) < 5.0
+  expect sharpest_turn(lines_from(Grid.fill(kinked, 20, 10, passes: 0), :bottom)[10]) > 15.0
+  expect sharpest_turn(lines_from(Grid.fill(kinked, 20, 10), :bottom)[10]) < 5.0
 }
 
 test "a grid between concentric arcs is smoothed again once a join has moved its nodes" {

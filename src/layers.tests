@@ -4,8 +4,8 @@ import ./mesh { Mesh }
 import ./region { Region, Side }
 import ./seam { Block, Seam }
 import ./shapes {
-  airfoil, arc, between, hairpin, mirrored, moved, parallelogram, polyline, quadrilateral, step,
-  transposed, u_bend,
+  airfoil, arc, between, hairpin, mirrored, moved, parallelogram, polyline, quadrilateral, rotated,
+  step, transposed, u_bend,
 }
 import ./spacing { Crowding }
 import ./walls { Walls }
@@ -74,12 +74,12 @@ test "both walls of a U-bend, or of an elbow with a slanted end, are met gradual
 }
 
 type Tenths = Int where -5 <= it <= 5
-type Pick = Int where 0 <= it < 3
+type Thinness = Int where 0 <= it < 3
 
 test "the walls of any gently waving channel are met gradually, however it's turned" (
   waves: [Tenths; 4],
   slants: (Tenths, Tenths),
-  thinness: Pick,
+  thinness: Thinness,
   has_roof: Bool,
   degrees: u8,
 ) {
@@ -90,8 +90,7 @@ test "the walls of any gently waving channel are met gradually, however it's tur
     point(4.0 * along + slant, F64(y) + (F64(waves[y]) * slow + F64(waves[y + 2]) * fast) / 40.0)
   }))
 
-  heading = point(F64(degrees).to_radians().cos(), F64(degrees).to_radians().sin())
-  region = moved(between(curves[0], curves[1]), at => at.rotate(heading))
+  region = rotated(between(curves[0], curves[1]), F64(degrees).to_radians())
   height = [0.005, 0.002, 0.0005][thinness]
   walls = Walls { bottom: height, top: if has_roof { height } else { none } }
   expect_walls_met(Grid.fill(region, 30, 48, passes: 10, walls: walls))

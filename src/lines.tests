@@ -1,5 +1,5 @@
 // A grid's lines, as several modules' tests look at them.
-import ./geometry { Point, signed_area }
+import ./geometry { Point, distance, signed_area }
 import ./grid { Grid }
 import ./region { Side }
 
@@ -8,6 +8,11 @@ pub fn lines_from(grid: Grid, side: Side) -> List<List<Point>> {
   columns = List.filled_by(grid.columns + 1, column => grid.nodes.map(row => row[column]))
   lines = if side is :left | :right { copy grid.nodes } else { columns }
   lines.map(line => if side is :left | :bottom { copy line } else { line.reversed() })
+}
+
+// How far each node on a side is from the next one in.
+pub fn heights(grid: Grid, side: Side) -> List<F64> {
+  lines_from(grid, side).map(line => distance(line[0], line[1]))
 }
 
 // The change of direction at a node, in degrees.

@@ -95,8 +95,8 @@ test "a join that would fold a thin cell is refused" {
 
 test "sides whose nodes are the same are joined with no tolerance, whatever the blocks' shape" (
   scribble: Scribble,
-  columns: FewCells,
-  rows: FewCells,
+  columns: BlockCells,
+  rows: BlockCells,
 ) {
   // The second block has the first one's top as its bottom, and is folded back over it.
   grid = Grid.fill(scribble.region(), columns, rows)
@@ -112,11 +112,11 @@ expect "{JoinError.would_fold("wake")}" == "closing the gaps at its seams would 
 expect "{JoinError.too_many_nodes(1 << 33)}"
   == "the blocks have 8589934592 nodes, and a mesh can number at most 2^32"
 
-type FewCells = Int where 1 <= it <= 4
+type BlockCells = Int where 1 <= it <= 4
 
 test "nine blocks that are each a little off make one sheet, in any order" (
-  columns: [FewCells; 3],
-  rows: [FewCells; 3],
+  columns: [BlockCells; 3],
+  rows: [BlockCells; 3],
   order: [u8; 9],
   seam_order: [u8; 12],
 ) {

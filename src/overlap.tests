@@ -1,8 +1,9 @@
+import ./choices { Pick }
 import ./geometry { point }
 import ./grid { Grid }
 import ./lines { area }
 import ./region { Region, default_tolerance, outline }
-import ./shapes { arc, between, moved, polyline, transposed }
+import ./shapes { arc, between, listed, moved, polyline, rotated, transposed }
 
 test "each extra lap goes around the three probes that are inside, in either direction" {
   (laps, direction) = (each(1, 2, 3), each(1.0, -1.0))
@@ -38,7 +39,6 @@ test "a grid goes around a cylinder with a splitter plate" {
   expect area(grid).abs().round_to(2) == 77.72 and grid.folded_cells().size <= 1
 }
 
-type Pick = Int where 0 <= it < 4
 type Corners = Int where 2 <= it <= 6
 
 // A wake is drawn out and back, as part of the body's side or of the two cuts.
@@ -77,18 +77,16 @@ fn Body.region(self) -> Region {
   }
 }
 
-fn listed(line: [Point], is_backward: Bool) -> List<Point> {
-  if is_backward { line.reversed() } else { copy line }
-}
-
 test "a closed side runs the way that covers no ground twice, at any size or rotation" (
   body: Body,
   degrees: u8,
   scale: Pick,
   is_transposed: Bool,
 ) {
-  heading = point(F64(degrees).to_radians().cos(), F64(degrees).to_radians().sin())
-  right = moved(body.region(), at => at.rotate(heading) * [1.0, 0.1, 1e55, 1e-200][scale])
+  right = moved(
+    rotated(body.region(), F64(degrees).to_radians()),
+    at => at * [1.0, 0.1, 1e55, 1e-200][scale],
+  )
   (flips_body, flips_box) = (each(false, true), each(false, true))
   given = Region {
     ..right,

@@ -1,18 +1,18 @@
 import math
+import ./choices { Pick }
 import ./geometry { distance, length, point }
 import ./grid { Grid }
 import ./lines { area }
 import ./mesh { Mesh }
+import ./refusals { refusal }
 import ./region { aligned, default_tolerance }
 import ./seam { Block, Seam }
-import ./shapes { Scribble, between, moved, polyline, rectangle, step, transposed }
+import ./shapes {
+  Scribble, between, either_way, listed, polyline, rectangle, rotated, step, transposed, unit_at,
+}
 
 fn are_at(nodes: [Point], pairs: [(F64, F64)]) -> Bool {
   nodes.size == pairs.size and every i, at in polyline(pairs) { distance(nodes[i], at) < 1e-12 }
-}
-
-fn either_way(line: [Point]) -> List<Point> {
-  if each(false, true) { line.reversed() } else { copy line }
 }
 
 test "a step keeps its corners, however its bottom runs and even if a point is repeated" {
@@ -64,11 +64,6 @@ test "the node that ends a wall's first cell stays, at either end of its side" {
   flipped = Region { ..region, bottom: region.top, top: region.bottom }
   other = Grid.fill(flipped, 2, 4, walls: Walls { top: 1.0 }, corner_angle: 30.0)
   expect are_at(other.side(:left), expected.reversed())
-}
-
-fn refusal(fill: fn() -> Grid fails FillError) -> FillError? {
-  _ = fill() catch e { return e }
-  none
 }
 
 test "a step is refused unless it has a node for each corner" {
@@ -201,9 +196,8 @@ test "blocks that run opposite ways along the very same side join, if they're tu
   shared = polyline([(2, 0), (2.3, 0.5), (2, 1)])
   west = Region { ..rectangle(0, 0, 2, 1), right: shared }
   east = Region { ..rectangle(4, 1, -2, -1), right: shared.reversed() }
-  heading = point(1.0.cos(), 1.0.sin())
   (rows, wall) = (2 * each(2..=20) + 1, each(some(0.01), none))
-  regions = [moved(west, at => at.rotate(heading)), moved(east, at => at.rotate(heading))]
+  regions = [rotated(west, 1.0), rotated(east, 1.0)]
   expect joined(regions, :right, 6, rows, wall).nodes.size == 13 * (rows + 1)
 }
 
@@ -238,7 +232,6 @@ test "a side that only has room for a wall once a gap is closed keeps its corner
 }
 
 type Cells = Int where 3 <= it <= 60
-type Pick = Int where 0 <= it < 4
 
 // These are whole numbers, so that many corners fall halfway between two nodes.
 test "any staircase is refused for both blocks that share it, or joins" (
@@ -276,7 +269,7 @@ fn Neighbor.nodes_along(self, line: [Point], cells: Int, ends: (F64, F64)) -> Li
   (start, end) = (line[0] + gaps[@gaps.0], line[line.size - 1] + gaps[@gaps.1])
   region = Region {
     ..between([start, start + point(1, 0)], [end, end + point(1, 0)]),
-    left: if @is_listed_backward { line.reversed() } else { copy line },
+    left: listed(line, @is_listed_backward),
   }
 
   (first, last) =
@@ -312,7 +305,7 @@ test "blocks that give a side the same points and spacing put its corners on the
   for it in steps { drawn.push(drawn[drawn.size - 1] + it) }
 
   radians = [0.0, 1.0, 1.0 + math.pi, 0.3][turn]
-  line = drawn.map(at => at.rotate(point(radians.cos(), radians.sin())))
+  line = drawn.map(at => at.rotate(unit_at(radians)))
   sizes = [1.0, 7.0, 0.05, 1e-9]
   ends = (sizes[spacing.0], sizes[each(spacing.0, spacing.1)])
   ours = neighbors.0.nodes_along(line, cells, ends)

@@ -1,16 +1,10 @@
+import ./choices { Pick }
 import ./geometry { point }
-import ./shapes { arc, between, moved, rectangle, transposed }
+import ./shapes { arc, between, either_way, every_way, moved, rectangle, transposed }
 
 test "each side may run either way" {
   given = between(arc(1.0, 90.0, 0.0), arc(2.0, 90.0, 0.0))
-  mixed = Region {
-    bottom: turned(given.bottom, each(false, true)),
-    right: turned(given.right, each(false, true)),
-    top: turned(given.top, each(false, true)),
-    left: turned(given.left, each(false, true)),
-  }
-
-  expect outline(mixed, default_tolerance) == given
+  expect outline(every_way(given), default_tolerance) == given
 }
 
 test "a side that's shorter than the tolerance isn't twisted, whichever way it runs" {
@@ -35,7 +29,7 @@ test "two short sides that bulge opposite ways aren't taken for rings" {
 
 test "rings keep the way that they were given, even if their cuts fit the other way better" {
   given = between(arc(1.0, 0.0, 360.0), arc(each(2.0, 1.000001), 0.0, 360.0))
-  swapped = Region { ..given, left: turned(given.right, each(false, true)), right: given.left }
+  swapped = Region { ..given, left: either_way(given.right), right: given.left }
   sides = outline(swapped, default_tolerance)
   expect sides.bottom[90] == given.bottom[90] and sides.top[90] == given.top[90]
   expect sides.left == given.right
@@ -43,7 +37,7 @@ test "rings keep the way that they were given, even if their cuts fit the other 
 
 test "a ring on top is turned to follow the ring on the bottom" {
   given = between(arc(1.0, 0.0, 360.0), arc(each(2.0, 1e4), 0.0, 360.0))
-  sides = outline(Region { ..given, top: turned(given.top, each(false, true)) }, default_tolerance)
+  sides = outline(Region { ..given, top: either_way(given.top) }, default_tolerance)
   expect sides.bottom[90] == given.bottom[90] and sides.top[90] == given.top[90]
 }
 
@@ -104,8 +98,6 @@ test "a bulb with a narrow neck isn't taken for a hole" {
   given = Region { ..between(bulb, far), top: each(far, [far[0], far[360]]) }
   expect outline(given.turned(each(0..16)), 0.01) == given
 }
-
-type Pick = Int where 0 <= it < 4
 
 // The space between two ovals, less a slit that may have no width at either end or in its middle.
 data Collar { start: u8, squash: Pick, radius: Pick, slit: [Pick; 3], has_one_start: Bool }

@@ -1,13 +1,13 @@
 // Regions that several modules' tests use.
 import math { pi }
+import ./choices { Extreme, extreme_sizes }
 import ./geometry { Point, point }
 import ./region { Region }
 
 // Part of a circle around the origin, between two angles in degrees.
 pub fn arc(radius: F64, from: F64, to: F64, segments: Size = 360) -> List<Point> {
   List.filled_by(segments + 1, i => {
-    angle = (from + (to - from) * F64(i) / F64(segments)) * pi / 180.0
-    point(radius * angle.cos(), radius * angle.sin())
+    unit_at((from + (to - from) * F64(i) / F64(segments)) * pi / 180.0) * radius
   })
 }
 
@@ -86,6 +86,37 @@ fn Scribble.line(self, from: Int, to: Int) -> List<Point> {
   pairs.extend(@bends[from])
   pairs.push(@corners[to])
   pairs.map(((x, y)) => point(F64(x) / 3.0, F64(y) / 7.0))
+}
+
+// Four curves that meet, and mix the largest and the smallest coordinates.
+pub fn extreme_region(picks: [(Extreme, Extreme); 8]) -> Region {
+  at = picks.map(((x, y)) => point(extreme_sizes[x], extreme_sizes[y]))
+  Region { bottom: at[0..3], right: at[2..5], top: at[4..7], left: [at[6], at[7], at[0]] }
+}
+
+pub fn listed(line: [Point], is_backward: Bool) -> List<Point> {
+  if is_backward { line.reversed() } else { copy line }
+}
+
+// The test that calls this runs with the line listed each way.
+pub fn either_way(line: [Point]) -> List<Point> { listed(line, each(false, true)) }
+
+// The same for each of a region's sides.
+pub fn every_way(region: Region) -> Region {
+  Region {
+    bottom: either_way(region.bottom),
+    right: either_way(region.right),
+    top: either_way(region.top),
+    left: either_way(region.left),
+  }
+}
+
+// The point that's 1 from the origin, at an angle from the x axis.
+pub fn unit_at(radians: F64) -> Point { point(radians.cos(), radians.sin()) }
+
+// The same region, rotated about the origin.
+pub fn rotated(region: Region, radians: F64) -> Region {
+  moved(region, at => at.rotate(unit_at(radians)))
 }
 
 pub fn moved(region: Region, place_for: fn(Point) -> Point) -> Region {

@@ -1,11 +1,14 @@
 import math { pi, tau }
+import ./choices { Extreme, Pick, extreme_sizes }
 import ./geometry { Point, distance, point }
 import ./grid { Grid }
 import ./lines { lines_from }
 import ./mesh { Mesh }
+import ./refusals { refusal }
 import ./seam { Block, Seam }
 import ./shapes {
-  Scribble, arc, between, parallelogram, polyline, quadrilateral, rectangle, transposed,
+  Scribble, arc, between, every_way, extreme_region, parallelogram, polyline, quadrilateral,
+  rectangle, transposed, unit_at,
 }
 
 fn are_at_heights(nodes: [Point], ys: [F64]) -> Bool {
@@ -14,19 +17,6 @@ fn are_at_heights(nodes: [Point], ys: [F64]) -> Bool {
 
 fn has_rows_at(grid: Grid, ys: [F64]) -> Bool {
   every column in 0..=grid.columns { are_at_heights(grid.nodes.map(row => row[column]), ys) }
-}
-
-fn either_way(line: [Point]) -> List<Point> {
-  if each(false, true) { line.reversed() } else { copy line }
-}
-
-fn every_way(region: Region) -> Region {
-  Region {
-    bottom: either_way(region.bottom),
-    right: either_way(region.right),
-    top: either_way(region.top),
-    left: either_way(region.left),
-  }
 }
 
 test "rows grow from a wall by the factor that fills the sides" {
@@ -112,11 +102,6 @@ test "a wall that can't be had is refused by name" {
   expect refusal(() => with_wall(wall, 4.0, sloping)) == :wall_too_high(wall, end)
 }
 
-fn refusal(fill: fn() -> Grid fails FillError) -> FillError? {
-  _ = fill() catch e { return e }
-  none
-}
-
 test "crowding toward a wall, or toward the side opposite it, is refused" {
   (crowding, side, walls) = each(
     (Crowding { bottom: 5.0 }, Side.bottom, [Side.bottom, :top]),
@@ -176,7 +161,7 @@ test "a miss is more than 2% from the height, or more than 5 degrees from square
 
   grid = Grid.fill(rectangle(0, 0, 8, 15), 2, 4, walls: Walls { bottom: 1.0 })
   var nodes = copy grid.nodes
-  nodes[1][1] = point(4, 0) + point(degrees.to_radians().sin(), degrees.to_radians().cos()) * height
+  nodes[1][1] = point(4, 0) + unit_at((90.0 - degrees).to_radians()) * height
   expect missed(grid.with_nodes(nodes)) == if is_miss { [(Side.bottom, 1)] } else { [] }
 }
 
@@ -231,9 +216,8 @@ fn expect_true_misses(grid: Grid) {
   }
 }
 
-type FewCells = Int where 3 <= it <= 14
+type WallCells = Int where 3 <= it <= 14
 type FewPasses = Int where 0 <= it <= 4
-type Pick = Int where 0 <= it < 4
 
 // Walls that any region has room for, on some of the sides that have room for any.
 fn drawn_walls(region: Region, columns: Int, rows: Int, picks: [Pick; 4]) -> Walls {
@@ -250,8 +234,8 @@ fn drawn_walls(region: Region, columns: Int, rows: Int, picks: [Pick; 4]) -> Wal
 
 test "any four curves with any walls report just their misses, and smoothing does no harm" (
   scribble: Scribble,
-  columns: FewCells,
-  rows: FewCells,
+  columns: WallCells,
+  rows: WallCells,
   passes: FewPasses,
   picks: [Pick; 4],
 ) {
@@ -297,18 +281,19 @@ test "a polar grid is left as blended, even if its cells are so uneven that it h
   expect grid.misses() != []
 }
 
-type Extreme = Int where 0 <= it < 9
-
 test "curves and heights that mix the largest and the smallest numbers are filled or refused" (
   picks: [(Extreme, Extreme); 8],
   columns: Pick,
-  rows: FewCells,
+  rows: WallCells,
   height_picks: [Extreme; 4],
 ) {
-  sizes = [0.0, 1.0, -1.0, 1e60, -1e60, 1e-160, -1e-300, F64.from_bits(1), 1e16]
-  at = picks.map(((x, y)) => point(sizes[x], sizes[y]))
-  region = Region { bottom: at[0..3], right: at[2..5], top: at[4..7], left: [at[6], at[7], at[0]] }
-  heights = height_picks.map(pick => if sizes[pick] > 0.0 { some(sizes[pick]) } else { none })
+  region = extreme_region(picks)
+  heights = height_picks.map(pick => if extreme_sizes[pick] > 0.0 {
+    some(extreme_sizes[pick])
+  } else {
+    none
+  })
+
   walls = Walls { bottom: heights[0], right: heights[1], top: heights[2], left: heights[3] }
   blended = Grid.fill(region, columns + 1, rows, passes: 0, tolerance: 0.0, walls: walls) catch e {
     expect e is :wall_without_length(_) | :too_few_cells_from_wall(_, _) | :wall_too_high(_, _)
