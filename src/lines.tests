@@ -21,6 +21,19 @@ pub fn turn(before: Point, node: Point, after: Point) -> F64 {
   a.cross(b).abs().atan2(a.dot(b)).to_degrees()
 }
 
+pub fn turn_at_cut(ring: [Point]) -> F64 { turn(ring[ring.size - 2], ring[0], ring[1]) }
+
+// The sharpest turn that a line of nodes makes. If the line is closed, that may be at its cut.
+pub fn sharpest_turn(line: [Point]) -> F64 {
+  is_closed = distance(line[0], line[line.size - 1]) < 1e-9
+  var sharpest = if is_closed { turn_at_cut(line) } else { 0.0 }
+  for i in 2..line.size {
+    sharpest = max(sharpest, turn(line[i - 2], line[i - 1], line[i]))
+  }
+
+  sharpest
+}
+
 // What the cells' signed areas add up to.
 pub fn area(grid: Grid) -> F64 {
   var total = 0.0
