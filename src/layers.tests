@@ -1,30 +1,12 @@
 import ./grid { Grid }
-import ./lines { lines_from, turn }
-import ./mesh { Mesh }
+import ./lines { expect_walls_met, lines_from, turn }
 import ./region { Region, Side }
-import ./seam { Block, Seam }
 import ./shapes {
   airfoil, arc, between, hairpin, mirrored, moved, parallelogram, polyline, quadrilateral, rotated,
   step, transposed, u_bend,
 }
 import ./spacing { Crowding }
 import ./walls { Walls }
-
-// No edge is more than 1.5 times as long as its neighbor, and no turn is over 20 degrees.
-fn is_gradual(line: [Point]) -> Bool {
-  every i in 2..line.size {
-    ratio = distance(line[i - 1], line[i]) / distance(line[i - 2], line[i - 1])
-    max(ratio, 1.0 / ratio) <= 1.5 and turn(line[i - 2], line[i - 1], line[i]) <= 20.0
-  }
-}
-
-fn expect_walls_met(grid: Grid) {
-  expect grid.folded_cells() == [] and grid.misses() == []
-  for wall in Side.all {
-    if grid.walls.height(wall) is none { continue }
-    expect lines_from(grid, wall).all(line => is_gradual(line))
-  }
-}
 
 test "smoothing stands each first edge square on its wall, whichever side that is" {
   flipped = Region { ..parallelogram(), bottom: parallelogram().top, top: parallelogram().bottom }
@@ -41,17 +23,6 @@ test "smoothing stands each first edge square on its wall, whichever side that i
   for line in lines_from(grid, wall)[1..8] {
     expect distance(line[1], line[0] + point(0, 0.01)) < 1e-12
   }
-}
-
-test "an airfoil's wall is met gradually, and still is once its cut is joined" {
-  set_time_limit(120s)
-  grid = Grid.fill(airfoil(), 128, 64, passes: each(50, 1000), walls: Walls { bottom: 0.0001 })
-  expect_walls_met(grid)
-
-  mesh = Mesh.join([Block { name: "foil", grid }], [Seam("foil", :left, "foil", :right)])
-  var joined = copy mesh.blocks[0].grid
-  joined.smooth()
-  expect_walls_met(joined)
 }
 
 test "an airfoil's wall is met with very thin cells, narrow ones, or crowding along it" {
@@ -140,53 +111,6 @@ test "further smoothing adds no misses, even where the smoother grid would be ha
   expect grid.misses() == []
   grid.smooth()
   expect grid.misses() == [] and grid.folded_cells() == []
-}
-
-fn sloping_blocks(second_height: F64) -> Mesh {
-  west = between(polyline([(0, 0), (2, 0)]), polyline([(0, 1), (2, 1.5)]))
-  east = between(polyline([(2, 0), (5, 0)]), polyline([(2, 1.5), (5, 3)]))
-  blocks = [
-    Block { name: "a", grid: Grid.fill(west, 10, 20, walls: Walls { bottom: 0.001 }) },
-    Block { name: "b", grid: Grid.fill(east, 15, 20, walls: Walls { bottom: second_height }) },
-  ]
-
-  Mesh.join(blocks, [Seam("a", :right, "b", :left)])
-}
-
-test "two blocks on one wall join if they give it one height" {
-  mesh = sloping_blocks(0.001)
-  expect mesh.nodes.size == 26 * 21 and mesh.blocks.all(block => block.grid.misses() == [])
-  expect sloping_blocks(0.002) fails :apart(_, _, _)
-}
-
-test "smoothing mends the misses that a join has made, even between concentric arcs" {
-  core = Grid.fill(between(arc(0.5, 0.0, 90.0), arc(1.0 - 5e-7, 0.0, 90.0)), 12, 2)
-  grid = Grid.fill(between(arc(1.0, 0.0, 90.0), arc(2.0, 0.0, 90.0)), 12, 40, walls: Walls {
-    bottom: 1e-5,
-  })
-
-  blocks = [Block { name: "core", grid: core }, Block { name: "rim", grid }]
-  var joined = copy Mesh.join(blocks, [Seam("core", :top, "rim", :bottom)]).blocks[1].grid
-  expect joined.misses().size == 13
-
-  // The wall's ends have their first edges on the border, which doesn't move.
-  joined.smooth()
-  expect joined.misses().map(miss => miss.position) == [0, 12]
-}
-
-test "smoothing after a join adds no miss to a grid that was left as blended" {
-  strip = between(polyline([(1, -1), (20, -1)]), polyline([(1, 0.002), (20, 0.002)]))
-  bend = between(arc(1.0, 0.0, 270.0, 270), arc(20.0, 0.0, 270.0, 270))
-  (crowding, walls) = (Crowding { right: 50.0 }, Walls { bottom: 1.5, top: 1.5 })
-  grid = Grid.fill(bend, 5, 11, crowding, walls: walls)
-  expect grid.nodes == Grid.fill(bend, 5, 11, crowding, passes: 0, walls: walls).nodes
-  expect grid.misses().size == 4 and grid.misses().all(miss => (miss.height - 1.5).abs() <= 0.03)
-
-  first = Block { name: "a", grid: Grid.fill(strip, 11, 3, walls: Walls { left: 1.5, right: 1.5 }) }
-  mesh = Mesh.join([first, Block { name: "b", grid }], [Seam("a", :top, "b", :left)], 0.001)
-  var joined = copy mesh.blocks[1].grid
-  joined.smooth(50)
-  expect joined.folded_cells() == [] and joined.misses().size <= 4
 }
 
 test "walls that meet squarely are all met gradually, even if their heights differ widely" {

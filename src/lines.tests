@@ -34,6 +34,22 @@ pub fn sharpest_turn(line: [Point]) -> F64 {
   sharpest
 }
 
+// No edge is more than 1.5 times as long as its neighbor, and no turn is over 20 degrees.
+fn is_gradual(line: [Point]) -> Bool {
+  every i in 2..line.size {
+    ratio = distance(line[i - 1], line[i]) / distance(line[i - 2], line[i - 1])
+    max(ratio, 1.0 / ratio) <= 1.5 and turn(line[i - 2], line[i - 1], line[i]) <= 20.0
+  }
+}
+
+pub fn expect_walls_met(grid: Grid) {
+  expect grid.folded_cells() == [] and grid.misses() == []
+  for wall in Side.all {
+    if grid.walls.height(wall) is none { continue }
+    expect lines_from(grid, wall).all(line => is_gradual(line))
+  }
+}
+
 // What the cells' signed areas add up to.
 pub fn area(grid: Grid) -> F64 {
   var total = 0.0

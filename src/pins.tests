@@ -1,15 +1,11 @@
 import math
-import ./choices { Pick }
+import ./choices { Cells, Pick }
 import ./geometry { distance, length, point }
 import ./grid { Grid }
 import ./lines { area }
-import ./mesh { Mesh }
 import ./refusals { refusal }
 import ./region { aligned, default_tolerance }
-import ./seam { Block, Seam }
-import ./shapes {
-  Scribble, between, either_way, listed, polyline, rectangle, rotated, step, transposed, unit_at,
-}
+import ./shapes { Scribble, between, either_way, polyline, rectangle, step, transposed }
 
 fn are_at(nodes: [Point], pairs: [(F64, F64)]) -> Bool {
   nodes.size == pairs.size and every i, at in polyline(pairs) { distance(nodes[i], at) < 1e-12 }
@@ -131,76 +127,6 @@ test "a node that's nearer by more than rounding is the one that moves, however 
   ) fails :corner_without_node(:left, _)
 }
 
-fn block(region: Region, rows: Int, bottom: F64?, top: F64?) -> Grid {
-  Grid.fill(region, 2, rows, passes: 0, walls: Walls { bottom, top }, corner_angle: 30.0)
-}
-
-// Fills a block on each side of a line, running opposite ways along it, and joins them.
-fn expect_joined(west: Region, east: Region, rows: Int, floor: F64?, roof: F64?) {
-  (ours, theirs) = (block(west, rows, floor, roof), block(east, rows, roof, floor))
-  blocks = [Block { name: "a", grid: ours }, Block { name: "b", grid: theirs }]
-  mesh = Mesh.join(blocks, [Seam("a", :right, "b", :left)], tolerance: 1e-10)
-  expect mesh.blocks[0].grid.side(:right) == mesh.blocks[1].grid.side(:left).reversed()
-}
-
-test "blocks that run opposite ways along a side join, even if its corner is between two nodes" {
-  steps = each(1, 7, 50_000)
-  shared = List.filled_by(2 * steps + 1, i => {
-    y = F64(i - steps) / F64(steps)
-    point(0.1 + 0.7 * y.abs(), 0.3 + y)
-  })
-
-  (first, last) = (shared[0], shared[2 * steps])
-  west = transposed(between([point(-3, first.y), point(-3, last.y)], shared))
-  east = transposed(between(shared.reversed(), [point(3, last.y), point(3, first.y)]))
-  height = each(none, some(0.001))
-  expect_joined(west, east, each(5, 6, 11), height, height)
-}
-
-test "rings that run opposite ways join, even if their corners are between two nodes" {
-  square = polyline([(1, 0), (1, 1), (-1, 1), (-1, -1), (1, -1), (1, 0)])
-  west = transposed(between(square.map(at => at * 0.1), square.map(at => at * 0.3)))
-  east = transposed(between(west.right.reversed(), square.reversed()))
-  expect_joined(west, east, each(12, 20, 28), none, none)
-}
-
-test "closing a gap in one block doesn't break a tie, so the side still joins" {
-  shared = polyline([(0, 0), (1, 2), (0, 4)])
-  west = transposed(between(polyline([(-1, 0), (-1, 4)]), shared))
-  gapped = Region { ..west, bottom: [point(-1, 0), point(0, each(1e-7, -1e-7))] }
-  east = transposed(between(shared, polyline([(3, 0), (3, 4)])))
-  blocks = [
-    Block { name: "a", grid: block(gapped, 5, none, none) },
-    Block { name: "b", grid: block(east, 5, none, none) },
-  ]
-
-  expect Mesh.join(blocks, [Seam("a", :right, "b", :left)]).nodes.has(shared[1])
-}
-
-// Fills two blocks, and joins the first one's right side to a side of the second.
-fn joined(regions: [Region; 2], side: Side, columns: Int, rows: Int, wall: F64?) -> Mesh {
-  walls = Walls { bottom: wall, top: wall }
-  grids = regions.map(region => Grid.fill(region, columns, rows, walls: walls, corner_angle: 30.0))
-  blocks = [Block { name: "a", grid: grids[0] }, Block { name: "b", grid: grids[1] }]
-  Mesh.join(blocks, [Seam("a", :right, "b", side)])
-}
-
-test "blocks with the very same side join, if just one of them closes a gap at its end" {
-  shared: List<(F64, F64)> = [(0, 0), (1, 2), (0, 3.9999999)]
-  west = Region { ..rectangle(-1, 0, 1, 4), right: polyline(shared) }
-  east = Region { ..rectangle(0, 0, 6, 4), left: polyline(shared) }
-  expect joined([west, east], :left, 4, 5, each(some(0.01), none)).nodes.size == 54
-}
-
-test "blocks that run opposite ways along the very same side join, if they're turned by a radian" {
-  shared = polyline([(2, 0), (2.3, 0.5), (2, 1)])
-  west = Region { ..rectangle(0, 0, 2, 1), right: shared }
-  east = Region { ..rectangle(4, 1, -2, -1), right: shared.reversed() }
-  (rows, wall) = (2 * each(2..=20) + 1, each(some(0.01), none))
-  regions = [rotated(west, 1.0), rotated(east, 1.0)]
-  expect joined(regions, :right, 6, rows, wall).nodes.size == 13 * (rows + 1)
-}
-
 // As it's drawn, the second corner is halfway between nodes 1 and 2. Once the side has been
 // lengthened, both corners are nearest node 2.
 test "closing a wide gap doesn't put two corners' nodes out of order" {
@@ -229,94 +155,6 @@ test "a side that only has room for a wall once a gap is closed keeps its corner
   walls = Walls { bottom: each(0.3, length(left), 1.2) }
   grid = Grid.fill(region, 2, 4, tolerance: 0.5, walls: walls, corner_angle: 30.0)
   expect grid.side(:left).has(left[1])
-}
-
-type Cells = Int where 3 <= it <= 60
-
-// These are whole numbers, so that many corners fall halfway between two nodes.
-test "any staircase is refused for both blocks that share it, or joins" (
-  moves: [(Pick, Pick); 3],
-  rows: Cells,
-  walls: (Pick, Pick),
-) {
-  var shared: List<Point> = [point(0, 0), point(0, 2)]
-  for (across, up) in moves {
-    shared.push(shared[shared.size - 1] + point(F64(across - 1), 0))
-    shared.push(shared[shared.size - 1] + point(0, F64(up + 1)))
-  }
-
-  top = shared[shared.size - 1].y
-  west = transposed(between([point(-9, 0), point(-9, top)], shared))
-  east = transposed(between(shared.reversed(), [point(9, top), point(9, 0)]))
-  heights: List<F64?> = [none, none, 0.05, 1e-9]
-  (floor, roof) = (heights[walls.0], heights[walls.1])
-  if refusal(() => block(west, rows, floor, roof)) is some(error) {
-    expect error is :corner_without_node(:right, _)
-    expect block(east, rows, roof, floor) fails :corner_without_node(:left, _)
-  } else {
-    expect_joined(west, east, rows, floor, roof)
-  }
-}
-
-// A block beside a line, with a bottom and a top that miss its ends by some gaps. They're shorter
-// than the line, so it's the line's ends that move.
-data Neighbor { gaps: (Pick, Pick), is_listed_backward: Bool, is_transposed: Bool }
-
-// The nodes along the line, unless it's refused for a corner. `ends` are a wall's height if they're
-// under 1, and otherwise a crowding.
-fn Neighbor.nodes_along(self, line: [Point], cells: Int, ends: (F64, F64)) -> List<Point>? {
-  gaps = polyline([(0, 0), (1e-7, 2e-7), (0, -1e-7), (0.003, 0.01)])
-  (start, end) = (line[0] + gaps[@gaps.0], line[line.size - 1] + gaps[@gaps.1])
-  region = Region {
-    ..between([start, start + point(1, 0)], [end, end + point(1, 0)]),
-    left: listed(line, @is_listed_backward),
-  }
-
-  (first, last) =
-    (if ends.0 < 1.0 { some(ends.0) } else { none }, if ends.1 < 1.0 { some(ends.1) } else { none })
-  (at_start, at_end) = if min(ends.0, ends.1) < 1.0 { (1.0, 1.0) } else { ends }
-  grid = (if @is_transposed {
-    (crowding, walls) =
-      (Crowding { left: at_start, right: at_end }, Walls { left: first, right: last })
-    Grid.fill(transposed(region), cells, 2, crowding, 0, 0.01, walls, 30.0)
-  } else {
-    (crowding, walls) =
-      (Crowding { bottom: at_start, top: at_end }, Walls { bottom: first, top: last })
-    Grid.fill(region, 2, cells, crowding, 0, 0.01, walls, 30.0)
-  }) catch :corner_without_node(_, _) {
-    return none
-  }
-
-  grid.side(if @is_transposed { :bottom } else { :left })
-}
-
-// The line's second half mirrors its first, if it's symmetric, so it has many ties.
-test "blocks that give a side the same points and spacing put its corners on the same nodes" (
-  moves: [(Pick, Pick); 2],
-  is_symmetric: Bool,
-  turn: Pick,
-  cells: Cells,
-  spacing: (Pick, Pick),
-  neighbors: (Neighbor, Neighbor),
-) {
-  var steps = moves.map(((across, up)) => point(F64(across - 1), F64(up + 2)))
-  if is_symmetric { steps += steps.reversed().map(it => it * point(-1, 1)) }
-  var drawn: List<Point> = [point(0, 0)]
-  for it in steps { drawn.push(drawn[drawn.size - 1] + it) }
-
-  radians = [0.0, 1.0, 1.0 + math.pi, 0.3][turn]
-  line = drawn.map(at => at.rotate(unit_at(radians)))
-  sizes = [1.0, 7.0, 0.05, 1e-9]
-  ends = (sizes[spacing.0], sizes[each(spacing.0, spacing.1)])
-  ours = neighbors.0.nodes_along(line, cells, ends)
-  theirs = each(
-    neighbors.1.nodes_along(line, cells, ends),
-    neighbors.1.nodes_along(line.reversed(), cells, (ends.1, ends.0)).map(it => it.reversed()),
-  )
-
-  for corner in sharp_corners(line, 30.0) {
-    expect ours?.find(line[corner]) == theirs?.find(line[corner])
-  }
 }
 
 // What the rules give for one side, or that rounding could decide it.

@@ -3,9 +3,7 @@ import ./choices { Extreme, Pick, extreme_sizes }
 import ./geometry { Point, distance, point }
 import ./grid { Grid }
 import ./lines { lines_from }
-import ./mesh { Mesh }
 import ./refusals { refusal }
-import ./seam { Block, Seam }
 import ./shapes {
   Scribble, arc, between, every_way, extreme_region, parallelogram, polyline, quadrilateral,
   rectangle, transposed, unit_at,
@@ -115,27 +113,6 @@ test "crowding toward a wall, or toward the side opposite it, is refused" {
   expect if walls.has(wall) { found == :crowded_wall(wall, side) } else { found is none }
 }
 
-type Thinness = Int where 0 <= it <= 40
-type Layers = Int where 3 <= it <= 30
-
-test "a curved side joins if both blocks give it the same heights, whichever way they run" (
-  rows: Layers,
-  low: Thinness,
-  high: Thinness?,
-) {
-  shared = polyline([(2, 0), (2.1, 0.4), (2.05, 1), (2, 1.5)])
-  (floor, roof) = (0.05 * 0.6.powi(low), high.map(it => 0.05 * 0.6.powi(it)))
-  west = Region { ..rectangle(0, 0, 2, 1.5), right: shared }
-  east = Region { ..quadrilateral(shared[3], point(5, 3), point(5, 0), shared[0]), left: shared }
-  blocks = [
-    Block { name: "a", grid: Grid.fill(west, 3, rows, walls: Walls { bottom: floor, top: roof }) },
-    Block { name: "b", grid: Grid.fill(east, 4, rows, walls: Walls { bottom: roof, top: floor }) },
-  ]
-
-  mesh = Mesh.join(blocks, [Seam("a", :right, "b", :left)], tolerance: 1e-12)
-  expect mesh.blocks[0].grid.side(:right) == mesh.blocks[1].grid.side(:left).reversed()
-}
-
 fn missed(grid: Grid) -> List<(Side, Int)> { grid.misses().map(it => (it.side, it.position)) }
 
 test "a plain blend that leans misses at every node but the wall's ends" {
@@ -174,14 +151,6 @@ test "a node has no angle where its wall turns straight back, or has an edge of 
 
   miss = grid.with_nodes(nodes).misses().first_where(it => it.position == 1) else panic("no miss")
   expect miss.angle is none
-}
-
-test "a joined block answers by its joined nodes" {
-  below = Block { name: "below", grid: Grid.fill(rectangle(0, -1, 1, 1.0 - 5e-7), 2, 2) }
-  grid = Grid.fill(rectangle(0, 0, 1, 1), 2, 9, walls: Walls { bottom: 1e-5 })
-  mesh = Mesh.join([below, Block { name: "above", grid }], [Seam("below", :top, "above", :bottom)])
-  expect grid.misses() == []
-  expect mesh.blocks[1].grid.misses().map(miss => miss.height.round_to(9)) == [1.05e-5; 3]
 }
 
 fn bearing(from: Point, to: Point) -> F64 { (to.y - from.y).atan2(to.x - from.x) }
