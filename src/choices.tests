@@ -4,6 +4,7 @@
 pub type Pick = Int where 0 <= it < 4
 
 pub type FewCells = Int where 1 <= it <= 19
+pub type WallCells = Int where 3 <= it <= 14
 pub type Cells = Int where 3 <= it <= 60
 pub type LayerCount = Int where 4 <= it <= 12
 pub type Degrees = Int where 0 <= it < 360
