@@ -1,8 +1,9 @@
 import ./choices { Extreme, FewCells, Pick }
 import ./exact { is_exactly_folded }
 import ./geometry { point }
+import ./lines { area }
 import ./shapes {
-  between, extreme_region, hairpin, mirrored, moved, quadrilateral, rectangle, step,
+  arc, between, extreme_region, hairpin, mirrored, moved, quadrilateral, rectangle, step,
 }
 
 // The same blend, as it would be if its arcs were too coarsely drawn to be recognized.
@@ -26,6 +27,12 @@ test "the report names just the cells that fold" {
   grid = Grid.fill(between(bottom, [point(0, 1), point(6, 1)]), 6, 1)
   expect grid.folded_cells() == [Cell { column: 2, row: 0 }, Cell { column: 3, row: 0 }]
   expect grid.skews()[0].map(skew => skew == 1.0) == [false, false, true, true, false, false]
+}
+
+test "a region can overlap itself with no folds" {
+  grid = Grid.fill(between(arc(1.0, 0.0, 400.0, 400), arc(2.0, 0.0, 400.0, 400)), 80, 10)
+  expect grid.folded_cells() == []
+  expect area(grid).abs().round_to(4) == 10.4587  // The whole ring has 9.4248.
 }
 
 test "counts and crowding that make no grid are refused" {

@@ -1,5 +1,5 @@
 import ./grid { Grid }
-import ./lines { expect_walls_met, lines_from, turn }
+import ./lines { expect_walls_met, lines_from, missed, turn }
 import ./region { Region, Side }
 import ./shapes {
   airfoil, arc, between, hairpin, mirrored, moved, parallelogram, polyline, quadrilateral, rotated,
@@ -133,6 +133,17 @@ test "walls that meet at a slant are only missed near their corners" {
   // The node that's one in from a corner can't suit both walls. The sharpest corner costs two more.
   expect grid.misses().size <= 6
   expect grid.misses().all(miss => miss.position <= 3 or miss.position >= 37)
+}
+
+test "of two walls that meet at a slant, the lower is met, or at one height the bottom" {
+  region = quadrilateral(point(0, 0), point(1, 0), point(1.3, 1), point(0.3, 1))
+  level = Grid.fill(region, 30, 30, walls: Walls { bottom: 0.002, left: 0.002 })
+  expect missed(level) == [(Side.left, 1)]
+
+  lower_left = Grid.fill(region, 30, 30, walls: Walls { bottom: 0.002, left: 0.001 })
+  expect missed(lower_left).has((Side.bottom, 1))
+  expect lower_left.misses().all(miss => miss.side != :left)
+  expect level.folded_cells() == [] and lower_left.folded_cells() == []
 }
 
 test "a wall that's too high for a sharp corner is missed there, and met elsewhere" {

@@ -42,6 +42,9 @@ fn is_gradual(line: [Point]) -> Bool {
   }
 }
 
+// Where each miss is.
+pub fn missed(grid: Grid) -> List<(Side, Int)> { grid.misses().map(it => (it.side, it.position)) }
+
 pub fn expect_walls_met(grid: Grid) {
   expect grid.folded_cells() == [] and grid.misses() == []
   for wall in Side.all {

@@ -1,4 +1,6 @@
+import ./blocks { joined }
 import ./geometry { distance, point, signed_area }
+import ./refusals { message, refusal }
 import ./region { Region }
 import ./shapes { Scribble, arc, between, mirrored, rectangle, renamed }
 import ./spacing { Crowding }
@@ -79,6 +81,43 @@ test "nodes that lie together stay apart, unless a seam or a pointed side ties t
   mesh = Mesh.join([ring, fan, Block { ..fan, name: "twin" }], [])
   expect mesh.nodes.size == 13 * 4 + 2 * (5 * 2 + 1)
   expect mesh.blocks.map(it => it.grid.nodes) == [ring, fan, fan].map(it => it.grid.nodes)
+}
+
+test "blocks are only compared at their seams" {
+  blocks = [
+    block("a", rectangle(0, 0, 1, 1), 2, 2),
+    block("b", rectangle(1, 0, 1, 1), 2, 2),
+    block("across", rectangle(0.5, 0.5, 1, 1), 2, 2),
+  ]
+
+  mesh = Mesh.join(blocks, [Seam("a", :right, "b", :left)])
+  expect mesh.nodes.size == 24 and mesh.cells().size == 12
+}
+
+test "wrong names and conflicting counts are reported ahead of a gap" {
+  blocks = [
+    block("a", rectangle(0, 0, 1, 1), 2, 2),
+    block("b", rectangle(1.5, 0, 1, 1), 2, 2),
+    block("c", rectangle(2.5, 0, 1, 1), 2, 3),
+  ]
+
+  gapped = Seam("a", :right, "b", :left)
+  expect refusal(() => Mesh.join(blocks, [gapped])) is some(:apart(_, _, gap)) and gap == 0.5
+  expect message(() => Mesh.join(blocks, [gapped, Seam("b", :right, "c", :left)]))
+    == "the right side of b has 2 cells, but the left side of c has 3"
+  expect message(() => Mesh.join(blocks, [gapped, Seam("b", :right, "d", :left)]))
+    == "no block is named d"
+}
+
+fn triangle(base: F64, tip: Point) -> Grid {
+  Grid.fill(between([point(0, base), point(2, base)], [tip]), 2, 2)
+}
+
+test "two sides that are single points join only if they're equal" {
+  lower = triangle(0.0, point(1, 1))
+  mesh = joined(lower, :top, triangle(2.0, point(1, 1)), :top)
+  expect mesh.nodes.size == 13 and mesh.cells().size == 8
+  expect joined(lower, :top, triangle(2.0, point(1.000000000001, 1)), :top) fails :apart(_, _, _)
 }
 
 test "a join that would fold a thin cell is refused" {

@@ -1,16 +1,24 @@
 import math { pi, tau }
 import ./choices { Pick, WallCells }
 import ./geometry { point }
-import ./lines { lines_from }
+import ./lines { lines_from, missed }
 import ./shapes { Scribble, between, parallelogram, polyline, rectangle, unit_at }
-
-fn missed(grid: Grid) -> List<(Side, Int)> { grid.misses().map(it => (it.side, it.position)) }
 
 test "a plain blend that leans misses at every node but the wall's ends" {
   grid = Grid.fill(parallelogram(), 8, 16, passes: 0, walls: Walls { bottom: 0.01 })
   expect missed(grid) == List.filled_by(7, i => (Side.bottom, i + 1))
   for node in grid.wall_nodes(:bottom) {
     expect (node.height - 0.01).abs() < 1e-12
+    expect node.angle is some(angle) and (angle - 45.0).abs() < 1e-9
+  }
+}
+
+test "a side that isn't a wall can be measured, and has no misses" {
+  grid = Grid.fill(parallelogram(), 4, 2)
+  nodes = grid.wall_nodes(:bottom)
+  expect nodes.size == 5 and grid.misses() == []
+  for node in nodes {
+    expect node.height.round_to(4) == 0.7071
     expect node.angle is some(angle) and (angle - 45.0).abs() < 1e-9
   }
 }

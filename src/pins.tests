@@ -3,7 +3,7 @@ import ./choices { Cells, Pick }
 import ./geometry { distance, length, point }
 import ./grid { Grid }
 import ./lines { area }
-import ./refusals { refusal }
+import ./refusals { message, refusal }
 import ./region { aligned, default_tolerance }
 import ./shapes { Scribble, between, either_way, polyline, rectangle, step, transposed }
 
@@ -86,6 +86,24 @@ test "a corner whose nearest node ends a wall's first cell is refused" {
   expect refusal(() => Grid.fill(region, 2, 4, walls: walls, corner_angle: 30.0))
     == :corner_without_node(:left, point(0, 1.5))
   expect refusal(() => Grid.fill(region, 2, 4, walls: walls)) is none
+}
+
+test "a corner that's at the end of a wall's first cell is refused, though a node is there" {
+  region = beside([(0, 0), (0, 1), (8.4, 12.2)], [(12, 0), (12, 15)])
+  walls = Walls { bottom: 1.0 }
+  expect message(() => Grid.fill(region, 2, 4, walls: walls, corner_angle: 30.0))
+    == "the left side has too few nodes near its sharp corner at (0, 1)"
+  expect distance(Grid.fill(region, 2, 4, walls: walls).side(:left)[1], point(0, 1)) < 1e-12
+}
+
+test "a point that's only nearly repeated makes corners" {
+  top = polyline([(0, 1), (2, 1)])
+  nearly = between(polyline([(0, 0), (0.30000000000000004, 0), (0.3, 0), (2, 0)]), top)
+  expect message(() => Grid.fill(nearly, 20, 4, corner_angle: 30.0))
+    == "the bottom side has too few nodes near its sharp corner at (0.3, 0)"
+
+  exactly = between(polyline([(0, 0), (0.3, 0), (0.3, 0), (2, 0)]), top)
+  expect Grid.fill(exactly, 20, 4, corner_angle: 30.0).nodes == Grid.fill(exactly, 20, 4).nodes
 }
 
 test "closing a gap doesn't make a corner of a repeated end, or of a turn of just the angle" {
