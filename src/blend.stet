@@ -4,6 +4,7 @@ import ./geometry {
   sum_is_within,
 }
 import ./region { Region, has_closed_corners }
+import ./spacing { Spacing }
 
 // A side's nodes, and how far along it each of them is.
 pub data Edge { nodes: List<Point>, fractions: List<F64> }
@@ -16,6 +17,16 @@ pub fn Edge.along(line: [Point], take fractions: List<F64>) -> Edge {
   claim if every at in line { is_in_range(at) } { result.follows(line) }
 
   Edge { nodes: points_along(line, fractions), fractions }
+}
+
+// Spaces nodes along each side of an outline. Opposite sides have the same spacing.
+pub fn Border.along(sides: Region, across: Spacing, up: Spacing) -> Border {
+  Border {
+    bottom: Edge.along(sides.bottom, across.fractions_along(sides.bottom)),
+    right: Edge.along(sides.right, up.fractions_along(sides.right)),
+    top: Edge.along(sides.top, across.fractions_along(sides.top)),
+    left: Edge.along(sides.left, up.fractions_along(sides.left)),
+  }
 }
 
 // Where each column falls, on the whole, between the left and the right.
@@ -154,6 +165,11 @@ pub spec fn Edge.follows(self, curve: [Point]) -> Bool {
 pub spec fn Border.follows(self, sides: Region) -> Bool {
   (@bottom.follows(sides.bottom) and @right.follows(sides.right))
     and (@top.follows(sides.top) and @left.follows(sides.left))
+}
+
+pub spec fn Border.has_counts(self, columns: Int, rows: Int) -> Bool {
+  (@bottom.nodes.size == columns + 1 and @top.nodes.size == columns + 1)
+    and (@left.nodes.size == rows + 1 and @right.nodes.size == rows + 1)
 }
 
 spec fn Edge.is_bounded(self) -> Bool {

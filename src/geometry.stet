@@ -53,6 +53,15 @@ pub fn length(line: [Point]) -> F64 {
   total
 }
 
+pub fn reversed_if<T: Copy>(items: [T], is_reversed: Bool) -> List<T> {
+  claim result.size == items.size
+  claim every i, item in result {
+    identical(item, items[if is_reversed { items.size - 1 - i } else { i }])
+  }
+
+  if is_reversed { items.reversed() } else { copy items }
+}
+
 // How far along a line each of its own points is.
 pub fn fractions_of(line: [Point]) -> List<F64> {
   var sums: List<F64> = [0.0], total = 0.0

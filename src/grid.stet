@@ -3,7 +3,7 @@
 part coarsening, fitting, misses, regrowing, smoothing
 
 import ./arcs { is_best_left_blended }
-import ./blend { Border, Edge, blend, has_border_on }
+import ./blend { Border, blend, has_border_on }
 import ./cell { Quad }
 import ./corners { corners_stay_on_border, has_corner_at, has_corners_on_border }
 import ./distortion { Quarter, better_place }
@@ -15,7 +15,7 @@ import ./region {
   Region, Side, Tolerance, aligned, can_be_outlined, default_tolerance, is_clockwise, is_outline_of,
   outline,
 }
-import ./spacing { Crowding, is_usable }
+import ./spacing { Crowding, Spacing, is_usable }
 import ./turn { bisector }
 import ./walls { Wall, Walls, are_usable_walls, neighbors, opposite }
 
@@ -215,15 +215,10 @@ fn Grid.blended(
 
   sides = outline(region, tolerance)
   walls.check(sides, columns, rows, crowding)
-  var border = Border {
-    bottom: Edge.along(sides.bottom, walls.fractions_along(:bottom, sides, columns, crowding)),
-    right: Edge.along(sides.right, walls.fractions_along(:right, sides, rows, crowding)),
-    top: Edge.along(sides.top, walls.fractions_along(:top, sides, columns, crowding)),
-    left: Edge.along(sides.left, walls.fractions_along(:left, sides, rows, crowding)),
-  }
-
+  (across, up) = (Spacing(:bottom, columns, crowding, walls), Spacing(:left, rows, crowding, walls))
+  var border = Border.along(sides, across, up)
   if corner_angle is some(angle) {
-    border = pinned_border(border, sides, aligned(region, tolerance), angle, walls, crowding)
+    border = pinned_border(border, sides, aligned(region, tolerance), across, up, angle)
   }
 
   nodes = blend(border)

@@ -2,27 +2,32 @@
 import ./blend { Border, Edge }
 import ./corners { has_corner_at, is_sharp_corner, keeps_corners, sharp_corners }
 import ./errors { FillError }
-import ./geometry { Point, fractions_of, is_in_range, own_point_lies_on }
+import ./geometry { Point, fractions_of, is_in_range, own_point_lies_on, reversed_if }
 import ./region { Region, Side, has_corners_from, has_points_in_range, has_same_middle }
 import ./ruler { Ruler }
-import ./spacing { Crowding }
-import ./walls { Walls, neighbors }
+import ./spacing { Spacing }
 
-// A node, and the position in its side of the corner that it's moved onto.
-data Pin { node: Int, corner: Int }
+// A side, as it's `drawn` and as the `line` that it is in the outline, where its nodes go. Corners
+// are found and given their nodes on the side as it's drawn. Closing a gap moves an end, which
+// could make a corner of a repeated point, or give one another node than it has in a block that
+// shares the side.
+data Curve { side: Side, drawn: [Point], line: [Point], spacing: Spacing }
 
-// The border is spaced along `sides`, an outline. Corners are found and given their nodes on the
-// sides as they were `drawn`. Closing a gap moves an end, which could make a corner of a repeated
-// point, or give one another node than it has in a block that shares the side.
+// A node and the corner that it moves onto, which is a position among its side's points and a
+// fraction of the way along them.
+data Pin { node: Int, corner: Int, fraction: F64 }
+
+// Pins a border that's been spaced along `sides`, which is the outline of the sides as `drawn`.
 pub fn pinned_border(
   border: Border,
   sides: Region,
   drawn: Region,
+  across: Spacing,
+  up: Spacing,
   angle: F64,
-  walls: Walls,
-  crowding: Crowding,
 ) -> Border fails FillError {
   proved require has_points_in_range(sides), has_corners_from(sides, drawn), border.follows(sides)
+  proved require border.has_counts(across.cells, up.cells)
   claim if succeeds { result.follows(sides) }
   claim if succeeds {
     is_pinned(result.bottom, border.bottom, drawn.bottom, angle)
@@ -36,124 +41,92 @@ pub fn pinned_border(
   }
 
   Border {
-    bottom: pinned(border.bottom, :bottom, sides.bottom, drawn.bottom, angle, walls, crowding),
-    right: pinned(border.right, :right, sides.right, drawn.right, angle, walls, crowding),
-    top: pinned(border.top, :top, sides.top, drawn.top, angle, walls, crowding),
-    left: pinned(border.left, :left, sides.left, drawn.left, angle, walls, crowding),
+    bottom: pinned(border.bottom, Curve(:bottom, drawn, sides, across), angle),
+    right: pinned(border.right, Curve(:right, drawn, sides, up), angle),
+    top: pinned(border.top, Curve(:top, drawn, sides, across), angle),
+    left: pinned(border.left, Curve(:left, drawn, sides, up), angle),
   }
 }
 
-fn pinned(
-  edge: Edge,
-  side: Side,
-  line: [Point],
-  drawn: [Point],
-  angle: F64,
-  walls: Walls,
-  crowding: Crowding,
-) -> Edge fails FillError {
-  proved require every at in line { is_in_range(at) }
-  proved require has_same_middle(line, drawn), edge.follows(line)
+fn Curve.new(side: Side, drawn: Region, sides: Region, spacing: Spacing) -> Curve {
+  Curve { side, drawn: drawn.side(side), line: sides.side(side), spacing }
+}
+
+fn pinned(edge: Edge, curve: Curve, angle: F64) -> Edge fails FillError {
+  proved require every at in curve.line { is_in_range(at) }
+  proved require has_same_middle(curve.line, curve.drawn), edge.follows(curve.line)
+  proved require edge.nodes.size == curve.spacing.cells + 1
   claim if succeeds {
-    result.follows(line) and is_pinned(result, edge, drawn, angle)
+    result.follows(curve.line) and is_pinned(result, edge, curve.drawn, angle)
   }
 
   claim if fails {
-    fails :corner_without_node(named, at) and named == side and has_corner_at(drawn, at, angle)
+    fails :corner_without_node(side, at)
+      and side == curve.side
+      and has_corner_at(curve.drawn, at, angle)
   }
 
-  corners = sharp_corners(drawn, angle)
+  corners = sharp_corners(curve.drawn, angle)
   if corners.is_empty() { return edge }
 
-  ruler = Ruler(drawn, side, edge.fractions.size - 1, walls, crowding)
-  along = fractions_of(line)
-  (first, last) = innermost_staying(edge.fractions.size - 1, side, walls)
-  var anchors = List.filled_by(edge.fractions.size, k => {
-    if first < k < last { none } else { some(edge.fractions[k]) }
-  })
-
-  var pins = List<Pin>()
-
-  // Each corner takes the first node that it can, which leaves the most for those that follow. Two
-  // blocks that share this side have to choose alike, so both start from the same end.
-  is_backward = ruler.is_backward
-  ordered = in_order(corners, is_backward)
-  for i, corner in ordered {
-    invariant anchors.size == edge.nodes.size and pins.size == i
-    invariant if anchors.size > 0 {
-      anchors[0] is not none and anchors[anchors.size - 1] is not none
-    }
-
-    invariant every j, pin in pins {
-      pin.corner == ordered[j] and 0 < pin.node < anchors.size - 1 and anchors[pin.node] is not none
-    }
-
-    invariant have_own_nodes(pins)
-
-    nearest = ruler.nearest_nodes(corner)
-    ahead =
-      in_order(nearest, is_backward).filter(it => i == 0 or (it < pins[i - 1].node) == is_backward)
-    node = ahead.first_where(it => anchors[it] is none)
-      else fail :corner_without_node(side, line[corner])
-
-    // Closing a wide gap can bring a corner inside a wall's first cell, whose node has to stay.
-    if not edge.fractions[first] <= along[corner] <= edge.fractions[last] {
-      fail :corner_without_node(side, line[corner])
-    }
-
-    anchors[node] = along[corner]
-    pins.push(Pin { node, corner })
-  }
-
-  // A fraction only finds its corner to within rounding.
-  var moved = Edge.along(line, stretched(edge.fractions, anchors))
-  gather_neighbors(edit moved, line, pins.sorted_by(pin => pin.node))
-  for i, pin in pins {
-    invariant moved.follows(line) and moved.nodes.size == edge.nodes.size
-    invariant every j in 0..i { identical(moved.nodes[pins[j].node], line[pins[j].corner]) }
-
-    // A corner is one of the side's own points, so the node stays on its curve.
-    proof own_point_lies_on(line, pin.corner)
-    moved.nodes[pin.node] = line[pin.corner]
-  }
-
+  pins = choose_pins(curve, corners, edge.fractions)
+  anchors = anchors_for(pins, edge.fractions, curve.spacing)
+  var moved = Edge.along(curve.line, stretched(edge.fractions, anchors))
+  gather_neighbors(edit moved, curve.line, pins)
+  snap_to_corners(edit moved, curve.line, pins)
   moved
 }
 
-// Puts any nodes that are within rounding of a corner on it, since they could be on its wrong side.
-fn gather_neighbors(edit edge: Edge, line: [Point], pins: [Pin]) {
-  proved require every at in line { is_in_range(at) }
-  proved require every pin in pins {
-    0 < pin.node < edge.nodes.size and 0 <= pin.corner < line.size
-  }
-
-  proved require edge.follows(line)
-  claim edge.follows(line) and edge.nodes.size == (old edge).nodes.size
-
-  for i, pin in pins {
-    before = if i > 0 { pins[i - 1].node } else { 0 }
-    after = if i + 1 < pins.size { pins[i + 1].node } else { edge.nodes.size - 1 }
-    goal = edge.fractions[pin.node]
-    for k in before + 1..after {
-      if (edge.fractions[k] - goal).abs() <= 2.0 * F64.epsilon() * goal {
-        edge.nodes[k] = line[pin.corner]
-      }
+// Gives each corner its nearest node, or refuses one whose node isn't free to move. `spaced` is
+// where the nodes are. The pins are in order along the side.
+fn choose_pins(curve: Curve, corners: [Int], spaced: [F64]) -> List<Pin> fails FillError {
+  claim if succeeds { are_in_order(result, curve.spacing.cells) }
+  claim if succeeds {
+    (every pin in result { corners.has(pin.corner) }) and every corner in corners {
+      any pin in result { pin.corner == corner }
     }
   }
+
+  claim if fails {
+    fails :corner_without_node(side, at)
+      and side == curve.side
+      and any corner in corners { identical(at, curve.line[corner]) }
+  }
+
+  ruler = Ruler(curve.drawn, curve.spacing)
+  is_backward = ruler.breaks_ties_backward()
+  along = fractions_of(curve.line)
+  (first, last) = curve.spacing.innermost_fixed_nodes()
+
+  // Each corner takes the first node that it can, which leaves the most for those that follow. The
+  // nodes that are still free lie between `low` and `high`.
+  var pins = List<Pin>(), low = first, high = last
+  for corner in reversed_if(corners, is_backward) {
+    nearest = reversed_if(ruler.nearest_nodes(corner), is_backward)
+    node = nearest.first_where(it => low < it < high)
+      else fail :corner_without_node(curve.side, curve.line[corner])
+
+    // Closing a wide gap can bring a corner inside a wall's first cell, whose node has to stay.
+    if not spaced[first] <= along[corner] <= spaced[last] {
+      fail :corner_without_node(curve.side, curve.line[corner])
+    }
+
+    pins.push(Pin { node, corner, fraction: along[corner] })
+    if is_backward { high = node } else { low = node }
+  }
+
+  reversed_if(pins, is_backward)
 }
 
-// The two nodes that have to stay, with only those between them free to move.
-fn innermost_staying(cells: Int, side: Side, walls: Walls) -> (Int, Int) {
-  (start, end) = neighbors(side)
-  first = if walls.height(start) is none { 0 } else { 1 }
-  last = if walls.height(end) is none { cells } else { cells - 1 }
-  (first, last)
-}
+// Where each node that's fixed or pinned has to be. The others have none.
+fn anchors_for(pins: [Pin], spaced: [F64], spacing: Spacing) -> List<F64?> {
+  claim result.size == spaced.size
 
-fn in_order(positions: [Int], is_backward: Bool) -> List<Int> {
-  claim every position: Int { result.has(position) == positions.has(position) }
-
-  if is_backward { positions.reversed() } else { copy positions }
+  (first, last) = spacing.innermost_fixed_nodes()
+  var anchors =
+    List.filled_by(spaced.size, k => if first < k < last { none } else { some(spaced[k]) })
+  for pin in pins { anchors[pin.node] = pin.fraction }
+  anchors
 }
 
 // Puts each node that has an anchor there, and scales the cells between two of them by one factor.
@@ -181,6 +154,46 @@ fn stretched(fractions: [F64], anchors: [F64?]) -> List<F64> {
   moved
 }
 
+// Puts any nodes that are within rounding of a corner on it, since they could be on its wrong side.
+fn gather_neighbors(edit edge: Edge, line: [Point], pins: [Pin]) {
+  proved require every at in line { is_in_range(at) }
+  proved require every pin in pins {
+    0 < pin.node < edge.nodes.size and 0 <= pin.corner < line.size
+  }
+
+  proved require edge.follows(line)
+  claim edge.follows(line) and edge.nodes.size == (old edge).nodes.size
+
+  for i, pin in pins {
+    before = if i > 0 { pins[i - 1].node } else { 0 }
+    after = if i + 1 < pins.size { pins[i + 1].node } else { edge.nodes.size - 1 }
+    goal = edge.fractions[pin.node]
+    for k in before + 1..after {
+      if (edge.fractions[k] - goal).abs() <= 2.0 * F64.epsilon() * goal {
+        edge.nodes[k] = line[pin.corner]
+      }
+    }
+  }
+}
+
+// Puts each pinned node exactly on its corner, since a fraction only finds that to within rounding.
+fn snap_to_corners(edit edge: Edge, line: [Point], pins: [Pin]) {
+  proved require every at in line { is_in_range(at) }
+  proved require are_in_order(pins, edge.nodes.size - 1), edge.follows(line)
+  claim edge.follows(line) and edge.nodes.size == (old edge).nodes.size
+  claim every pin in pins { identical(edge.nodes[pin.node], line[pin.corner]) }
+
+  for i, pin in pins {
+    invariant edge.follows(line) and edge.nodes.size == (old edge).nodes.size
+    invariant every j in 0..i { identical(edge.nodes[pins[j].node], line[pins[j].corner]) }
+
+    edge.nodes[pin.node] = line[pin.corner]
+
+    // A corner is one of the side's own points, so the node stays on its curve.
+    proof own_point_lies_on(line, pin.corner)
+  }
+}
+
 // The edge has a node on each of a line's sharp corners. If there are none, it's as it was spaced.
 pub spec fn is_pinned(edge: Edge, spaced: Edge, line: [Point], angle: F64) -> Bool {
   edge.nodes.size == spaced.nodes.size
@@ -188,8 +201,9 @@ pub spec fn is_pinned(edge: Edge, spaced: Edge, line: [Point], angle: F64) -> Bo
     and (identical(edge, spaced) or any at in 0..line.size { is_sharp_corner(line, at, angle) })
 }
 
-spec fn have_own_nodes(pins: [Pin]) -> Bool {
-  every i in 0..pins.size {
-    every j in 0..i { pins[i].node != pins[j].node }
+// Each pin has an inner node of its own, which comes after those of the pins before it.
+spec fn are_in_order(pins: [Pin], cells: Int) -> Bool {
+  every i, pin in pins {
+    0 < pin.node < cells and every j in 0..i { pins[j].node < pin.node }
   }
 }

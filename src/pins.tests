@@ -4,8 +4,10 @@ import ./geometry { distance, length, point }
 import ./grid { Grid }
 import ./lines { area }
 import ./refusals { message, refusal }
-import ./region { aligned, default_tolerance }
+import ./region { Side, aligned, default_tolerance }
 import ./shapes { Scribble, between, either_way, polyline, rectangle, step, transposed }
+import ./spacing { Crowding }
+import ./walls { Walls, neighbors }
 
 fn are_at(nodes: [Point], pairs: [(F64, F64)]) -> Bool {
   nodes.size == pairs.size and every i, at in polyline(pairs) { distance(nodes[i], at) < 1e-12 }
@@ -234,7 +236,8 @@ fn expect_as_plain(
     var fixed: List<Int> = [0, cells]
     if walls.height(start) is not none { fixed.push(1) }
     if walls.height(end) is not none { fixed.push(cells - 1) }
-    plainly(sides.side(side), walls.fractions_along(side, sides, cells, crowding), fixed, angle)
+    fractions = Spacing(side, cells, crowding, walls).fractions_along(sides.side(side))
+    plainly(sides.side(side), fractions, fixed, angle)
   })
 
   grid = Grid.fill(region, columns, rows, crowding, 1, walls: walls, corner_angle: angle) catch e {

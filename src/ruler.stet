@@ -1,12 +1,9 @@
-// Says which nodes are nearest a side's corners, in a way that blocks which share the side agree
-// on.
+// Says which nodes are nearest a side's corners, so that blocks which share the side agree.
 //
-// A tie can be tipped by any rounding. So a ruler is made from just the side as it was drawn and
-// its spacing, and is read from the same end whichever way a block runs along it.
-import ./geometry { Point, fractions_of, point, points_along }
-import ./region { Side }
-import ./spacing { Crowding }
-import ./walls { Walls, neighbors }
+// A tie between two nodes can be tipped by any rounding. So a ruler is made from just the side as
+// it was drawn and its spacing, and measures from the same end whichever way a block runs along it.
+import ./geometry { Point, fractions_of, point, points_along, reversed_if }
+import ./spacing { Spacing }
 
 // Two nodes are as near if they differ by less than both of these shares, of the side and of the
 // cell between them. The first allows for the rounding in the length of a million segments.
@@ -14,38 +11,34 @@ const side_rounding = 1e-10
 const cell_rounding = 1e-3
 
 pub type Ruler {
-  // Whether it's read from the side's far end.
-  is_flipped: Bool,
-  // How far from that end each of the side's nodes is, and each of its own points.
-  nodes: List<F64>,
+  // Whether it measures from the side's far end.
+  is_reversed: Bool,
+  // The side's points, from that end, and how far along them each point and each node is.
+  line: List<Point>,
   points: List<F64>,
-  // Whether corners take their nodes from the side's far end.
-  pub readonly is_backward: Bool,
+  nodes: List<F64>,
 }
 
-pub fn Ruler.new(
-  drawn: [Point],
-  side: Side,
-  cells: Size,
-  walls: Walls,
-  crowding: Crowding,
-) -> Ruler {
-  (start, end) = neighbors(side)
-  is_flipped = sorts_after_its_reverse(drawn)
-  (line, ends) = if is_flipped {
-    (drawn.reversed(), (end, start))
-  } else {
-    (copy drawn, (start, end))
-  }
+pub fn Ruler.new(drawn: [Point], spacing: Spacing) -> Ruler {
+  is_reversed = sorts_after_its_reverse(drawn)
+  line = reversed_if(drawn, is_reversed)
+  nodes = (if is_reversed { spacing.reversed() } else { spacing }).fractions_along(line)
+  Ruler { is_reversed, points: fractions_of(line), nodes, line }
+}
 
-  nodes = walls.fractions_between(ends, line, cells, crowding)
-  is_backward = runs_backward(points_along(line, nodes)) != is_flipped
-  Ruler { is_flipped, nodes, points: fractions_of(line), is_backward }
+// Whether corners take their nodes from the side's far end, which settles those that are tied.
+//
+// The end that the ruler measures from won't do for this. It's chosen by comparing points exactly,
+// which suits blocks with the very same points, but copies that differ by rounding may get opposite
+// ends. Nor could the ruler measure from this end, which is found by sums that rounding can tip:
+// the same points only give the same sums because the ruler has put them in one order first.
+pub fn Ruler.breaks_ties_backward(self) -> Bool {
+  runs_backward(points_along(@line, @nodes)) != @is_reversed
 }
 
 // The node that's nearest the side's point at some position, or the two that are as near, in order.
 pub fn Ruler.nearest_nodes(self, at: Int) -> List<Int> {
-  if not @is_flipped { return nearest_to(@points[at], @nodes) }
+  if not @is_reversed { return nearest_to(@points[at], @nodes) }
   nearest_to(@points[@points.size - 1 - at], @nodes).reversed().map(node => @nodes.size - 1 - node)
 }
 

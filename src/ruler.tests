@@ -7,6 +7,8 @@ import ./grid { Grid }
 import ./refusals { refusal }
 import ./region { Region }
 import ./shapes { between, listed, polyline, rectangle, rotated, transposed, unit_at }
+import ./spacing { Crowding }
+import ./walls { Walls, neighbors }
 
 fn block(
   region: Region,
@@ -39,6 +41,13 @@ test "rings that run opposite ways join, even if their corners are between two n
   east = transposed(between(west.right.reversed(), square.reversed()))
   rows = each(12, 20, 28)
   expect_joined_backward(block(west, rows), block(east, rows), 1e-10)
+}
+
+// The two copies lean opposite ways, so their rulers measure from opposite ends.
+test "copies of a side that differ by rounding break a tie alike" {
+  west = transposed(between(polyline([(-1, 0), (-1, 4)]), polyline([(0, 0), (1, 2), (1e-15, 4)])))
+  east = transposed(between(polyline([(0, 0), (1, 2), (-1e-15, 4)]), polyline([(3, 0), (3, 4)])))
+  expect joined(block(west, 5), :right, block(east, 5), :left).nodes.has(point(1, 2))
 }
 
 test "closing a gap in one block doesn't break a tie, so the side still joins" {

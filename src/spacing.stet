@@ -1,5 +1,7 @@
 // Where a grid's lines fall between two opposite sides.
+import ./geometry { Point, length }
 import ./region { Side }
+import ./walls { Walls, neighbors }
 
 // How many times thinner the cells at each side are than the widest ones. 1 is no crowding.
 pub data Crowding { bottom: F64 = 1.0, right: F64 = 1.0, top: F64 = 1.0, left: F64 = 1.0 }
@@ -11,6 +13,43 @@ pub fn Crowding.toward(self, side: Side) -> F64 {
     :top => @top
     :left => @left
   }
+}
+
+// How a side is divided into cells. That's set by the two sides that meet it.
+pub data Spacing { cells: Size, start: End, end: End }
+
+// The crowding toward the side that's at one end, and its height if it's a wall.
+pub data End { crowding: F64, wall_height: F64? }
+
+pub fn Spacing.new(side: Side, cells: Size, crowding: Crowding, walls: Walls) -> Spacing {
+  (start, end) = neighbors(side)
+  Spacing {
+    cells,
+    start: End { crowding: crowding.toward(start), wall_height: walls.height(start) },
+    end: End { crowding: crowding.toward(end), wall_height: walls.height(end) },
+  }
+}
+
+// The same spacing, for the side run the other way.
+pub fn Spacing.reversed(self) -> Spacing { Spacing { cells: @cells, start: @end, end: @start } }
+
+// How far along a line each of its nodes goes.
+pub fn Spacing.fractions_along(self, line: [Point]) -> List<F64> {
+  claim result.size == @cells + 1
+
+  if @start.wall_height is none and @end.wall_height is none {
+    return fractions(@cells, @start.crowding, @end.crowding)
+  }
+
+  fractions_from_walls(@cells, length(line), @start.wall_height, @end.wall_height)
+}
+
+// A side's ends have to stay where they're spaced, and so does a node that ends a wall's first
+// cell. This gives the innermost two of those nodes, so only the ones between them may move.
+pub fn Spacing.innermost_fixed_nodes(self) -> (Int, Int) {
+  first = if @start.wall_height is none { 0 } else { 1 }
+  last = if @end.wall_height is none { @cells } else { @cells - 1 }
+  (first, last)
 }
 
 // Returns `cells + 1` fractions that rise from exactly 0 to exactly 1.

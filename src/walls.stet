@@ -1,8 +1,8 @@
 // The sides whose first cells are to have a given height, and what a region needs to have them.
 import ./errors { FillError }
-import ./geometry { Point, length }
+import ./geometry { length }
 import ./region { Region, Side }
-import ./spacing { Crowding, fractions, fractions_from_walls }
+import ./spacing { Crowding }
 
 // The height of the first cell off each side that's a wall, in the region's units.
 pub data Walls { bottom: F64? = none, right: F64? = none, top: F64? = none, left: F64? = none }
@@ -77,37 +77,6 @@ fn check_wall(wall: Side, asked: F64?, sides: Region, cells: Int, crowding: Crow
 
 fn has_room(length: F64, cells: Int, height: F64) -> Bool {
   length >= F64(cells) * height * (1.0 - rounding)
-}
-
-// How far along one side of an outline each of its nodes goes.
-internal fn Walls.fractions_along(
-  self,
-  side: Side,
-  sides: Region,
-  cells: Size,
-  crowding: Crowding,
-) -> List<F64> {
-  claim result.size == cells + 1
-
-  @fractions_between(neighbors(side), sides.side(side), cells, crowding)
-}
-
-// The same for a line that runs from one of the sides in `ends` to the other.
-internal fn Walls.fractions_between(
-  self,
-  ends: (Side, Side),
-  line: [Point],
-  cells: Size,
-  crowding: Crowding,
-) -> List<F64> {
-  claim result.size == cells + 1
-
-  (start, end) = ends
-  if @height(start) is none and @height(end) is none {
-    return fractions(cells, crowding.toward(start), crowding.toward(end))
-  }
-
-  fractions_from_walls(cells, length(line), @height(start), @height(end))
 }
 
 pub spec fn are_usable_walls(
