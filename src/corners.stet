@@ -62,6 +62,13 @@ pub spec fn keeps_corners(nodes: [Point], line: [Point], angle: F64) -> Bool {
   }
 }
 
+pub spec fn border_keeps_corners(border: Border, sides: Region, angle: F64) -> Bool {
+  keeps_corners(border.bottom.nodes, sides.bottom, angle)
+    and keeps_corners(border.right.nodes, sides.right, angle)
+    and keeps_corners(border.top.nodes, sides.top, angle)
+    and keeps_corners(border.left.nodes, sides.left, angle)
+}
+
 // Each sharp corner of each side is one of that side's nodes, to the bit.
 pub spec fn has_corners_on_border(
   nodes: [List<Point>],

@@ -3,24 +3,18 @@
 part coarsening, fitting, misses, regrowing, smoothing
 
 import ./arcs { is_best_left_blended }
-import ./blend { Border, blend, has_border_on }
+import ./blend { blend, has_border_on }
 import ./cell { Quad }
-import ./corners { corners_stay_on_border, has_corner_at, has_corners_on_border }
+import ./corners { corners_stay_on_border, has_corners_on_border }
 import ./distortion { Quarter, better_place }
 import ./errors { FillError }
+import ./frame { Frame, is_corner_of, is_usable_input }
 import ./geometry { Point, can_be_node, distance, heading, length, mix }
 import ./layers { Layers }
-import ./pins { pinned_border }
-import ./region {
-  Region, Side, Tolerance, aligned, can_be_outlined, default_tolerance, is_clockwise, is_outline_of,
-  outline,
-}
-import ./spacing { Crowding, Spacing, is_usable }
+import ./region { Region, Side, Tolerance, aligned, default_tolerance, is_clockwise, is_outline_of }
+import ./spacing { Crowding }
 import ./turn { bisector }
-import ./walls { Wall, Walls, are_usable_walls, neighbors, opposite }
-
-// No list can hold more items than this.
-const max_nodes = 1 << 48
+import ./walls { Wall, Walls, neighbors, opposite }
 
 const default_passes = 50
 
@@ -81,16 +75,9 @@ pub fn Grid.fill(
   corner_angle: F64? = none,
 ) -> Grid fails FillError {
   claim (succeeds or fails :corner_without_node(_, _))
-    == (are_usable_counts(columns, rows)
-      and is_usable(crowding)
-      and (corner_angle is none or (corner_angle is some(angle) and 0.0 < angle < 180.0))
-      and can_be_outlined(region, tolerance)
-      and outline(region, tolerance) returns sides
-      and are_usable_walls(walls, sides, columns, rows, crowding))
+    == is_usable_input(region, columns, rows, crowding, tolerance, walls, corner_angle)
   claim if fails :corner_without_node(side, at) {
-    corner_angle is some(angle)
-      and aligned(region, tolerance) returns drawn
-      and has_corner_at(drawn.side(side), at, angle)
+    is_corner_of(region, tolerance, corner_angle, side, at)
   }
 
   claim if succeeds and corner_angle is some(angle) {
@@ -113,9 +100,8 @@ pub fn Grid.fill(
   }
 
   // Smoothing keeps the blend's border, adds no folds to it, and leaves a settled one as it is.
-  claim if Grid.blended(
-    region, columns, rows, crowding, tolerance, walls, corner_angle,
-  ) returns blended {
+  claim if Frame(region, columns, rows, crowding, tolerance, walls, corner_angle) returns frame
+      and Grid.blended(frame) returns blended {
     succeeds
       and has_same_border(result, blended)
       and result.folded_cells().size <= blended.folded_cells().size
@@ -124,14 +110,15 @@ pub fn Grid.fill(
       }
   }
 
-  var grid = Grid.blended(region, columns, rows, crowding, tolerance, walls, corner_angle)
+  frame = Frame(region, columns, rows, crowding, tolerance, walls, corner_angle)
+  var grid = Grid.blended(frame)
   spec blended = grid
   if passes <= default_passes or grid.is_settled {
     grid = grid.smoothed(passes)
   } else if grid.smooth_and_count_folds(passes) > 0 {
     // A longer run takes another course from its start, since the coarser grids get more passes
     // too. So going on from the default number may leave fewer folds.
-    again = Grid.blended(region, columns, rows, crowding, tolerance, walls, corner_angle)
+    again = Grid.blended(frame)
     prove identical(again, blended)
     resumed = again.smoothed(default_passes).smoothed(passes - default_passes)
     if resumed.folded_cells().size < grid.folded_cells().size { grid = resumed }
@@ -160,93 +147,34 @@ pub proof fn more_passes_add_no_folds(
   }
 }
 
-fn Grid.blended(
-  region: Region,
-  columns: Int,
-  rows: Int,
-  crowding: Crowding,
-  tolerance: Tolerance,
-  walls: Walls,
-  corner_angle: F64?,
-) -> Grid fails FillError {
-  claim (succeeds or fails :corner_without_node(_, _))
-    == (are_usable_counts(columns, rows)
-      and is_usable(crowding)
-      and (corner_angle is none or (corner_angle is some(angle) and 0.0 < angle < 180.0))
-      and can_be_outlined(region, tolerance)
-      and outline(region, tolerance) returns sides
-      and are_usable_walls(walls, sides, columns, rows, crowding))
-  claim if fails :corner_without_node(side, at) {
-    corner_angle is some(angle)
-      and aligned(region, tolerance) returns drawn
-      and has_corner_at(drawn.side(side), at, angle)
-  }
+// The grid that blending gives, before any smoothing.
+fn Grid.blended(frame: Frame) -> Grid {
+  claim result.columns == frame.columns and result.rows == frame.rows
+  claim identical(result.walls, frame.walls) and result.passes_due == default_passes
+  claim frame.border.surrounds(result.nodes)
+  claim has_border_on(result.nodes, frame.columns, frame.rows, frame.sides)
+  claim result.is_settled
+    == (is_best_left_blended(frame.sides, frame.walls)
+      and result.folded_cells().is_empty()
+      and has_wall_heights(result.nodes, frame.columns, frame.rows, frame.walls))
 
-  claim if succeeds and corner_angle is some(angle) {
-    aligned(region, tolerance) returns drawn
-      and has_corners_on_border(result.nodes, columns, rows, drawn, angle)
-  }
-
-  claim if succeeds { result.columns == columns and result.rows == rows }
-  claim if succeeds {
-    identical(result.walls, walls) and result.passes_due == default_passes
-  }
-
-  claim if succeeds {
-    any sides: Region {
-      is_outline_of(sides, region, tolerance) and has_border_on(result.nodes, columns, rows, sides)
-    }
-  }
-
-  claim if succeeds and outline(region, tolerance) returns sides {
-    result.is_settled
-      == (is_best_left_blended(sides, walls)
-        and result.folded_cells().is_empty()
-        and has_wall_heights(result.nodes, columns, rows, walls))
-  }
-
-  if columns < 1 or rows < 1 { fail :no_cells(columns, rows) }
-  if (i128(columns) + 1) * (i128(rows) + 1) > max_nodes { fail :too_many_nodes(columns, rows) }
-  for side in Side.all {
-    if not 1.0 <= crowding.toward(side) <= F64.max_value() { fail :bad_crowding(side) }
-  }
-
-  if corner_angle is some(angle) and not 0.0 < angle < 180.0 { fail :bad_corner_angle }
-
-  sides = outline(region, tolerance)
-  walls.check(sides, columns, rows, crowding)
-  (across, up) = (Spacing(:bottom, columns, crowding, walls), Spacing(:left, rows, crowding, walls))
-  var border = Border.along(sides, across, up)
-  if corner_angle is some(angle) {
-    border = pinned_border(border, sides, aligned(region, tolerance), across, up, angle)
-  }
-
-  nodes = blend(border)
-  prove border.follows(sides)
-  prove has_border_on(nodes, columns, rows, sides)
-  prove if corner_angle is some(angle) and aligned(region, tolerance) returns drawn {
-    has_corners_on_border(nodes, columns, rows, drawn, angle)
-  } by {
-    if corner_angle is some(angle) and aligned(region, tolerance) returns drawn {
-      corners_stay_on_border(nodes, border, drawn, angle)
-    }
-  }
-
-  column_lengths = List.filled_by(columns + 1, column => length(nodes.map(row => row[column])))
-  row_lengths = nodes.map(row => length(row))
+  nodes = blend(frame.border)
   var grid = Grid {
-    columns,
-    rows,
+    columns: frame.columns,
+    rows: frame.rows,
+    is_clockwise: is_clockwise(frame.sides),
+    walls: frame.walls,
+    ideal_xs: frame.border.across(),
+    ideal_ys: frame.border.up(),
+    column_lengths: List.filled_by(
+      frame.columns + 1,
+      column => length(nodes.map(row => row[column])),
+    ),
+    row_lengths: nodes.map(row => length(row)),
     nodes,
-    is_clockwise: is_clockwise(sides),
-    walls,
-    ideal_xs: border.across(),
-    ideal_ys: border.up(),
-    column_lengths,
-    row_lengths,
   }
 
-  if is_best_left_blended(sides, walls) { grid.settle() }
+  if is_best_left_blended(frame.sides, frame.walls) { grid.settle() }
   grid
 }
 
@@ -415,7 +343,3 @@ spec fn has_no_folds(nodes: [List<Point>], columns: Size, rows: Size, is_clockwi
 }
 
 pub spec fn has_had_same_passes(a: Grid, b: Grid) -> Bool { a.passes_due == b.passes_due }
-
-pub spec fn are_usable_counts(columns: Int, rows: Int) -> Bool {
-  columns >= 1 and rows >= 1 and (columns + 1) * (rows + 1) <= 1 << 48
-}
