@@ -27,8 +27,7 @@ fn Grid.with_lines(self, columns: [Int], rows: [Int]) -> Grid {
 
 // Returns this grid with each inner node moved as the nodes around it in its coarsened grid were.
 fn Grid.following(self, coarse: Grid) -> Grid {
-  proved require not @is_settled
-  claim has_same_border(result, self) and not result.is_settled
+  claim has_only_moved_inside(result, self)
 
   columns = kept_lines(@columns)
   rows = kept_lines(@rows)
@@ -45,8 +44,7 @@ fn Grid.following(self, coarse: Grid) -> Grid {
       across = fraction_between(@ideal_xs[columns[i]], @ideal_xs[columns[i + 1]], @ideal_xs[column])
       below = mix(moves[j][i], moves[j][i + 1], across)
       above = mix(moves[j + 1][i], moves[j + 1][i + 1], across)
-      place = @nodes[row][column] + mix(below, above, up)
-      if can_be_node(place) { moved.nodes[row][column] = place }
+      _ = moved.move_node(column, row, @nodes[row][column] + mix(below, above, up))
     }
   }
 

@@ -1,18 +1,20 @@
-// Smooths a grid that has walls. It's relaxed as if it had none, and then fitted to each in turn.
+// Has a grid's lines meet its walls. It's relaxed as if it had none, and then fitted to each in
+// turn.
 part of grid
 
-// Returns the number of folds that are left.
-fn Grid.smooth_to_walls(edit self, passes: Size) -> Size {
-  proved require not @is_settled
-  claim has_same_border(self, old self) and not @is_settled
+// Returns the number of folds that are left. Unless it may add misses, a result that has more of
+// those is only kept if it has fewer folds.
+fn Grid.relax_and_fit(edit self, passes: Size, may_add_misses: Bool) -> Size {
+  claim has_only_moved_inside(self, old self)
   claim result == @folded_cells().size <= (old self).folded_cells().size
-  claim keeps_walls_met(old self, self, passes)
+  claim if not @walls.is_empty() and not may_add_misses { keeps_walls_met(old self, self) }
   claim terminates
 
-  passes_due = max(@passes_due - passes, 0)
+  if @walls.is_empty() { return @relax(passes) }
+
   var trial = Grid { ..self, relaxed: none }
-  if @relaxed is some(nodes) { trial.set_inner_nodes(nodes) }
-  _ = trial.relax_for(passes)
+  if @relaxed is some(nodes) { trial.move_inner_nodes(nodes) }
+  _ = trial.relax(passes)
 
   relaxed = copy trial.nodes
 
@@ -20,31 +22,20 @@ fn Grid.smooth_to_walls(edit self, passes: Size) -> Size {
   // layers.
   walls = @walls.lowest_first()
   for i, wall in walls {
-    invariant has_same_border(trial, self) and not trial.is_settled
+    invariant has_only_moved_inside(trial, self)
 
     trial.fit_to(wall, walls[..i])
   }
 
-  // Until a grid has had its passes, taking out its kinks matters more than a miss.
   (folds, old_folds) = (trial.folded_cells().size, @folded_cells().size)
-  adds_misses = @passes_due == 0 and trial.misses().size > @misses().size
-  if folds < old_folds or (folds == old_folds and not adds_misses) { self = trial }
+  has_too_many_misses = not may_add_misses and trial.misses().size > @misses().size
+  if folds < old_folds or (folds == old_folds and not has_too_many_misses) { self = trial }
   @relaxed = relaxed
-  @passes_due = passes_due
   min(folds, old_folds)
 }
 
-// Once a grid has had the default number of passes, it only gains misses if it loses folds.
-spec fn keeps_walls_met(before: Grid, after: Grid, passes: Size) -> Bool {
-  after.passes_due == max(before.passes_due - passes, 0)
-    and (before.passes_due > 0
-      or after.misses().size <= before.misses().size
-      or after.folded_cells().size < before.folded_cells().size)
-}
-
 fn Grid.fit_to(edit self, wall: Wall, done: [Wall]) {
-  proved require not @is_settled
-  claim has_same_border(self, old self) and not @is_settled
+  claim has_only_moved_inside(self, old self)
 
   var nodes = copy @nodes
   for depth, layer in @layers_from(wall.side, wall.height, done.map(it => it.side)).fitted() {
@@ -54,7 +45,7 @@ fn Grid.fit_to(edit self, wall: Wall, done: [Wall]) {
     }
   }
 
-  @set_inner_nodes(nodes)
+  @move_inner_nodes(nodes)
 }
 
 // A wall's layers reach to the opposite side, or to the middle if that's a wall too.
@@ -78,16 +69,5 @@ fn Grid.layers_from(self, wall: Side, height: F64, done: [Side]) -> Layers {
     }),
     lie_to_left: @lies_to_left(wall),
     fixed_lines,
-  }
-}
-
-fn Grid.set_inner_nodes(edit self, nodes: [List<Point>]) {
-  proved require not @is_settled
-  claim has_same_border(self, old self) and not @is_settled
-
-  for row in 1..@rows {
-    for column in 1..@columns {
-      if can_be_node(nodes[row][column]) { @nodes[row][column] = nodes[row][column] }
-    }
   }
 }

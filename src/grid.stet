@@ -1,6 +1,6 @@
 // One block of rows and columns.
 
-part coarsening, fitting, misses, regrowing, smoothing
+part coarsening, fitting, misses, regrowing, relaxing, smoothing
 
 import ./arcs { is_best_left_blended }
 import ./blend { blend, has_border_on }
@@ -15,8 +15,6 @@ import ./region { Region, Side, Tolerance, aligned, default_tolerance, is_clockw
 import ./spacing { Crowding }
 import ./turn { bisector }
 import ./walls { Wall, Walls, neighbors, opposite }
-
-const default_passes = 50
 
 // A cell's place in its grid. Column 0 is at the left, and row 0 is at the bottom.
 pub data Cell { column: Int, row: Int }
@@ -37,14 +35,13 @@ pub type Grid {
   column_lengths: List<F64>,
   row_lengths: List<F64>,
   // Whether the nodes are an unfolded blend between concentric arcs, whose walls have their
-  // heights.
-  // Smoothing leaves that alone: it has no kinks, and squaring up any slanted cells would change
-  // their heights.
-  is_settled: Bool = false,
+  // heights. Smoothing leaves that alone: it has no kinks, and squaring up any slanted cells would
+  // change their heights.
+  is_left_as_blended: Bool = false,
   // The nodes as smoothing left them, before they were fitted to the walls. It goes on from these,
   // since fitting a grid that's already fitted would bend its lines further each time.
   relaxed: List<List<Point>>? = none,
-  // How many of the default number of passes a grid with walls has yet to have, even a settled one.
+  // How many of the default number of passes the grid has yet to have. That only matters to walls.
   passes_due: Size = default_passes,
 }
   claim @columns >= 1 and @rows >= 1 and @nodes.size == @rows + 1
@@ -53,10 +50,10 @@ pub type Grid {
   claim every row in @nodes {
     every node in row { can_be_node(node) }
   }
-  // So leaving a settled grid alone never leaves a fold in it.
-  claim if @is_settled { has_no_folds(@nodes, @columns, @rows, @is_clockwise) }
+  // So leaving a grid as blended never leaves a fold in it.
+  claim if @is_left_as_blended { has_no_folds(@nodes, @columns, @rows, @is_clockwise) }
   // Nor does it leave a wall without its height.
-  claim if @is_settled { has_wall_heights(@nodes, @columns, @rows, @walls) }
+  claim if @is_left_as_blended { has_wall_heights(@nodes, @columns, @rows, @walls) }
   claim @ideal_xs.size == @columns + 1 and @ideal_ys.size == @rows + 1
   claim @column_lengths.size == @columns + 1 and @row_lengths.size == @rows + 1
 
@@ -88,9 +85,7 @@ pub fn Grid.fill(
   claim if succeeds { result.columns == columns and result.rows == rows }
   claim if succeeds { identical(result.walls, walls) }
 
-  claim if succeeds and not walls.is_empty() {
-    result.passes_due == max(default_passes - passes, 0)
-  }
+  claim if succeeds { result.passes_due == max(default_passes - passes, 0) }
 
   // The border lies on the curves that were given, even after smoothing.
   claim if succeeds {
@@ -99,52 +94,19 @@ pub fn Grid.fill(
     }
   }
 
-  // Smoothing keeps the blend's border, adds no folds to it, and leaves a settled one as it is.
+  // Smoothing keeps the blend's border, adds no folds to it, and may leave it as it is.
   claim if Frame(region, columns, rows, crowding, tolerance, walls, corner_angle) returns frame
       and Grid.blended(frame) returns blended {
     succeeds
       and has_same_border(result, blended)
       and result.folded_cells().size <= blended.folded_cells().size
-      and if blended.is_settled or passes == 0 {
+      and if blended.is_left_as_blended or passes == 0 {
         identical(result, Grid { ..blended, passes_due: result.passes_due })
       }
   }
 
   frame = Frame(region, columns, rows, crowding, tolerance, walls, corner_angle)
-  var grid = Grid.blended(frame)
-  spec blended = grid
-  if passes <= default_passes or grid.is_settled {
-    grid = grid.smoothed(passes)
-  } else if grid.smooth_and_count_folds(passes) > 0 {
-    // A longer run takes another course from its start, since the coarser grids get more passes
-    // too. So going on from the default number may leave fewer folds.
-    again = Grid.blended(frame)
-    prove identical(again, blended)
-    resumed = again.smoothed(default_passes).smoothed(passes - default_passes)
-    if resumed.folded_cells().size < grid.folded_cells().size { grid = resumed }
-  }
-
-  prove has_same_border(grid, blended)
-  grid
-}
-
-// Asking for more than 50 passes never gives more folds than 50 do.
-pub proof fn more_passes_add_no_folds(
-  region: Region,
-  columns: Int,
-  rows: Int,
-  crowding: Crowding,
-  passes: Size,
-  tolerance: Tolerance,
-  walls: Walls,
-  angle: F64?,
-) {
-  require passes > 50
-  claim if Grid.fill(region, columns, rows, crowding, 50, tolerance, walls, angle) returns usual {
-    if Grid.fill(region, columns, rows, crowding, passes, tolerance, walls, angle) returns longer {
-      longer.folded_cells().size <= usual.folded_cells().size
-    }
-  }
+  Grid.smoothed_blend(frame, passes)
 }
 
 // The grid that blending gives, before any smoothing.
@@ -153,7 +115,7 @@ fn Grid.blended(frame: Frame) -> Grid {
   claim identical(result.walls, frame.walls) and result.passes_due == default_passes
   claim frame.border.surrounds(result.nodes)
   claim has_border_on(result.nodes, frame.columns, frame.rows, frame.sides)
-  claim result.is_settled
+  claim result.is_left_as_blended
     == (is_best_left_blended(frame.sides, frame.walls)
       and result.folded_cells().is_empty()
       and has_wall_heights(result.nodes, frame.columns, frame.rows, frame.walls))
@@ -174,7 +136,7 @@ fn Grid.blended(frame: Frame) -> Grid {
     nodes,
   }
 
-  if is_best_left_blended(frame.sides, frame.walls) { grid.settle() }
+  if is_best_left_blended(frame.sides, frame.walls) { grid.leave_as_blended_if_sound() }
   grid
 }
 
@@ -222,9 +184,9 @@ internal fn Grid.with_nodes(self, take nodes: List<List<Point>>) -> Grid {
 
   claim has_had_same_passes(result, self)
 
-  stays_settled = @is_settled and @has_nearly(nodes)
-  var grid = Grid { ..self, is_settled: false, nodes }
-  if stays_settled and grid.misses().size <= @misses().size { grid.settle() }
+  has_barely_moved = @is_left_as_blended and @has_nearly(nodes)
+  var grid = Grid { ..self, is_left_as_blended: false, nodes }
+  if has_barely_moved and grid.misses().size <= @misses().size { grid.leave_as_blended_if_sound() }
   grid
 }
 
@@ -239,12 +201,29 @@ fn Grid.has_nearly(self, nodes: [List<Point>]) -> Bool {
 }
 
 // Marks the grid as one that smoothing leaves alone, unless it has a fold or misses a height.
-fn Grid.settle(edit self) {
-  claim @is_settled
+fn Grid.leave_as_blended_if_sound(edit self) {
+  claim @is_left_as_blended
     == ((old self).folded_cells().is_empty() and has_wall_heights(@nodes, @columns, @rows, @walls))
-  claim identical(self, Grid { ..old self, is_settled: @is_settled })
+  claim identical(self, Grid { ..old self, is_left_as_blended: @is_left_as_blended })
 
-  @is_settled = @folded_cells().is_empty() and Side.all.all(side => @has_height_on(side))
+  @is_left_as_blended = @folded_cells().is_empty() and Side.all.all(side => @has_height_on(side))
+}
+
+// Moves an inner node, unless the place is out of range, and returns whether it did. Every step of
+// smoothing moves nodes by this, so a grid that's been changed can't pass for a blend.
+inline fn Grid.move_node(edit self, column: Int, row: Int, place: Point) -> Bool {
+  if not can_be_node(place) { return false }
+  @is_left_as_blended = false
+  @nodes[row][column] = place
+  true
+}
+
+fn Grid.move_inner_nodes(edit self, places: [List<Point>]) {
+  claim has_only_moved_inside(self, old self)
+
+  for row in 1..@rows {
+    for column in 1..@columns { _ = @move_node(column, row, places[row][column]) }
+  }
 }
 
 // The items along one side of a table that's laid out as a grid's nodes are.

@@ -7,7 +7,7 @@ import ./shapes {
 }
 
 // The same blend, as it would be if its arcs were too coarsely drawn to be recognized.
-pub fn unrecognized(blended: Grid) -> Grid { Grid { ..blended, is_settled: false } }
+pub fn unrecognized(blended: Grid) -> Grid { Grid { ..blended, is_left_as_blended: false } }
 
 test "a rectangle gets evenly spaced rows and columns" {
   grid = Grid.fill(rectangle(1, 1, 4, 2), 2, 1)

@@ -12,8 +12,7 @@ fn Grid.has_thin_layers(self) -> Bool {
 
 // Returns this grid with its inner nodes placed afresh, and ready to be smoothed.
 fn Grid.regrown(self, passes: Size) -> Grid {
-  proved require not @is_settled
-  claim has_same_border(result, self) and not result.is_settled
+  claim has_only_moved_inside(result, self)
   claim terminates
 
   (columns, rows) = (lines_apart(@ideal_xs), lines_apart(@ideal_ys))
@@ -22,7 +21,7 @@ fn Grid.regrown(self, passes: Size) -> Grid {
   even.ideal_ys = evenly_spaced(even.rows)
 
   // It has fewer nodes and further to move them, so it gets twice the passes.
-  _ = even.relax_for(Size.of(2 * passes) else passes)
+  _ = even.relax(Size.of(2 * passes) else passes)
 
   // Layers that divide a sound cell in proportion are sound too.
   var nodes = copy @nodes
@@ -38,7 +37,7 @@ fn Grid.regrown(self, passes: Size) -> Grid {
   }
 
   var grid = Grid { ..self, relaxed: none }
-  grid.set_inner_nodes(nodes)
+  grid.move_inner_nodes(nodes)
   grid
 }
 

@@ -1,94 +1,102 @@
-// Relaxes a grid's inner nodes, to take out the kinks and folds that blending leaves.
+// The course that smoothing takes, from the outside in:
+//
+// - `smoothed_blend` is a fill's. If a long run leaves folds, it tries that in two stages.
+// - `spend_passes` is one run. If that leaves folds, it calls `retry_without_thin_layers`.
+// - `relax_and_fit`, in fitting.stet, is one try. It relaxes the grid and then meets any walls.
+// - `relax`, in relaxing.stet, makes the passes.
+//
+// None of them keeps a result that has more folds. The last three return how many are left, since
+// counting them takes a good part of a pass.
 part of grid
+
+const default_passes = 50
 
 // Goes over the inner nodes up to `passes` times, and then has the lines meet any walls.
 pub fn Grid.smooth(edit self, passes: Size = default_passes) {
   claim has_same_border(self, old self)
   claim @folded_cells().size <= (old self).folded_cells().size
-  claim if (old self).is_settled or passes == 0 {
+  claim if (old self).is_left_as_blended or passes == 0 {
     identical(self, Grid { ..old self, passes_due: @passes_due })
   }
 
-  claim @is_settled == (old self).is_settled
-  claim if not @walls.is_empty() { keeps_walls_met(old self, self, passes) }
+  claim @is_left_as_blended == (old self).is_left_as_blended
+  claim @passes_due == max((old self).passes_due - passes, 0)
+  claim if not @walls.is_empty() and (old self).passes_due == 0 { keeps_walls_met(old self, self) }
   claim terminates
 
-  if @is_settled or passes == 0 {
-    @passes_due = max(@passes_due - passes, 0)
-    return
+  if passes > 0 { _ = @spend_passes(passes) }
+}
+
+fn Grid.smoothed_blend(frame: Frame, passes: Size) -> Grid {
+  var grid = Grid.blended(frame)
+  if passes <= default_passes {
+    grid.smooth(passes)
+    return grid
   }
 
-  _ = @smooth_and_count_folds(passes)
+  folds = grid.spend_passes(passes)
+  if folds == 0 { return grid }
+
+  // A longer run takes another course from its start, since the coarser grids get more passes too.
+  // So going on from the default number may leave fewer folds.
+  var staged = Grid.blended(frame)
+  staged.smooth(default_passes)
+  if staged.spend_passes(passes - default_passes) < folds { staged } else { grid }
 }
 
-fn Grid.smoothed(take self, passes: Size) -> Grid {
-  var grid = self
-  grid.smooth(passes)
-  grid
-}
-
-// If the passes leave folds in a grid with thin layers, this tries again from a fresh start.
-fn Grid.smooth_and_count_folds(edit self, passes: Size) -> Size {
-  proved require not @is_settled
-  claim has_same_border(self, old self) and not @is_settled
+// The passes count once, however many tries they take, and even if the grid is left as blended.
+fn Grid.spend_passes(edit self, passes: Size) -> Size {
+  claim has_same_border(self, old self)
   claim result == @folded_cells().size <= (old self).folded_cells().size
-  claim if not @walls.is_empty() { keeps_walls_met(old self, self, passes) }
+  claim if (old self).is_left_as_blended {
+    identical(self, Grid { ..old self, passes_due: @passes_due })
+  }
+
+  claim @is_left_as_blended == (old self).is_left_as_blended
+  claim @passes_due == max((old self).passes_due - passes, 0)
+  claim if not @walls.is_empty() and (old self).passes_due == 0 { keeps_walls_met(old self, self) }
   claim terminates
 
-  folds = @make_passes(passes)
-  if folds == 0 or not @has_thin_layers() { return folds }
+  // Until a grid has had its passes, taking out its kinks matters more than a miss.
+  may_add_misses = @passes_due > 0
+  @passes_due = max(@passes_due - passes, 0)
+  if @is_left_as_blended { return 0 }
 
+  folds = @relax_and_fit(passes, may_add_misses)
+  if folds > 0 and @has_thin_layers() { @retry_without_thin_layers(passes, folds) } else { folds }
+}
+
+// Tries the passes again from a fresh start, and keeps that if it has fewer than the grid's
+// `folds`.
+fn Grid.retry_without_thin_layers(edit self, passes: Size, folds: Size) -> Size {
+  claim has_only_moved_inside(self, old self)
+  claim (identical(self, old self) and result == folds) or result == @folded_cells().size < folds
+  claim terminates
+
+  // By now, the grid has had the passes of its first try.
   var trial = @regrown(passes)
-  trial_folds = trial.make_passes(passes)
-  if trial_folds < folds { self = Grid { ..trial, passes_due: @passes_due } }
+  trial_folds = trial.relax_and_fit(passes, may_add_misses: @passes_due > 0)
+  if trial_folds < folds { self = trial }
   min(folds, trial_folds)
 }
 
-// Returns the number of folds that are left.
-fn Grid.make_passes(edit self, passes: Size) -> Size {
-  proved require not @is_settled
-
-  if @walls.is_empty() { @relax_for(passes) } else { @smooth_to_walls(passes) }
-}
-
-// Returns the number of folds that are left. It stops early once no node moves. A folded grid is
-// first untangled at a coarser size.
-fn Grid.relax_for(edit self, passes: Size) -> Size {
-  proved require not @is_settled
-  claim has_same_border(self, old self) and not @is_settled
-  claim result == @folded_cells().size <= (old self).folded_cells().size
-  claim terminates
-  decreases @columns + @rows
-
-  var fewest = @folded_cells().size
-  if fewest > 0 and max(@columns, @rows) > coarsest {
-    var coarse = @coarsened()
-
-    // allow(deep-input): each level halves the counts, so there are fewer than 48.
-    _ = coarse.relax_for(passes)
-    guided = @following(coarse)
-    folds = guided.folded_cells().size
-    if folds < fewest {
-      self = guided
-      fewest = folds
+// Asking for more than 50 passes never gives more folds than 50 do.
+pub proof fn more_passes_add_no_folds(
+  region: Region,
+  columns: Int,
+  rows: Int,
+  crowding: Crowding,
+  passes: Size,
+  tolerance: Tolerance,
+  walls: Walls,
+  angle: F64?,
+) {
+  require passes > 50
+  claim if Grid.fill(region, columns, rows, crowding, 50, tolerance, walls, angle) returns usual {
+    if Grid.fill(region, columns, rows, crowding, passes, tolerance, walls, angle) returns longer {
+      longer.folded_cells().size <= usual.folded_cells().size
     }
   }
-
-  // A tangle may have to spread before it clears, so the work is done on a copy.
-  var trial = copy self
-  for _ in 0..passes {
-    invariant has_same_border(self, old self) and has_same_border(trial, old self)
-    invariant fewest == @folded_cells().size and fewest <= (old self).folded_cells().size
-
-    if not trial.relax() { break }
-    folds = trial.folded_cells().size
-    if folds <= fewest {
-      self = copy trial
-      fewest = folds
-    }
-  }
-
-  fewest
 }
 
 // Whether two grids have the same counts, winding and walls, and every border node is the same to
@@ -107,49 +115,15 @@ pub spec fn has_same_border(a: Grid, b: Grid) -> Bool {
     }
 }
 
-// Makes one pass, and returns whether any node moved.
-fn Grid.relax(edit self) -> Bool {
-  proved require not @is_settled
-  claim has_same_border(self, old self) and not @is_settled
-
-  var has_moved = false
-  for row in 1..@rows {
-    for column in 1..@columns {
-      quarters = [
-        @quarter(column, row, column - 1, row - 1),
-        @quarter(column, row, column + 1, row - 1),
-        @quarter(column, row, column - 1, row + 1),
-        @quarter(column, row, column + 1, row + 1),
-      ]
-
-      place = better_place(@nodes[row][column], quarters) else continue
-      if not can_be_node(place) { continue }
-      @nodes[row][column] = place
-      has_moved = true
-    }
-  }
-
-  has_moved
+// What each step of smoothing keeps, besides the border. It never marks a grid as left blended.
+spec fn has_only_moved_inside(after: Grid, before: Grid) -> Bool {
+  has_same_border(after, before)
+    and after.passes_due == before.passes_due
+    and (before.is_left_as_blended or not after.is_left_as_blended)
 }
 
-// The cell that lies between a node and one of its diagonal neighbors.
-inline fn Grid.quarter(self, column: Int, row: Int, far_column: Int, far_row: Int) -> Quarter {
-  node = @nodes[row][column]
-  in_row = @nodes[row][far_column]
-  in_column = @nodes[far_row][column]
-  opposite = @nodes[far_row][far_column]
-  is_mirrored = (far_column < column) != (far_row < row)
-  Quarter {
-    along_row: in_row - node,
-    along_column: in_column - node,
-    far_row: opposite - in_column,
-    far_column: opposite - in_row,
-    width: (@ideal_xs[far_column] - @ideal_xs[column]).abs(),
-    height: (@ideal_ys[far_row] - @ideal_ys[row]).abs(),
-    row_length: @row_lengths[row],
-    column_length: @column_lengths[column],
-    far_row_length: @row_lengths[far_row],
-    far_column_length: @column_lengths[far_column],
-    winding: if is_mirrored == @is_clockwise { 1.0 } else { -1.0 },
-  }
+// The grid has only gained misses if it has lost folds.
+spec fn keeps_walls_met(before: Grid, after: Grid) -> Bool {
+  after.misses().size <= before.misses().size
+    or after.folded_cells().size < before.folded_cells().size
 }
