@@ -71,3 +71,11 @@ fn Grid.layers_from(self, wall: Side, height: F64, done: [Side]) -> Layers {
     fixed_lines,
   }
 }
+
+fn Grid.move_inner_nodes(edit self, places: [List<Point>]) {
+  claim has_only_moved_inside(self, old self)
+
+  for row in 1..@rows {
+    for column in 1..@columns { _ = @move_node(column, row, places[row][column]) }
+  }
+}

@@ -1,6 +1,6 @@
 // One block of rows and columns.
 
-part coarsening, fitting, misses, regrowing, relaxing, smoothing
+part coarsening, fitting, kept_lines, misses, regrowing, relaxing, smoothing
 
 import ./arcs { is_best_left_blended }
 import ./blend { blend, has_border_on }
@@ -216,14 +216,6 @@ inline fn Grid.move_node(edit self, column: Int, row: Int, place: Point) -> Bool
   @is_left_as_blended = false
   @nodes[row][column] = place
   true
-}
-
-fn Grid.move_inner_nodes(edit self, places: [List<Point>]) {
-  claim has_only_moved_inside(self, old self)
-
-  for row in 1..@rows {
-    for column in 1..@columns { _ = @move_node(column, row, places[row][column]) }
-  }
 }
 
 // The items along one side of a table that's laid out as a grid's nodes are.

@@ -24,21 +24,7 @@ fn Grid.regrown(self, passes: Size) -> Grid {
   _ = even.relax(Size.of(2 * passes) else passes)
 
   // Layers that divide a sound cell in proportion are sound too.
-  var nodes = copy @nodes
-  spans = List.filled_by(@columns, column => span_of(column, columns, @ideal_xs))
-  for row in 1..@rows {
-    (j, up) = span_of(row, rows, @ideal_ys)
-    for column in 1..@columns {
-      (i, across) = spans[column]
-      below = mix(even.nodes[j][i], even.nodes[j][i + 1], across)
-      above = mix(even.nodes[j + 1][i], even.nodes[j + 1][i + 1], across)
-      nodes[row][column] = mix(below, above, up)
-    }
-  }
-
-  var grid = Grid { ..self, relaxed: none }
-  grid.move_inner_nodes(nodes)
-  grid
+  @filled_between(columns, rows, even.nodes, (_, place) => place)
 }
 
 // The first and the last of some lines, and those between that leave no thin layer.
@@ -58,9 +44,3 @@ fn lines_apart(places: [F64]) -> List<Int> {
 }
 
 fn evenly_spaced(cells: Size) -> List<F64> { List.filled_by(cells + 1, i => F64(i) / F64(cells)) }
-
-// Which of the spans between the kept lines a line is in, and how far across it.
-fn span_of(line: Int, kept: [Int], places: [F64]) -> (Int, F64) {
-  span = kept.partition_point(it => it <= line) - 1
-  (span, fraction_between(places[kept[span]], places[kept[span + 1]], places[line]))
-}
