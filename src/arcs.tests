@@ -104,7 +104,7 @@ test "a step isn't taken for an arc, opposite a side that's straight but for rou
   expect not is_recognized(rotated(region, F64(degrees).to_radians()))
 }
 
-test "straight sides aren't taken for arcs, however they're turned" (steps: Pick, degrees: u8) {
+test "straight sides aren't taken for arcs, however they're rotated" (steps: Pick, degrees: u8) {
   (floor, roof) = (polyline([(0, 0), (4, 0)]), polyline([(1, 1), (3, 1)]))
   region = between(divided(floor, steps), divided(roof, steps))
   expect not is_recognized(rotated(region, F64(degrees).to_radians()))

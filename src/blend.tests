@@ -3,7 +3,7 @@ import ./choices { FewCells, Pick }
 import ./geometry { distance, point }
 import ./grid { Grid }
 import ./region { Side }
-import ./shapes { Scribble, arc, between, mirrored, moved, rectangle, step }
+import ./shapes { Scribble, arc, between, mirrored, moved, rectangle, step, transposed }
 import ./spacing { Crowding, fractions }
 
 test "the cells at a crowded side are thinner by the ratio" {
@@ -20,8 +20,7 @@ test "the cells at a crowded side are thinner by the ratio" {
 test "the blend between two arcs is a polar grid, whichever pair of sides they are" {
   bend = between(arc(1.0, 90.0, 0.0), arc(3.0, 90.0, 0.0))
   grid = Grid.fill(bend, 6, 4, passes: 0)
-  turned = Region { left: bend.bottom, right: bend.top, bottom: bend.left, top: bend.right }
-  mirror = Grid.fill(turned, 4, 6, passes: 0)
+  mirror = Grid.fill(transposed(bend), 4, 6, passes: 0)
   for row in 0..=4 {
     for column in 0..=6 {
       polar = arc(1.0 + F64(row) / 2.0, 90.0, 0.0)[column * 60]

@@ -47,7 +47,7 @@ test "both walls of a U-bend, or of an elbow with a slanted end, are met gradual
 type Tenths = Int where -5 <= it <= 5
 type Thinness = Int where 0 <= it < 3
 
-test "the walls of any gently waving channel are met gradually, however it's turned" (
+test "the walls of any gently waving channel are met gradually, however it's rotated" (
   waves: [Tenths; 4],
   slants: (Tenths, Tenths),
   thinness: Thinness,

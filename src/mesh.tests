@@ -139,10 +139,10 @@ test "sides whose nodes are the same are joined with no tolerance, whatever the 
 ) {
   // The second block has the first one's top as its bottom, and is folded back over it.
   grid = Grid.fill(scribble.region(), columns, rows)
-  turned = grid.with_nodes(grid.nodes.reversed())
-  blocks = [Block { name: "a", grid }, Block { name: "b", grid: turned }]
+  upended = grid.with_nodes(grid.nodes.reversed())
+  blocks = [Block { name: "a", grid }, Block { name: "b", grid: upended }]
   mesh = Mesh.join(blocks, [Seam("a", :top, "b", :bottom)], tolerance: 0.0)
-  expect mesh.blocks.map(it => it.grid.nodes) == [grid.nodes, turned.nodes]
+  expect mesh.blocks.map(it => it.grid.nodes) == [grid.nodes, upended.nodes]
   expect mesh.blocks[0].node_ids[rows] == mesh.blocks[1].node_ids[0]
 }
 

@@ -8,12 +8,12 @@ import ./shapes { arc, between, listed, moved, polyline, rotated, transposed }
 test "each extra lap goes around the three probes that are inside, in either direction" {
   (laps, direction) = (each(1, 2, 3), each(1.0, -1.0))
   polygon = arc(1.0, 0.0, direction * 360.0 * F64(laps))
-  expect overlaps(polygon, probes_beside(polygon, 1e-3)) == 3 * (laps - 1)
+  expect extra_laps(polygon, probes_beside(polygon, 1e-3)) == 3 * (laps - 1)
 }
 
 test "a polygon that's crossed or has no area covers nothing twice" {
   polygon = each(polyline([(0, 0), (1, 1), (1, 0), (0, 1)]), polyline([(0, 0), (1, 1)]))
-  expect overlaps(polygon, probes_beside(polygon, 1e-3)) == 0
+  expect extra_laps(polygon, probes_beside(polygon, 1e-3)) == 0
 }
 
 test "a grid goes around a diamond airfoil, whichever way that's listed" {

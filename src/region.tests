@@ -14,7 +14,7 @@ test "a side that's shorter than the tolerance isn't twisted, whichever way it r
     (rectangle(0, 0, 1, 1), Tolerance(0.5)),
   )
 
-  expect outline(given.turned(each(0..16)), tolerance) == given
+  expect outline(given.directed(each(0..16)), tolerance) == given
 }
 
 test "two short sides that bulge opposite ways aren't taken for rings" {
@@ -35,13 +35,13 @@ test "rings keep the way that they were given, even if their cuts fit the other 
   expect sides.left == given.right
 }
 
-test "a ring on top is turned to follow the ring on the bottom" {
+test "a ring on top is reversed to follow the ring on the bottom" {
   given = between(arc(1.0, 0.0, 360.0), arc(each(2.0, 1e4), 0.0, 360.0))
   sides = outline(Region { ..given, top: either_way(given.top) }, default_tolerance)
   expect sides.bottom[90] == given.bottom[90] and sides.top[90] == given.top[90]
 }
 
-test "a ring on the right is turned to follow the ring on the left" {
+test "a ring on the right is reversed to follow the ring on the left" {
   left = arc(1.0, 0.0, 360.0)
   right = arc(2.0, 360.0, 0.0)
   cut = [point(1, 0), point(2, 0)]
@@ -51,12 +51,12 @@ test "a ring on the right is turned to follow the ring on the left" {
 
 test "a closed body may run either way, in a block whose far side is open" {
   given = between(arc(1.0, 0.0, 360.0), arc(5.0, 40.0, 320.0))
-  expect outline(given.turned(each(0..16)), default_tolerance) == given
+  expect outline(given.directed(each(0..16)), default_tolerance) == given
 }
 
 test "a ring with a slit that's narrower than the tolerance may run either way" {
   given = between(arc(1.0, 0.0, 355.0), arc(1.1, 0.0, 355.0))
-  expect outline(given.turned(each(0..16)), 0.01) == given
+  expect outline(given.directed(each(0..16)), 0.01) == given
 }
 
 test "two rings may run either way, if there's a vane between their cuts" {
@@ -68,7 +68,7 @@ test "two rings may run either way, if there's a vane between their cuts" {
     left: [hub[0], point(2, 0.3), casing[0]],
   }
 
-  expect outline(given.turned(each(0..16)), default_tolerance) == given
+  expect outline(given.directed(each(0..16)), default_tolerance) == given
 }
 
 test "two rings run the same way, even if their cuts were drawn apart and cross each other" {
@@ -77,7 +77,7 @@ test "two rings run the same way, even if their cuts were drawn apart and cross 
     left: [point(1, 0), point(1.5, 0.001), point(2.5, -0.001), point(3, 0)],
   }
 
-  sides = outline(given.turned(each(0..16)), 0.01)
+  sides = outline(given.directed(each(0..16)), 0.01)
   expect sides.bottom[90].y * sides.top[90].y > 0.0
 }
 
@@ -96,7 +96,7 @@ test "a bulb with a narrow neck isn't taken for a hole" {
   bulb = arc(1.0, 1.0, 359.0)
   far = bulb.map(at => point(10.0 - at.x, at.y))
   given = Region { ..between(bulb, far), top: each(far, [far[0], far[360]]) }
-  expect outline(given.turned(each(0..16)), 0.01) == given
+  expect outline(given.directed(each(0..16)), 0.01) == given
 }
 
 // The space between two ovals, less a slit that may have no width at either end or in its middle.
@@ -121,7 +121,7 @@ fn middles(region: Region) -> List<List<Point>> {
   Side.all.map(side => copy region.side(side)[1..region.side(side).size - 1])
 }
 
-test "each side is turned the right way, however it's given and however nearly it closes" (
+test "each side runs the right way, however it's given and however nearly it closes" (
   collar: Collar,
   is_transposed: Bool,
   tolerance: Pick,
@@ -136,12 +136,12 @@ test "each side is turned the right way, however it's given and however nearly i
   leader = bit_for(if is_transposed { :left } else { :bottom })
   for way in 0..16 {
     is_backward = collar.slit == [0, 0, 0] and (way & leader) != 0
-    found = outline(right.turned(way), Tolerance([1e-12, 1e-6, 1e-3, 0.02][tolerance]))
-    expect middles(found) == middles(right.turned(if is_backward { rings } else { 0 }))
+    found = outline(right.directed(way), Tolerance([1e-12, 1e-6, 1e-3, 0.02][tolerance]))
+    expect middles(found) == middles(right.directed(if is_backward { rings } else { 0 }))
   }
 }
 
-test "a ring isn't turned if that would move its ends by more than the tolerance" {
+test "a ring isn't reversed if that would move its ends by more than the tolerance" {
   // As it's given, the top's ends are 0.15 from the cuts'. The other way around, they're 0.35.
   given = Region {
     bottom: arc(1.0, 0.0, 360.0),

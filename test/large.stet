@@ -33,7 +33,8 @@ fn keeps_corners() -> Bool {
   kept == bottom
 }
 
-// Whether a diamond airfoil that's listed the wrong way, with a wake of 200,000 points, is turned.
+// Whether a diamond airfoil that's listed the wrong way, with a wake of 200,000 points, is
+// reversed.
 fn goes_around_body() -> Bool {
   start = Clock.monotonic()
   wake = List.filled_by(100_000, i => point(1.0 + F64(i) / 1000.0, 0))
@@ -41,7 +42,7 @@ fn goes_around_body() -> Bool {
   top = [point(bottom[0].x, -2), point(-2, -2), point(-2, 2), point(bottom[0].x, 2)]
   region = Region { bottom, top, left: [bottom[0], top[0]], right: [bottom[0], top[3]] }
   nodes = Grid.fill(region, 2000, 4, passes: 0).side(:bottom)
-  Console.print("turned a closed side in {Clock.monotonic() - start}")
+  Console.print("reversed a closed side in {Clock.monotonic() - start}")
   nodes[995].y < 0.0 < nodes[1005].y
 }
 
