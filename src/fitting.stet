@@ -30,7 +30,10 @@ fn Grid.relax_and_fit(edit self, passes: Size, may_add_misses: Bool) -> Size {
   (folds, old_folds) = (trial.folded_cells().size, @folded_cells().size)
   has_too_many_misses = not may_add_misses and trial.misses().size > @misses().size
   if folds < old_folds or (folds == old_folds and not has_too_many_misses) { self = trial }
+  prove may_add_misses or keeps_walls_met(old self, self)
+  spec kept = self
   @relaxed = relaxed
+  proof has_same_misses(self, kept)
   min(folds, old_folds)
 }
 

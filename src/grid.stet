@@ -94,19 +94,24 @@ pub fn Grid.fill(
     }
   }
 
-  // Smoothing keeps the blend's border, adds no folds to it, and may leave it as it is.
   claim if Frame(region, columns, rows, crowding, tolerance, walls, corner_angle) returns frame
       and Grid.blended(frame) returns blended {
-    succeeds
-      and has_same_border(result, blended)
-      and result.folded_cells().size <= blended.folded_cells().size
-      and if blended.is_left_as_blended or passes == 0 {
-        identical(result, Grid { ..blended, passes_due: result.passes_due })
-      }
+    succeeds and is_smoothed_from(result, blended, passes)
   }
 
   frame = Frame(region, columns, rows, crowding, tolerance, walls, corner_angle)
-  Grid.smoothed_blend(frame, passes)
+  grid = Grid.smoothed_blend(frame, passes)
+  prove frame.border.surrounds(grid.nodes)
+  prove has_border_on(grid.nodes, columns, rows, frame.sides)
+  prove if corner_angle is some(angle) and aligned(region, tolerance) returns drawn {
+    has_corners_on_border(grid.nodes, columns, rows, drawn, angle)
+  } by {
+    if corner_angle is some(angle) and aligned(region, tolerance) returns drawn {
+      corners_stay_on_border(grid.nodes, frame.border, drawn, angle)
+    }
+  }
+
+  grid
 }
 
 // The grid that blending gives, before any smoothing.

@@ -182,3 +182,17 @@ pub proof fn reports_useless_cells(grid: Grid, side: Side, position: Size) {
     }
   }
 }
+
+// A grid's misses don't depend on what it keeps for further smoothing.
+proof fn has_same_misses(a: Grid, b: Grid) {
+  require identical(a, Grid { ..b, relaxed: a.relaxed })
+  claim if a.misses() returns ours {
+    if b.misses() returns theirs { ours.size == theirs.size }
+  }
+
+  prove every side: Side {
+    every position in 0..=a.cells_along(side) {
+      identical(a.wall_node(side, position), b.wall_node(side, position))
+    }
+  }
+}

@@ -68,6 +68,7 @@ fn pinned(edge: Edge, curve: Curve, angle: F64) -> Edge fails FillError {
 
   corners = sharp_corners(curve.drawn, angle)
   if corners.is_empty() { return edge }
+  prove is_sharp_corner(curve.drawn, corners[0], angle)
 
   pins = choose_pins(curve, corners, edge.fractions)
   anchors = anchors_for(pins, edge.fractions, curve.spacing)
@@ -80,6 +81,7 @@ fn pinned(edge: Edge, curve: Curve, angle: F64) -> Edge fails FillError {
 // Gives each corner its nearest node, or refuses one whose node isn't free to move. `spaced` is
 // where the nodes are. The pins are in order along the side.
 fn choose_pins(curve: Curve, corners: [Int], spaced: [F64]) -> List<Pin> fails FillError {
+  proved require every corner in corners { 0 <= corner < curve.line.size }
   claim if succeeds { are_in_order(result, curve.spacing.cells) }
   claim if succeeds {
     (every pin in result { corners.has(pin.corner) }) and every corner in corners {
@@ -101,7 +103,18 @@ fn choose_pins(curve: Curve, corners: [Int], spaced: [F64]) -> List<Pin> fails F
   // Each corner takes the first node that it can, which leaves the most for those that follow. The
   // nodes that are still free lie between `low` and `high`.
   var pins = List<Pin>(), low = first, high = last
-  for corner in reversed_if(corners, is_backward) {
+  ordered = reversed_if(corners, is_backward)
+  for i, corner in ordered {
+    invariant first <= low and high <= last and pins.size == i
+    invariant every j, pin in pins {
+      pin.corner == ordered[j]
+        and first < pin.node < last
+        and (if is_backward { high <= pin.node } else { pin.node <= low })
+        and every k in 0..j {
+          (pins[k].node < pin.node) != is_backward and pins[k].node != pin.node
+        }
+    }
+
     nearest = reversed_if(ruler.nearest_nodes(corner), is_backward)
     node = nearest.first_where(it => low < it < high)
       else fail :corner_without_node(curve.side, curve.line[corner])

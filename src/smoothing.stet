@@ -28,6 +28,9 @@ pub fn Grid.smooth(edit self, passes: Size = default_passes) {
 }
 
 fn Grid.smoothed_blend(frame: Frame, passes: Size) -> Grid {
+  claim result.passes_due == max(default_passes - passes, 0)
+  claim if Grid.blended(frame) returns blended { is_smoothed_from(result, blended, passes) }
+
   var grid = Grid.blended(frame)
   if passes <= default_passes {
     grid.smooth(passes)
@@ -112,6 +115,16 @@ pub spec fn has_same_border(a: Grid, b: Grid) -> Bool {
           identical(a.nodes[row][column], b.nodes[row][column])
         }
       }
+    }
+}
+
+// Smoothing keeps the border and adds no folds. It moves no node if it has no passes, or if the
+// grid is left as blended.
+spec fn is_smoothed_from(after: Grid, before: Grid, passes: Size) -> Bool {
+  has_same_border(after, before)
+    and after.folded_cells().size <= before.folded_cells().size
+    and if before.is_left_as_blended or passes == 0 {
+      identical(after, Grid { ..before, passes_due: after.passes_due })
     }
 }
 
