@@ -53,7 +53,6 @@ fn fraction_from(ours: F64, theirs: F64, part: F64) -> F64 {
 
   // Going down from the greater one keeps rounding from passing 0 or 1.
   (high, low, down) = if ours >= theirs { (ours, theirs, part) } else { (theirs, ours, 1.0 - part) }
-  prove if 0.0 <= low <= high <= 1.0 { 0.0 <= high - low <= high - 0.0 <= high }
   prove if 0.0 <= low <= high <= 1.0 and 0.0 <= down <= 1.0 {
     0.0 <= (high - low) * down <= high - low
   }

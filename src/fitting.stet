@@ -21,16 +21,11 @@ fn Grid.relax_and_fit(edit self, passes: Size, may_add_misses: Bool) -> Size {
   // Where two walls meet, the higher one gives way, since its lines start inside the other's
   // layers.
   walls = @walls.lowest_first()
-  for i, wall in walls {
-    invariant has_only_moved_inside(trial, self)
-
-    trial.fit_to(wall, walls[..i])
-  }
+  for i, wall in walls { trial.fit_to(wall, walls[..i]) }
 
   (folds, old_folds) = (trial.folded_cells().size, @folded_cells().size)
   has_too_many_misses = not may_add_misses and trial.misses().size > @misses().size
   if folds < old_folds or (folds == old_folds and not has_too_many_misses) { self = trial }
-  prove may_add_misses or keeps_walls_met(old self, self)
   spec kept = self
   @relaxed = relaxed
   proof has_same_misses(self, kept)

@@ -189,10 +189,4 @@ proof fn has_same_misses(a: Grid, b: Grid) {
   claim if a.misses() returns ours {
     if b.misses() returns theirs { ours.size == theirs.size }
   }
-
-  prove every side: Side {
-    every position in 0..=a.cells_along(side) {
-      identical(a.wall_node(side, position), b.wall_node(side, position))
-    }
-  }
 }

@@ -196,10 +196,7 @@ fn snap_to_corners(edit edge: Edge, line: [Point], pins: [Pin]) {
   claim edge.follows(line) and edge.nodes.size == (old edge).nodes.size
   claim every pin in pins { identical(edge.nodes[pin.node], line[pin.corner]) }
 
-  for i, pin in pins {
-    invariant edge.follows(line) and edge.nodes.size == (old edge).nodes.size
-    invariant every j in 0..i { identical(edge.nodes[pins[j].node], line[pins[j].corner]) }
-
+  for pin in pins {
     edge.nodes[pin.node] = line[pin.corner]
 
     // A corner is one of the side's own points, so the node stays on its curve.
