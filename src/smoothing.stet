@@ -1,12 +1,12 @@
 // The course that smoothing takes, from the outside in:
 //
-// - `smoothed_blend` is a fill's. If a long run leaves folds, it tries that in two stages.
-// - `spend_passes` is one run. If that leaves folds, it calls `retry_without_thin_layers`.
+// - `smoothed_blend` smooths a new fill. If a long run leaves folds, it tries two stages.
+// - `spend_passes` is one run, as `smooth` makes. It may go on to `retry_without_thin_layers`.
 // - `relax_and_fit`, in fitting.stet, is one try. It relaxes the grid and then meets any walls.
 // - `relax`, in relaxing.stet, makes the passes.
 //
-// None of them keeps a result that has more folds. The last three return how many are left, since
-// counting them takes a good part of a pass.
+// None of them keeps a result that has more folds. Those that edit a grid return how many are left,
+// to save counting them again.
 part of grid
 
 const default_passes = 50
@@ -69,15 +69,15 @@ fn Grid.spend_passes(edit self, passes: Size) -> Size {
   if folds > 0 and @has_thin_layers() { @retry_without_thin_layers(passes, folds) } else { folds }
 }
 
-// Tries the passes again from a fresh start, and keeps that if it has fewer than the grid's
-// `folds`.
+// Tries the passes again from a fresh start, and keeps that if it leaves fewer than `folds` folds.
 fn Grid.retry_without_thin_layers(edit self, passes: Size, folds: Size) -> Size {
   claim has_only_moved_inside(self, old self)
   claim (identical(self, old self) and result == folds) or result == @folded_cells().size < folds
   claim terminates
 
-  // By now, the grid has had the passes of its first try.
   var trial = @regrown(passes)
+
+  // The first try's passes have been counted by now, so they may have been the last that were due.
   trial_folds = trial.relax_and_fit(passes, may_add_misses: @passes_due > 0)
   if trial_folds < folds { self = trial }
   min(folds, trial_folds)
@@ -128,7 +128,8 @@ spec fn is_smoothed_from(after: Grid, before: Grid, passes: Size) -> Bool {
     }
 }
 
-// What each step of smoothing keeps, besides the border. It never marks a grid as left blended.
+// A step of smoothing keeps the border and the count of passes, and never marks a grid to be left
+// as blended.
 spec fn has_only_moved_inside(after: Grid, before: Grid) -> Bool {
   has_same_border(after, before)
     and after.passes_due == before.passes_due
