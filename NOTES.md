@@ -25,31 +25,39 @@ None.
 - Where two sides nearly meet, the corner is the end of the shorter one.
 - A side that runs past its corner, by less than the tolerance, isn't trimmed. Only its last point is moved, so if others lie past the corner too, a small cell there is reported as folded.
 - A side whose ends are close together meets its neighbors either way around. Of the ways that rule 13 leaves, it runs in the one that fits them best. Ends that are within a millionth of the side's length count as one point for that fit.
-- An overlap that's only a few bits thick is taken for rounding. If every way overlaps, a side runs so as not to cover its body twice.
+- An overlap is taken for rounding if it's only a few bits thick, or if it's between a ring's cuts and under about a millionth of the perimeter thick. If every way overlaps, a side runs so as not to cover its body twice.
 - If both ways are as good, a side runs as it was given. If one of two rings has to follow the other, it's the top or the right one.
-- A grid can have at most 2^48 nodes, since nothing could hold more.
+- Crowding is exact along the border, unless opposite sides are both crowded. Then the widest cell can fall short by up to half a step.
 
 ### Smoothing and folds
 - A triangle isn't a folded cell. A cell with a corner of 180 degrees is on the edge of folding, so the rounding of its nodes decides whether it's folded. Its skew is 1 or nearly so either way.
-- Around a body that isn't round, smoothing makes no sharp kink at the cut: at most 30 degrees for a 2:1 ellipse whose blend turns by 11.5.
+- The folds that smoothing leaves may be other cells than before.
+- Smoothing changes the height of cells on a side that isn't a wall: from a quarter to three times their height around an airfoil, and 16 times at the foot of a step.
+- A ring's cut is part of the border, so rows bend there, but make no sharp kink: at most 30 degrees for a 2:1 ellipse whose blend turns by 11.5.
 - Smoothing that leaves folds in a grid with thin layers tries again from a fresh start, and keeps that if it has fewer. Then every inner node may move, even far from the folds. A layer is thin if it's under half of an even spacing.
-- Smoothing leaves a node where it is if its cells are too small to measure in an F64, as they are below about 1e-70.
+- Smoothing leaves a node where it is if its cells are too small to measure in an F64, as they are below about 1e-70, or if it would end more than 1e63 from 0.
 
 ### Between concentric arcs
+- The blend is left as it is however coarse the grid, and whether the arcs are closed or not. Each arc needs two or more steps. Points may be rounded, by up to a ten-thousandth of the inner radius or of the shortest side, whichever is less.
+- A rougher arc is a polygon, whose kinks are smoothed. Its grid stays close to the blend, unless the ends slant or the cells are very uneven or span more than about 15 degrees.
 - Sides that stray from concentric arcs or straight lines by about a degree count as those, so a kink of up to about 3 degrees in one isn't smoothed. An arc that spans less than about a tenth of a degree counts as straight.
-- With walls, sides count as radial if they're within about a degree of it, and arcs have to keep their radius to within 0.075%. A first edge at a wall's end has to have its height too.
+- With walls, the blend is left as it is just where rule 8 holds, and it may then miss angles. Sides count as radial if they're within about a degree of it, and arcs have to keep their radius to within 0.075%. A first edge at a wall's end has to have its height too.
 - A grid that was left as blended still is after a join, unless that moved a node by more than a millionth of its row's or its column's length, whichever is longer, added to its misses, or left a first edge more than 2% from its height.
 
 ### Walls
+- Along a side that meets a wall, the first cell has the wall's height, measured along the side, and the cells grow by the one factor that fills that side. With a wall at both ends, they grow from each until the runs meet. Crowding along a wall works as it does on any side.
+- Inside the region it's smoothing that meets a wall, so the plain blend may well miss. Further smoothing keeps it met, also after a join.
+- Misses are listed by side and then position, and a joined block answers by its joined nodes. A node's `angle` is none if its first edge or a wall edge has no length, or the wall turns straight back, and between the wall's ends that makes it a miss.
 - A side that's too short for a wall by under a trillionth of its length is long enough, so that 0.3 has room for three cells of 0.1.
 - Of two walls that meet and have one height, the earlier of bottom, right, top and left is met first.
 - Near a place where a wall can't be met without a fold, some nodes that could have been met may be missed too, and lines may kink.
 - Further smoothing can add misses until a grid has had 50 passes, since rule 9 comes first. Passes count even while a grid is left as blended, and a join keeps the count.
-- `wall_nodes` measures any side, even one that isn't a wall. The angle at a side's end is measured from square to its one edge there.
+- `wall_nodes` measures even a side that isn't a wall. The angle at a side's end is measured from square to its one edge there.
 
 ### Sharp corners
+- A side is spaced as it is with no angle, and a corner takes the node that's nearest along the side. Between any two nodes that moved onto a corner or have to stay, the cells are stretched or squeezed by one factor. So their size can jump at a corner, and a crowding or a wall's growth only holds from one to the next.
 - A point that a side comes back to is judged as a corner each time.
-- A side's turns, and which node is nearest each corner, are judged on the side as I gave it. So closing a gap at its end neither makes a corner nor hides one.
+- A side's turns, and which node is nearest each corner, are judged on the side as I gave it. So closing a gap at its end neither makes a corner nor hides one. If that brings a corner inside a wall's first cell, it's refused, by rule 12.
 - Of two nodes that are as near to within rounding, a corner takes one that avoids a refusal.
 - A corner that's exactly at the end of a wall's first cell is refused, like any other whose nearest node has to stay.
 

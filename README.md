@@ -1,10 +1,19 @@
 # curvegrid
-Fills a curved four-sided region with rows and columns that follow its border, for a flow solver or a gradient mesh. It spaces nodes along the sides, blends the inside from all four, smooths out the kinks and reports any cells that fold over. A side can be a wall, whose first cells have the height that you ask for, and its sharp corners can be kept exactly. Blocks can then be joined into one mesh.
+This package fills a curved four-sided region with rows and columns that follow its border, as a flow solver or a gradient mesh needs. You give it four polylines and the counts of cells. It spaces nodes along the sides, blends the inside from all four, smooths out the kinks and reports any cells that fold over. It can also give the cells at a wall an exact height, keep sharp corners, and join several grids into one mesh.
 
-Add it to a Stet program with `stet add DIR local/curvegrid`, where DIR is this folder.
+## Fill a region
+Make a program and add the package to it, where DIR is this folder:
+
+```sh
+stet new channel tool empty
+cd channel
+stet add DIR local/curvegrid
+```
+
+Put this in src/main.stet, and run it with `stet run src/main.stet`.
 
 ```stet
-import local/curvegrid { Block, Cell, Crowding, Grid, Mesh, Region, Seam, point }
+import local/curvegrid { Cell, Crowding, Grid, Region, point }
 
 // A stretch of channel with a bump in its floor.
 fn stretch(x: F64) -> Region {
@@ -17,156 +26,129 @@ fn stretch(x: F64) -> Region {
 }
 
 fn main() {
-  crowding = Crowding { bottom: 10.0 }
-  inlet = Grid.fill(stretch(0), columns: 20, rows: 8, crowding: crowding)
-  outlet = Grid.fill(stretch(2), columns: 30, rows: 8, crowding: crowding)
+  grid = Grid.fill(stretch(0), columns: 20, rows: 8, crowding: Crowding { bottom: 10.0 })
 
   // A grid may come back with folds, so look before you use it.
-  Console.print("{inlet.folded_cells().size + outlet.folded_cells().size} cells are folded")
-  Console.print("the first has a skew of {inlet.skew(Cell { column: 0, row: 0 }).to_fixed(2)}")
+  Console.print("{grid.folded_cells().size} cells are folded")
 
-  blocks = [Block { name: "inlet", grid: inlet }, Block { name: "outlet", grid: outlet }]
+  node = grid.nodes[4][10]
+  Console.print("the middle node is at ({node.x.to_fixed(2)}, {node.y.to_fixed(2)})")
+  Console.print("the first cell has a skew of {grid.skew(Cell { column: 0, row: 0 }).to_fixed(2)}")
+}
+```
+
+It prints:
+
+```text
+0 cells are folded
+the middle node is at (1.00, 0.49)
+the first cell has a skew of 0.24
+```
+
+The sides may run either way, and the region may wind either way. A side may be one point, to make a triangle, or a closed curve, to go around a body. Two opposite closed curves make a ring.
+
+Border nodes are spaced by length. A side's crowding is how many times thinner its cells are than the widest ones, and cells grow by a constant factor in between. Smoothing uses Winslow's method and makes 50 passes unless you say otherwise, so `passes: 0` gives the plain blend.
+
+| Call | What it does |
+|-|-|
+| `Grid.fill(region, columns, rows, crowding, passes, tolerance, walls, corner_angle)` | It makes a smoothed grid, or fails with a `FillError`. The last five are optional. |
+| `grid.nodes[row][column]` | This is a node. Row 0 is the bottom side, and column 0 is the left. |
+| `grid.side(:top)`, `grid.cells_along(:top)` | These give a side's nodes, and its count of cells. |
+| `grid.folded_cells()`, `grid.is_folded(cell)` | These find the cells that are inside out, crossed or concave, or have no area. There's no rounding in that judgment. |
+| `grid.skew(cell)`, `grid.skews()` | These say how far a cell's worst corner is from a right angle. It's 0 for a rectangle, 0.5 at 45 degrees, and 1 for a flat corner, a triangle or a fold. |
+| `grid.smooth(passes)` | It smooths the grid further. |
+
+## Walls, corners and joins
+**A wall** is a side whose first cells have a given height, in the region's units, and stand square on it. Any sides may be walls, as in `walls: Walls { bottom: 0.001, top: 0.01 }`, and `grid.walls` holds those heights. The cells grow gradually from there. For a growth of 1.2, it takes about 30 cells to cross 1,000 heights, and 13 more for each further factor of 10.
+
+A wall that can't be met isn't refused, so look at `grid.misses()`. It lists each wall node whose first edge is more than 2% from the height, or more than 5 degrees from the direction that halves the region's angle there. A wall's two ends are judged by height alone. Each miss has its `side`, its `position` in that side, and the `height` and `angle` that it really has. `grid.wall_nodes(side)` gives the same for every node of a side.
+
+**Sharp corners** in the middle of a side are cut off, unless you give a `corner_angle` in degrees. Then wherever a side turns by more than that, either way, the nearest node moves exactly onto the corner, and the cells in between are stretched to fit. Filling the channel with 21 columns and `corner_angle: 30.0` keeps the peak of its bump. Choose an angle that's more than the steps that your curves are drawn in, or each of their points is a corner.
+
+**A join** makes one mesh of several grids. Each seam names two whole sides, which may belong to one block. Give both sides the same points, count and corner angle, and the same crowding or wall heights at their ends. With `Block`, `Mesh` and `Seam` imported too, these lines go on from the example:
+
+```stet
+  outlet = Grid.fill(stretch(2), columns: 30, rows: 8, crowding: Crowding { bottom: 10.0 })
+  blocks = [Block { name: "inlet", grid }, Block { name: "outlet", grid: outlet }]
   mesh = Mesh.join(blocks, [Seam("inlet", :right, "outlet", :left)])
   Console.print("the mesh has {mesh.nodes.size} nodes and {mesh.cells().size} cells")
-}
-```
-With `rows: 9` for the outlet, the join fails with "the right side of inlet has 8 cells, but the left side of outlet has 9".
-
-demo/main.stet meshes the flow past a cylinder with five blocks, and prints a picture. Build and run it with `stet build demo/main.stet -o tmp/demo && tmp/demo > tmp/demo.svg`.
-
-## One block
-| Call | What it does |
-|-|-|
-| `Grid.fill(region, columns, rows, crowding, passes, tolerance, walls, corner_angle)` | Makes a smoothed grid with that many cells, or fails with a `FillError`. The last five are optional. |
-| `grid.nodes[row][column]` | A node. Row 0 is the bottom side, and column 0 is the left. |
-| `grid.side(:top)`, `grid.cells_along(:top)` | A side's nodes, and its count of cells. |
-| `grid.skew(cell)`, `grid.skews()` | How far the worst corner is from a right angle: 0 for a rectangle, 0.5 at 45 degrees, and 1 if it's flat or folded. A cell on a side that's one point is a triangle, and has 1 too. |
-| `grid.is_folded(cell)`, `grid.folded_cells()` | The cells that are inside out, crossed or concave, or have no area. There's no rounding in that judgment. |
-| `grid.smooth(passes)` | Smooths it further. |
-
-- **Sides** may run either way, and the region may wind either way. A side may be one point, to make a triangle, or a closed curve, to go around a body. Two opposite closed curves make a ring. If one way of running a closed side covers no ground twice, you get that way. An overlap between a ring's two cuts is taken for rounding if it's thinner than about a millionth of the perimeter. Ends have to meet to within `tolerance` (a millionth) of the perimeter. Coordinates have to be within 1e60 of 0.
-- **Border nodes** are spaced by length, so they cut across a corner in the middle of a side. To keep such corners, give a `corner_angle`.
-- **Crowding** is how many times thinner the cells at a side are than the widest ones, and cells grow by a constant factor in between. It's exact along the border, unless opposite sides are both crowded, when the widest cell can fall short by up to half a step.
-- **Smoothing** is Winslow's, and takes 50 passes unless you say otherwise. `passes: 0` gives the plain blend. It aims at smooth lines with the crowding that you asked for, so the worst skew can rise, and a side's cells get thinner where it bulges most and thicker elsewhere: from a quarter to three times their height around an airfoil, and 16 times at the foot of a step. To set their height, make the side a wall. A ring's cut is part of the border and can't follow them, so rows bend there: by 28 degrees at the tip of a 2:1 ellipse, where the blend has 11.
-- **Between concentric arcs,** closed or not, smoothing leaves the blend exactly as it is, however coarse the grid. The other two sides have to be straight, the blend unfolded, and the arcs drawn in two or more steps of 2 degrees or less. Points may be rounded, by up to a ten-thousandth of the inner radius or of the shortest side, whichever is less. An arc that's rougher than that is a polygon, whose kinks are smoothed. Its grid stays close to the blend, unless the ends slant or the cells are very uneven or span more than about 15 degrees.
-- **If folds remain,** try more passes, in the fill or with `smooth`. A few hundred clear most steps, cavities and bends, even with very thin layers. A fill with more than 50 passes never has more folds than one with 50, and `smooth` never adds any.
-- **More passes can't untangle every region,** so put a limit on any loop that waits for the folds to go. They don't move the border, so a corner that points into the region always folds, and so may sides that cross, or too few cells around a tight bend. A fill of 200 may have more folds than one of 100, and one long call of `smooth` may clear what several short ones don't. If the count stops falling, change the counts or split the region.
-- **A region can overlap itself with no folds,** as a band that winds for more than a full turn does. Each cell is judged alone, so no folds doesn't mean that no ground is covered twice.
-
-A million cells take 9 to 12 seconds to fill at 50 passes, and about 50 ms to join. If the passes leave folds among thin layers, they're tried again, and the fill takes up to about four times as long, or eight with more than 50 passes.
-
-## Sharp corners
-Give a `corner_angle`, in degrees, and there's a node exactly on each point between a side's ends where it turns, either way, by more than that. This keeps the peak of the bump, where the floor turns by 44 degrees:
-
-```stet
-grid = Grid.fill(stretch(0), columns: 21, rows: 8, corner_angle: 30.0)
-Console.print("{grid.side(:bottom).has(point(1, 0.4))}")  // true, and false with no angle
 ```
 
-- **Spacing.** Each side is spaced as usual, and then the node that's nearest each corner, along the side, moves onto it. The side's ends stay, and so does the node that ends a wall's first cell. The cells between any two of those nodes are stretched or squeezed by one factor, so their size can jump at a corner, and a crowding or a wall's growth only holds from one to the next. A side with no sharp corner is spaced as it is with no angle.
-- **The angle** has to be above 0 and under 180. Choose one that's more than the steps that your curves are drawn in, or each of their points is a corner.
-- **A corner is refused,** with its side and its point, if its nearest node has to stay or is another corner's nearest too, or if closing a gap brings it inside a wall's first cell. Try more cells along that side, a lower wall or a larger angle.
-- **A repeated point** counts once, but only if it's exactly the same. Where you string two curves together, leave out one of the two ends, or the tiny step between them can make two corners.
-- **Blocks that share a side** need the same angle. If they also give it the very same points, in either order, and the same count and crowding or end heights, they put each corner on the same node, however they're turned and whatever gaps are closed at its ends. If their copies of the side differ at all, a corner that's halfway between two nodes may take a different one in each, and the join is refused. Another count mends that.
+They print "the mesh has 459 nodes and 400 cells". With `rows: 9` for the outlet, the join fails with a `JoinError` that says "the right side of inlet has 8 cells, but the left side of outlet has 9".
 
-## Walls
-A wall is a side whose first cells have a given height, in the region's units, and stand square on it. Any sides may be walls, each with its own height. With `Walls` imported too:
+`mesh.nodes` has every node once, and `mesh.cells()` gives each cell's four positions in it, counterclockwise with y upward. Each of `mesh.blocks` has its `name`, its joined `grid` and its `node_ids[row][column]`.
 
-```stet
-grid = Grid.fill(stretch(0), columns: 20, rows: 32, walls: Walls { bottom: 0.001, top: 0.01 })
-
-// A wall that can't be met isn't refused, so look before you use the grid.
-for miss in grid.misses() {
-  Console.print("node {miss.position} of the {miss.side.name} has a height of {miss.height}")
-}
-```
-
-| Call | What it does |
-|-|-|
-| `grid.misses()` | The wall nodes that don't have their height or their angle, by side and then position. |
-| `grid.wall_nodes(:bottom)` | Every node of a side, with its `side`, its `position` in `grid.side(…)`, and the `height` and `angle` that it really has. |
-| `grid.walls` | The heights that were asked for. |
-
-- **The border.** Along a side that meets a wall, the first cell has the wall's height, measured along the side, and the cells grow by the one factor that fills that side. With a wall at both ends, they grow from each until the runs meet. Crowding along a wall works as it does on any side.
-- **The inside.** Smoothing gives each line that leaves a wall a first edge of that height, at right angles, and from there the line grows and turns gradually. Further smoothing keeps that, also after a join. `passes: 0` gives the plain blend, which may well miss. For a growth of 1.2, it takes about 30 cells to cross 1,000 heights, and 13 more for each further factor of 10.
-- **A miss** is a node whose first edge is more than 2% from the height, or more than 5 degrees from the direction that halves the region's angle there. `angle` is that number of degrees. It's none, and the node is a miss, if the first edge or a wall edge has no length, or the wall turns straight back. A wall's two ends are judged by height alone. A joined block answers by its joined nodes.
-- **A wall is refused** by name if its height isn't a finite number above 0, it has no length, fewer than three cells lead away from it, a side that meets it is shorter than its cells times the height, or there's crowding toward the wall or the side opposite it.
-- **Between concentric arcs,** the blend is left as it is only if just the arcs are walls, the other two sides are radial, and every first edge is within 2% of its height. It may then miss angles.
-
-**If there are misses,** look at where they are:
-
-| Where | Why | What to try |
-|-|-|-|
-| Around folded cells | Lines near a fold aren't moved into it. | More passes, or mend a border that crosses itself. |
-| In a sharp inside corner, or beside a side that leans over the wall | Square edges would cross. | A lower height, or fewer cells along the wall, so that they're wider than they're high. Or round the corner. |
-| Next to a corner between two walls that isn't square | One node ends a first edge of both. The lower wall gets it, and the lines nearby may kink. | Square the corner, or make only one side a wall. |
-| Along a stretch where lines lean very far | They'd fold as they turned. | More cells leading away from the wall, or split the region so that opposite sides face each other. |
-| Almost everywhere on a finely toothed wall | Square edges would cross in every valley, and the lines around each give way. | Fewer cells along each tooth, or a lower height. Or round the valleys. |
-| At a wall's end | The side that meets it bends within its first cell. | A lower height. |
-| At the tip of a plate with no thickness | The wall turns straight back. | End a block there. |
-| On a ring with few, very uneven cells | The blend has its heights, so it's left as it is. | More cells along the wall, or less crowding. |
-| On a wall in a seam, after a join | Closing the gap moved the wall. | List its block first, or smooth the joined grid, which mends all but the ends. |
-
-**Meeting a wall on a slanted region can leave nearly flat cells,** with no fold and no miss. A parallelogram that leans by 60 degrees can get a skew of 0.99, so look at `skews` too.
-
-Walls add about as much time as one to ten passes. That's a few percent of most fills, but a grid with straight sides, which needs only one pass, takes two to three times as long. That doesn't cover a blend that's only smoothed because it has walls, such as an elbow with a slanted end. With none, it takes no passes at all.
-
-## Several blocks
-| Call | What it does |
-|-|-|
-| `Mesh.join(blocks, seams, tolerance)` | Joins the sides that the seams name, or fails with a `JoinError`. |
-| `mesh.nodes` | Every node, once. |
-| `mesh.cells()` | Each cell's four positions in `nodes`, counterclockwise with y upward. |
-| `mesh.blocks[i]` | A block's `name`, its joined `grid`, and `node_ids[row][column]`. |
-
-A seam joins two whole sides, which may belong to one block. Their nodes have to be within `tolerance` (a millionth) of the side's length of each other, so give both blocks the same count along it, the same corner angle, and the same crowding or the same wall heights at its ends. A wall may be in a seam. The earlier block's nodes are kept. A join is also refused if the two blocks lie on the same side of their seam, or if closing the gap would fold a cell. Blocks are only compared at their seams, so sides with no seam stay separate, even if they touch or cross.
+For a larger example, demo/main.stet meshes the flow past a cylinder and draws it. Run it from this folder with `stet build demo/main.stet -o tmp/demo && tmp/demo > tmp/demo.svg`.
 
 ## What's proved
-These hold for every call that returns. They assume that the functions which they mention, such as `is_folded`, return too.
+These hold for every call that returns. They assume that the functions which they mention return too.
 
 **Filling**
-- A region is refused if a count, a crowding, the angle or a point is out of range, if its sides don't meet within the tolerance, or if a wall has one of the faults above. Any other region is filled, unless it's refused for a corner.
-- A refusal for a corner names a side and one of its sharp corners. That the corner really has no node to take is only tested.
-- In a grid that's filled with an angle, every sharp corner of each side is one of that side's nodes, to the bit. A join may then move it, like any node on a seam.
-- A grid has exactly the rows and columns that were asked for, and `grid.walls` holds the heights that were asked for. That its cells get those heights is only tested, so look at `misses`.
-- No node of a grid or a mesh is NaN or infinite. This is partly checked on every call: spacing that left its side would panic, and a smoothing move that would end more than 1e63 from 0 isn't made.
-- Each border node lies on its side's curve, to within rounding, and the grid's four corners are the curves' ends. Where two curves don't quite meet, the end of one is first moved onto the other's, by no more than the tolerance.
-- The order and spacing of a side's nodes are only tested, and so is which way a closed side runs.
+- A region is refused if a count, a crowding, the angle or a point is out of range, if its sides don't meet, or if a wall has one of the faults under Limits. Any other is filled, unless it's refused for a corner, and then the error names one of that side's sharp corners.
+- A grid has exactly the rows, columns and `walls` that were asked for.
+- Each border node lies on its side's curve, to within rounding, and the grid's four corners are the curves' ends. Closing a gap moves an end by no more than the tolerance.
+- With a corner angle, every sharp corner is one of its side's nodes, to the bit, though a join may then move it.
+- No node of a grid or a mesh is NaN or infinite. This is partly checked on every call.
 
-**Smoothing,** whether by `smooth` or as part of `fill`, and with walls or without
+**Smoothing**
 - It ends, and leaves every border node the same to the bit.
-- A fill with more than 50 passes never has more folds than the same fill with 50. If the longer one ends in folds, the two are compared on that call.
-- It never increases the number of folded cells. This is checked on every call: the folds are counted after each pass, and after the walls are met, and a result that has more isn't kept. Those that remain may be other cells than before.
-- A blend that's recognized as lying between concentric arcs, has no folds and has its walls' heights is left the same to the bit at any number of passes. No grid with a fold, or with a first edge that's more than 2% from its wall's height, is ever left alone for that reason. Recognizing the arcs is only tested.
-- Once a grid with walls has had 50 passes, further smoothing only adds to the number of misses if it removes folds. That goes for a joined grid too, and for one that was left as blended. This is checked on every call.
+- It never increases the number of folded cells, and a fill with more than 50 passes never has more than one with 50. Both are checked on every call.
+- Once a grid with walls has had 50 passes, further smoothing only adds to the number of misses if it removes folds, even after a join. This is checked on every call.
+- A blend that's recognized as lying between concentric arcs is left the same to the bit if it has no folds and has its walls' heights. No grid with a fold, or with a first edge that's more than 2% from its wall's height, is left alone for that reason.
 
 **Reports**
-- `misses` lists the wall nodes whose `height` or `angle` is outside the limits above, and no others, each with what `wall_nodes` gives for it. That `height` is the length of the node's first edge. The `angle` is only tested, and so is that no node is listed twice.
-- `folded_cells` lists exactly the cells for which `is_folded` is true. That `is_folded` judges a cell rightly is only tested.
-- `skews()[row][column]` is that cell's `skew`, which is 1 if it's folded. Its value for a sound cell is only tested.
-- `mesh.cells()` lists every cell of every block once, by block, row and column. Its four ids are in `mesh.nodes`. They go counterclockwise around a sound cell, unless the block reports that cell as folded.
+- `folded_cells` lists exactly the cells for which `is_folded` is true. `skews` gives each cell's `skew`, which is 1 if it's folded.
+- `misses` lists exactly the wall nodes whose `height` or `angle` is outside the limits above, as `wall_nodes` gives them. That `height` is the length of the node's first edge.
+- `mesh.cells()` lists every cell once, by block, row and column. Its ids are in `mesh.nodes`, and go counterclockwise unless its block reports it as folded.
 
 **Joining**
-- A join is accepted only if the names are distinct and known, no side is in two seams, there are at most 2^32 nodes, and each seam's sides have one count and nodes that face each other within the tolerance. If all that holds, it can only be refused as `would_fold`. If the facing nodes also coincide, it's accepted and moves no node.
-- After a join, the two sides of every seam have the same node ids, in the same or the opposite order, and each block's nodes are exactly the ones that its ids refer to. Blocks keep their names, counts, winding and `walls`, though a join can add misses.
-- Two nodes share an id only if a chain of seams, and of sides that are a single point, leads from one to the other. That node is exactly where the earliest of those blocks had it. A node on no such side has its own id and doesn't move, and `mesh.nodes` has none that's unused.
-- A join that moves a block's nodes folds none of its cells. This is checked on every call.
-- If block names are distinct and the seams use only those, a conflict of counts is refused as one. The error has the two sides of such a seam, and their true counts.
-
-These rules use the code's own measures of distance, of how far a side turns and of which way a region winds. Those measures are only tested.
+- A join is accepted only if the names are distinct and known, no side is in two seams, there are at most 2^32 nodes, and each seam's sides have one count and nodes that face each other within the tolerance. Such a join can only be refused as `would_fold`. If the facing nodes coincide, it's accepted and moves none.
+- If the names are distinct and known, a conflict of counts is refused as one, with the two sides and their true counts.
+- Both sides of a seam get the same node ids, in the same or the opposite order, and each block's nodes are exactly the ones that its ids refer to. Blocks keep their names, counts, winding and `walls`.
+- Two nodes share an id only if a chain of seams and single-point sides leads from one to the other, and that node is where the earliest of those blocks had it. A node on no such side stays where it was, and `mesh.nodes` has none that's unused.
+- A join folds no cell. This is checked on every call.
 
 ## What's only tested
-- That `is_folded` is exact, against whole-number arithmetic. The cases include thin cells, corners that are a few bits from flat, cells far from the origin, and cells whose area is too small for an F64.
-- Spacing, blending and skew, against known answers and plain versions.
-- Which node moves onto each corner, where the others go and which corners are refused, against a plain version. That a side's nodes stay in order, even with extreme crowding, and that blocks which share a side put its corners on the same nodes and join.
-- Which way a side is turned when both ways meet, as they do for a closed one, on generated bodies with wakes and plates, at any size and rotation. Which side keeps its end at a corner.
-- That smoothing removes kinks and folds and keeps the crowding, on sample shapes, generated ovals, and generated cavities and ribs with thin layers.
-- That the passes themselves keep a grid between concentric arcs close to its blend, on the cylinder, the elbows and generated bends with radial ends.
-- That a wall's sides get their heights and one factor, and join if both blocks give them the same.
-- That smoothing meets walls, and that the lines are gradual: on an airfoil, a step, a U-bend, elbows and generated channels. Nothing proves that a miss couldn't have been avoided, and near a fold some could.
-- That the misses are the ones that a plain version finds from bearings, on generated curves.
-- That a join which closes small gaps is accepted if it folds nothing.
-- Which error any other refusal gives, and the wording of errors.
-- That no call panics, on generated curves that may cross, have no length, or mix the largest and smallest coordinates.
+- The proofs rely on the code's own measures of distance, of how far a side turns and of which way a region winds. Those are only tested.
+- `is_folded` is tested against exact arithmetic in whole numbers. Spacing, blending, a sound cell's skew and a wall node's `angle` are tested against known answers and plain versions.
+- Tests check that a side's nodes stay in order, which node each corner takes, which corners are refused, and that blocks which share a side choose alike.
+- Tests check which way a closed side runs, and which side keeps its end where there's a gap.
+- Sample and generated shapes show that smoothing removes kinks and folds, keeps the crowding, and recognizes concentric arcs and doesn't spoil them.
+- They also show that walls get their heights, that lines leave them gradually and that no miss is listed twice. Nothing proves that a miss couldn't have been avoided.
+- Tests check that a join which closes small gaps is accepted if it folds nothing, which error any other refusal gives, and how errors are worded.
+- Generated curves that cross, have no length or have extreme coordinates are used to check that no call panics.
 
-Asking about a cell that's outside the grid panics, as do negative passes and a tolerance that's negative or isn't under 1.
+## If folds remain
+Try more passes, in the fill or with `smooth`. A few hundred clear most steps, cavities and bends, even with very thin layers. A fill of 200 may have more folds than one of 100, and one long call of `smooth` may clear what several short ones don't.
+
+More passes can't untangle every region, so put a limit on any loop that waits for the folds to go. The border doesn't move, so a corner that points into the region always folds, and so may sides that cross, or too few cells around a tight bend. If the count stops falling, change the counts or split the region.
+
+## If there are misses
+| Where they are | Why | What to try |
+|-|-|-|
+| Around folded cells | Lines near a fold aren't moved into it. | Use more passes, or mend a border that crosses itself. |
+| In a sharp inside corner, under a side that leans over the wall, or all along a finely toothed wall | Square edges would cross. | Lower the wall, round the corners, or use fewer cells along it, so that they're wider than they're high. |
+| Next to a corner between two walls that isn't square | One node ends a first edge of both, and the lower wall gets it. | Square the corner, or make only one side a wall. |
+| Along a stretch where lines lean very far | They'd fold as they turned. | Use more cells leading away from the wall, or split the region so that opposite sides face each other. |
+| At a wall's end | The side that meets it bends within its first cell. | Lower the wall. |
+| At the tip of a plate with no thickness | The wall turns straight back. | End a block there. |
+| On a ring with few, very uneven cells | The blend has its heights, so it's left as it is. | Use more cells along the wall, or less crowding. |
+| On a wall in a seam, after a join | Closing the gap moved the wall. | List its block first, or smooth the joined grid, which mends all but the ends. |
+
+Meeting a wall on a slanted region can leave nearly flat cells, with no fold and no miss. A parallelogram that leans by 60 degrees can get a skew of 0.99, so look at `skews` too.
+
+## Limits
+- A grid needs at least one cell each way, and at most 2^48 nodes. Each side needs a point, and coordinates have to be within 1e60 of 0. A crowding has to be finite and at least 1, and a corner angle above 0 and under 180.
+- The sides' ends have to meet to within `tolerance` times the perimeter. It's a millionth unless you say otherwise.
+- A wall is refused by name if its height isn't a finite number above 0, it has no length, fewer than three cells lead away from it, a side that meets it is shorter than its cells times the height, or there's crowding toward it or the side opposite it.
+- A corner is refused if its nearest node is a side's end, ends a wall's first cell or is another corner's nearest too. Try more cells along that side, a lower wall or a larger angle.
+- A repeated point counts once only if it's exactly the same. Where you string two curves together, leave out one of the two ends, or the tiny step between them can make two corners.
+- A seam's nodes have to be within the `tolerance` of `Mesh.join`, a millionth, times the side's length. A join is also refused if the two blocks lie on the same side of their seam, or if closing the gap would fold a cell.
+- If two blocks' copies of a side differ at all, a corner that's halfway between two nodes may take a different one in each, and the join is refused. Another count mends that.
+- Each cell is judged alone, so a region can overlap itself with no folds, as a band that winds for more than a full turn does. Likewise, blocks are only compared at their seams, and may touch or cross elsewhere.
+- Smoothing aims at smooth lines, so the worst skew can rise, and a side's cells get thinner where it bulges most and thicker elsewhere. To set their height, make the side a wall.
+- Smoothing leaves the blend between concentric arcs as it is, if the arcs are drawn in steps of 2 degrees or less and the other sides are straight.
+- A million cells take 9 to 12 seconds to fill at 50 passes, and about 50 ms to join. Folds among thin layers can make a fill take four times as long, or eight with more than 50 passes. Walls add about as much time as one to ten passes.
+- Asking about a cell that's outside the grid panics. So do negative passes, and a tolerance that's negative or isn't under 1.
+
+NOTES.md has the finer rules.

@@ -17,6 +17,13 @@ fn channel(outlet_rows: Int) -> Mesh {
   Mesh.join([inlet, outlet], [Seam("inlet", :right, "outlet", :left)])
 }
 
+test "the README's example gives what it shows" {
+  grid = Grid.fill(stretch(0), columns: 20, rows: 8, crowding: Crowding { bottom: 10.0 })
+  expect grid.folded_cells() == []
+  expect grid.nodes[4][10].map(it => it.round_to(2)) == point(1, 0.49)
+  expect grid.skew(Cell { column: 0, row: 0 }).to_fixed(2) == "0.24"
+}
+
 test "the README's channel is joined, unless its rows conflict" {
   mesh = channel(8)
   expect mesh.nodes.size == 51 * 9 and mesh.cells().size == 50 * 8
